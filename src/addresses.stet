@@ -1,0 +1,29 @@
+// E-mail addresses, and how two spellings of the same one are recognized.
+import smtp
+import unicode
+
+// An address in its one standard spelling. The rules compare these, and never a header's text.
+pub type Key = distinct Text
+
+// Accepts any text, since even an address that can't be written to may be the person's own.
+pub fn key(address: Str) -> Key {
+  (local_part, some(domain)) = address.cut_last('@') else return Key(unicode.name_key(address))
+  unquoted = local_part.replace("\"", "").replace("\\", "")
+  Key(unicode.name_key("{unquoted}@{ascii_domain(domain.trim_suffix("."))}"))
+}
+
+// Returns xn--mller-kva.de for müller.de. The placeholder x is there because smtp only converts the
+// domain of an address whose local part is ASCII.
+fn ascii_domain(domain: Str) -> Text {
+  if domain.is_ascii() { return domain }
+  address = smtp.Address.parse_international("x@{domain}") else return domain
+  address.with_ascii_domain().as_str().trim_prefix("x@")
+}
+
+// Returns none unless the text is an address, with a domain, that's safe to write in a header.
+pub fn parse(text: Str) -> smtp.Address? {
+  if not text.has('@') { return none }
+
+  // Only the second accepts a quoted or very long local part, and only the first a non-ASCII one.
+  smtp.Address.parse_international(text) else smtp.Address.parse_envelope(text)
+}
