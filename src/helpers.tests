@@ -1,0 +1,12 @@
+import time
+import extra/mbox
+import ./messages
+
+pub fn at(text: Str) -> Moment { time.parse(text) else panic("not a time") }
+
+// Returns a message as the mbox reader would, with these fields as its header.
+pub fn stored(fields: Str, received_at: Moment? = at("2027-01-04T10:00:00Z")) -> mbox.Message {
+  mbox.Message { bytes: copy "{fields}\n\nHello.\n".bytes, sender: "MAILER-DAEMON", received_at }
+}
+
+pub fn message_with(fields: Str) -> messages.Message { messages.read(1, stored(fields)) }

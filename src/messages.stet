@@ -1,0 +1,112 @@
+// Reads what the simulation needs from one message of the mbox. The body is never kept.
+import smtp
+import time
+import zone
+import extra/mbox
+import extra/mime
+import ./addresses
+
+pub data Message {
+  number: Size,  // its position in the mbox, counting from 1
+  received_at: Moment?,
+  sender: Sender?,               // none if it names nobody who can be written to
+  origins: List<addresses.Key>,  // every address that it says it was sent from
+  subject: Text,
+  id: Text?,                // without its angle brackets
+  earlier_ids: List<Text>,  // of the messages before it in its thread
+}
+
+pub data Sender { name: Text, address: smtp.Address, key: addresses.Key }
+
+pub fn read(number: Size, stored: mbox.Message) -> Message {
+  headers = mime.Headers.parse(stored.bytes)
+  Message {
+    number,
+    received_at: receipt_time(stored, headers),
+    sender: sender(headers),
+    origins: origins(stored, headers).map(address => addresses.key(address)),
+    subject: one_line(headers.get_text("subject") else ""),
+    id: message_id(headers),
+    earlier_ids: earlier_ids(headers),
+  }
+}
+
+fn receipt_time(stored: mbox.Message, headers: mime.Headers) -> Moment? {
+  as_mail_time(stored.received_at) else as_mail_time(delivery_time(headers))
+}
+
+// The topmost Received field was added by the server that delivered the message.
+fn delivery_time(headers: mime.Headers) -> Moment? {
+  trace = try headers.get_text("received")
+  (_, date) = trace.cut_last(';')
+  parsed = try zone.parse_email_date((try date).trim())
+  if parsed.offset is not none { return parsed.moment() }
+  written = parsed.local_time()
+  written.date.at(written.time)
+}
+
+// A reply's Date field has whole seconds, and a year from 1900 to 9999 (RFC 5322). Returns none for
+// a time outside those years, since no reply could be dated at it.
+fn as_mail_time(recorded: Moment?) -> Moment? {
+  moment = try recorded
+  if moment.ms() > time.max_millis or time.date(moment).year < 1900 { return none }
+  moment.round_down(1s)
+}
+
+fn sender(headers: mime.Headers) -> Sender? {
+  authors = mime.parse_mailboxes_strict(try headers.get("from")) catch _ { return none }
+  author = try authors.first()
+  Sender {
+    name: one_line(author.name),
+    address: try addresses.parse(author.address),
+    key: addresses.key(author.address),
+  }
+}
+
+fn origins(stored: mbox.Message, headers: mime.Headers) -> List<Text> {
+  var found: List<Text> = [stored.sender.trim_prefix("<").trim_suffix(">")]
+  for name in ["from", "sender", "return-path"] {
+    for value in headers.get_all(name) {
+      for mailbox in mime.parse_mailboxes_lossy(value) { found.push_unique(mailbox.address) }
+    }
+  }
+
+  found
+}
+
+fn message_id(headers: mime.Headers) -> Text? {
+  value = try headers.get("message-id")
+
+  // Some programs leave out the angle brackets.
+  bracketed = if value.has('<') { value } else { concat(["<", value, ">"]) }
+  citable_ids(bracketed).first()
+}
+
+// RFC 5322, section 3.6.4: without References, an In-Reply-To that names one message stands in.
+fn earlier_ids(headers: mime.Headers) -> List<Text> {
+  if headers.get("references") is some(value) { return citable_ids(value) }
+  parents = citable_ids(headers.get("in-reply-to") else [])
+  if parents.size == 1 { parents } else { [] }
+}
+
+// The most that smtp writes on a header's line, less the angle brackets.
+const max_id_bytes = 898
+
+// Leaves out the IDs that a reply's header couldn't hold as they are.
+fn citable_ids(value: [u8]) -> List<Text> {
+  mime.parse_message_ids(value).filter(id => {
+    1 <= id.size <= max_id_bytes
+      and id.bytes.all(byte => byte is '!'..='~')
+      and not id.contains("=?")
+  })
+}
+
+// An encoded word can decode to anything, including a line break that would start another field.
+pub fn one_line(text: Str) -> Text {
+  var line = ""
+  for char in text.chars {
+    line.push_char(if Int(char) < 32 or Int(char) == 127 { ' ' } else { char })
+  }
+
+  line.trim()
+}

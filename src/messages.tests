@@ -1,0 +1,64 @@
+import ./helpers { at, message_with, stored }
+
+const trace = """
+  Received: from relay (a; b) by mx.example.org;
+   Tue, 5 Jan 2027 09:30:00 +0100 (CET)
+  Received: from laptop by relay; Sun, 3 Jan 2027 08:00:00 +0000
+  Date: Fri, 1 Jan 2027 00:00:00 +0000
+  """
+
+test "the receipt time is the separator's, or else the topmost Received field's" {
+  expect read(1, stored(trace)).received_at == at("2027-01-04T10:00:00Z")
+  expect read(1, stored(trace, none)).received_at == at("2027-01-05T08:30:00Z")
+  expect read(1, stored(trace, at("0999-01-04T10:00:00Z"))).received_at
+    == at("2027-01-05T08:30:00Z")
+  expect read(1, stored("Received: by mx; 5 Jan 2027 09:30", none)).received_at
+    == at("2027-01-05T09:30:00Z")
+}
+
+test "a message may have no receipt time" {
+  fields = each(
+    "Date: Fri, 1 Jan 2027 00:00:00 +0000",
+    "Received: by mx",
+    "Received: by mx; yesterday",
+    "Received: by mx; 31 Dec 9999 23:59:59 -1200",
+  )
+  expect read(1, stored(fields, none)).received_at is none
+}
+
+test "the sender is the first author" {
+  message = message_with("From: =?utf-8?Q?Zo=C3=AB?= <Zoe@x.org>, b@x.org\nReply-To: c@x.org")
+  expect message.sender is some(zoe)
+    and zoe.name == "Zoë"
+    and zoe.address.as_str() == "Zoe@x.org"
+    and zoe.key == addresses.key("zoe@x.org")
+}
+
+test "a message may have no sender" {
+  fields = each("Subject: Hi", "From:", "From: <>", "From: root", "From: a@x.org, <b@x.org")
+  expect message_with(fields).sender is none
+}
+
+test "every address that it was sent from is an origin" {
+  fields =
+    "From: a@x.org, B@x.org\nFrom: c@x.org\nSender: d@x.org\nReturn-Path: <e@x.org>\nTo: f@x.org"
+  message = read(1, mbox.Message { ..stored(fields), sender: "<g@x.org>" })
+  expect message.origins
+    == ["g", "a", "b", "c", "d", "e"].map(name => addresses.key("{name}@x.org"))
+}
+
+test "the subject is decoded to one line" {
+  expect message_with("Subject: =?utf-8?Q?caf=C3=A9=0ABcc:_x?=\n today").subject
+    == "café Bcc: x today"
+}
+
+test "IDs are kept if a reply can cite them" {
+  expect message_with("Message-ID: (new) <1@x.org>").id == "1@x.org"
+  expect message_with("Message-ID: 1@x.org").id == "1@x.org"
+  expect message_with("Message-ID: {each("", "<>", "<é@x>", "<=?@x>", "<{"a".repeat(899)}>")}").id
+    is none
+  expect message_with("References: <1@x> <é@x>\n <2@x>\nIn-Reply-To: <3@x>").earlier_ids
+    == ["1@x", "2@x"]
+  expect message_with("In-Reply-To: <3@x>").earlier_ids == ["3@x"]
+  expect message_with("In-Reply-To: <3@x> <4@x>").earlier_ids == []
+}
