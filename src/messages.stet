@@ -5,12 +5,14 @@ import zone
 import extra/mbox
 import extra/mime
 import ./addresses
+import ./screening
 
 pub data Message {
   number: Size,  // its position in the mbox, counting from 1
   received_at: Moment?,
   sender: Sender?,               // none if it names nobody who can be written to
   origins: List<addresses.Key>,  // every address that it says it was sent from
+  flag: screening.Flag?,
   subject: Text,
   id: Text?,                // without its angle brackets
   earlier_ids: List<Text>,  // of the messages before it in its thread
@@ -25,6 +27,7 @@ pub fn read(number: Size, stored: mbox.Message) -> Message {
     received_at: receipt_time(stored, headers),
     sender: sender(headers),
     origins: origins(stored, headers).map(address => addresses.key(address)),
+    flag: screening.screen(stored, headers),
     subject: one_line(headers.get_text("subject") else ""),
     id: message_id(headers),
     earlier_ids: earlier_ids(headers),

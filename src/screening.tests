@@ -1,0 +1,91 @@
+import ./helpers { message_with, stored }
+import ./messages
+
+fn kind_of(fields: Str) -> Kind? {
+  message_with("From: ann@x.org\n{fields}\nSubject: Hi").flag?.kind
+}
+
+test "mail from a list" {
+  fields = each(
+    "List-Id: <dev.x.org>",
+    "LIST-UNSUBSCRIBE : <mailto:leave@x.org>",
+    "List-Post:",
+    "Mailing-List: contact dev-help@x.org",
+    "X-Mailing-List: dev@x.org",
+    "X-BeenThere: dev@x.org",
+    "Precedence: list",
+    "Precedence: bulk\nList-Id: <dev.x.org>",
+    "Sender: owner-dev@x.org",
+    "From: dev-request@x.org",
+    "Sender: Dev <Dev-Owner@x.org>",
+    "Return-Path: <dev-bounces+me=y.org@x.org>",
+    "X-Note: wrapped\nwithout an indent\nList-Id: <dev.x.org>",
+  )
+  expect kind_of(fields) == :list
+}
+
+test "bulk mail" {
+  fields = each(
+    "Precedence: bulk",
+    "precedence:JUNK",
+    "Precedence:\n\tbulk",
+    `Precedence: (a (b; c) \) d)bulk(e)`,
+    `Precedence: "bulk"`,
+    "Precedence: first-class\nPrecedence: bulk",
+    "X-Precedence: bulk",
+  )
+  expect kind_of(fields) == :bulk
+}
+
+test "automatic mail" {
+  fields = each(
+    "Auto-Submitted: auto-replied",
+    "auto-submitted: Auto-Generated; reason=no",
+    "Auto-Submitted: (no) anything",
+    "Auto-Submitted:",
+    "Auto-Submitted: no\nAuto-Submitted: auto-replied",
+    "X-Autoreply: yes",
+    "X-Autorespond: Hi",
+    "Precedence: auto_reply",
+    "X-Auto-Response-Suppress: DR,OOF",
+    "Content-Type: multipart/report; report-type=delivery-status",
+    "Return-Path: <>",
+    "Sender: MAILER-DAEMON",
+    "From: Shop <No-Reply+42@x.org>",
+  )
+  expect kind_of(fields) == :automatic
+}
+
+test "an empty envelope sender marks a bounce" {
+  bounce = mbox.Message { ..stored("From: ann@x.org"), sender: "<>" }
+  expect messages.read(1, bounce).flag?.kind == :automatic
+}
+
+test "a header that ends early may hide a list's fields" {
+  expect kind_of("stray\nList-Id: <dev.x.org>\nstray\n") == :damaged
+}
+
+test "mail from a person" {
+  fields = each(
+    "To: dev-request@x.org",
+    "Auto-Submitted: no",
+    "Auto-Submitted: (really) No; a=b",
+    "Precedence: first-class (not bulk)",
+    "X-Auto-Response-Suppress: DR, RN",
+    "Return-Path: <ann@x.org>",
+    "Sender: landowner@x.org",
+    "X-Note: List-Id: <dev.x.org>",
+    "\nList-Id: <in.the.body>",
+  )
+  expect kind_of(fields) is none
+}
+
+test "a whole header may end in CR LF, or have no body after it" {
+  text = each("From: ann@x.org\r\n\r\nHello.\r\n", "From: ann@x.org\n")
+  expect messages.read(1, mbox.Message { bytes: copy text.bytes }).flag is none
+}
+
+test "the evidence is the field" {
+  expect message_with("Precedence:\n Bulk").flag
+    == Flag { kind: :bulk, evidence: "Precedence: Bulk" }
+}
