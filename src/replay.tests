@@ -1,0 +1,76 @@
+import ./helpers { at, stored }
+import ./messages
+
+fn hour(count: Int) -> Moment { at("2027-01-04T00:00:00Z") + 1h * count }
+
+fn settings() -> Settings {
+  own_keys = ["me@home.org", "me@work.org"].map(address => addresses.key(address))
+  Settings { own_keys, first: hour(0), last: hour(100), interval: 10h }
+}
+
+// Replays messages that have these fields and receipt times.
+fn outcomes_of(mail: [(Str, Moment?)]) -> List<Outcome> {
+  var mailbox = List<Message>()
+  for index, (fields, received_at) in mail {
+    mailbox.push(messages.read(index + 1, stored(fields, received_at)))
+  }
+
+  run(settings(), mailbox)
+}
+
+// Returns the numbers of the messages that are answered, in the order of the replay.
+fn answered(mail: [(Str, Moment?)]) -> List<Size> {
+  outcomes_of(mail)
+    .filter(outcome => outcome.verdict is :answer(_))
+    .map(outcome => outcome.message.number)
+}
+
+const ann = "From: ann@x.org"
+const bob = "From: bob@x.org"
+
+test "the interval is counted from the previous reply, and not from the previous message" {
+  expect answered([(ann, hour(0)), (ann, hour(6)), (ann, hour(12)), (ann, hour(21))]) == [1, 3]
+}
+
+test "a sender is answered again once exactly the interval has passed" {
+  expect answered([(ann, hour(0)), (ann, hour(10) - 1s), (ann, hour(10))]) == [1, 3]
+}
+
+test "each sender has one interval, however the address is spelled" {
+  expect answered([(ann, hour(0)), (bob, hour(1)), ("From: A <ANN@X.org>", hour(2))]) == [1, 2]
+}
+
+test "a skipped message doesn't start an interval" {
+  expect answered([(ann, hour(-1)), ("{ann}\nPrecedence: bulk", hour(1)), (ann, hour(2))]) == [3]
+}
+
+test "messages are replayed by receipt time, with ties in the mbox's order and undated ones last" {
+  outcomes = outcomes_of([(ann, none), (ann, hour(5)), (ann, hour(2)), (ann, hour(2))])
+  expect outcomes.map(outcome => outcome.message.number) == [3, 4, 2, 1]
+  expect outcomes[1].verdict is :skip(:already_answered(previous)) and previous == hour(2)
+  expect outcomes[3].verdict is :skip(:no_receipt_time)
+}
+
+test "the range includes both of its ends" {
+  outcomes =
+    outcomes_of([(ann, hour(0) - 1s), (ann, hour(0)), (ann, hour(100)), (bob, hour(100) + 1s)])
+  expect outcomes.map(outcome => outcome.verdict)
+    is [:skip(:before_range), :answer(_), :answer(_), :skip(:after_range)]
+}
+
+test "mail from any of the person's addresses is skipped" {
+  fields = each(
+    "From: Me <ME@Home.org>",
+    "From: me@work.org",
+    "From: ann@x.org, me@home.org",
+    "{ann}\nSender: me@home.org",
+    "{ann}\nReturn-Path: <me@home.org>",
+  )
+  expect outcomes_of([(fields, hour(1))])[0].verdict is :skip(:own_address)
+}
+
+test "mail with no sender is skipped" {
+  expect outcomes_of([("Subject: Hi", hour(1))])[0].verdict is :skip(:no_sender)
+}
+
+test "an empty mailbox has no outcomes" { expect outcomes_of([]).is_empty() }
