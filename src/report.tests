@@ -1,0 +1,33 @@
+import ./helpers { at, message_with }
+import ./replay { Answer }
+
+fn skipped(fields: Str, reason: SkipReason) -> Outcome {
+  Outcome { message: message_with(fields), verdict: :skip(reason) }
+}
+
+fn answered(fields: Str) -> Outcome {
+  message = message_with(fields)
+  to = message.sender else panic("it has no sender")
+  Outcome { message, verdict: :answer(Answer { to, at: at("2027-01-04T10:00:00Z") }) }
+}
+
+const headings = "message\treceived\tsender\treason\tsubject\n"
+
+test "the log has the skipped messages, and the summary has the others" {
+  outcomes = [answered("From: ann@x.org\nSubject: Lunch?"), skipped("Subject: Hi", :no_sender)]
+  expect skip_log(outcomes) == "{headings}1\t2027-01-04T10:00:00Z\t-\tno address to reply to\tHi\n"
+  expect summary(outcomes)
+    == "1\t2027-01-04T10:00:00Z\tann@x.org\tLunch?\n2 messages: 1 answered, 1 skipped\n"
+}
+
+test "with no messages there are only the headings and the totals" {
+  expect skip_log([]) == headings
+  expect summary([]) == "0 messages: 0 answered, 0 skipped\n"
+}
+
+test "a sender can't add a row or a column, or control the terminal" {
+  fields = "List-Id: a\tb\u{1b}[2J\nSubject: =?utf-8?Q?c=0Ad=09e?="
+  flag = message_with(fields).flag else panic("it's from a list")
+  expect skip_log([skipped(fields, :flagged(flag))])
+    == "{headings}1\t2027-01-04T10:00:00Z\t-\tmailing list (List-Id: a b [2J)\tc d e\n"
+}
