@@ -1,0 +1,82 @@
+// The command line.
+import cli
+import smtp
+import time
+import ./addresses
+import ./replay
+
+// Shows whom an away message would answer, by replaying an mbox. It sends nothing.
+pub data Options {
+  mailbox: cli.File,
+  address: OwnAddresses,             // your address, and then any aliases
+  text: Text?,                       // the away message
+  text_file: cli.File?,              // a UTF-8 file that holds the away message
+  from: Bound,                       // the first day away, in UTC, or an exact time
+  until: Bound,                      // the last day away, in UTC, or an exact time
+  interval: replay.Interval = 168h,  // the least time between replies to one sender, as 7d or 12h
+  out: cli.File,                     // a new mbox, for the replies
+  log: cli.File,                     // a new file, for the log of skipped messages
+}
+  where (text is none) != (text_file is none), "give either --text or --text-file",
+    from.first() <= until.last(), "--from is after --until"
+
+pub Options is cli.Cli {
+  mailbox as "MBOX", address as "--address ADDRESS", from as "--from DATE", until as "--until DATE"
+}
+
+pub fn Options.settings(self) -> replay.Settings {
+  replay.Settings {
+    own_keys: @address.map(own => addresses.key(own.address.as_str())),
+    first: @from.first(),
+    last: @until.last(),
+    interval: @interval,
+  }
+}
+
+// Replies are sent from the first address.
+pub fn Options.reply_address(self) -> smtp.Address { @address[0].address }
+
+pub type OwnAddresses = List<OwnAddress> where it.size > 0, "give at least one"
+pub type OwnAddress { address: smtp.Address }
+
+pub OwnAddress is Shown {
+  fn text(self) -> Text { @address.as_str() }
+}
+
+pub OwnAddress is FromText {
+  misfit = "has to be an address, such as me@example.org"
+  fn read(text: Str) -> OwnAddress? { OwnAddress { address: try addresses.parse(text) } }
+}
+
+// One end of the date range.
+pub type Bound = day(time.Date) | instant(Moment)
+
+pub Bound is Shown {
+  fn text(self) -> Text {
+    match self {
+      :day(date) => "{date}"
+      :instant(moment) => "{moment}"
+    }
+  }
+}
+
+pub Bound is FromText {
+  misfit = "has to be a day, such as 2027-01-04, or a time, such as 2027-01-04T17:00:00+01:00"
+  fn read(text: Str) -> Bound? {
+    if time.Date.parse(text) is some(date) { :day(date) } else { :instant(try time.parse(text)) }
+  }
+}
+
+fn Bound.first(self) -> Moment {
+  match self {
+    :day(date) => date.start_of_day()
+    :instant(moment) => moment
+  }
+}
+
+fn Bound.last(self) -> Moment {
+  match self {
+    :day(date) => date.start_of_day() + 24h - 1us
+    :instant(moment) => moment
+  }
+}
