@@ -1,6 +1,13 @@
 // These tests run the real main on a simulated machine.
+import zone
 import extra/mbox
-import server/scenarios { CommandResult, read_file, read_file_bytes, run_command, write_file }
+import extra/mime
+import server/scenarios {
+  CommandResult, check_concurrent, read_file, read_file_bytes, run_command, set_disk_fault,
+  write_file,
+}
+import ./addresses
+import ./helpers
 
 const inbox: [u8] = embed "../examples/inbox.mbox"
 
@@ -108,4 +115,114 @@ test "no file is replaced, and a failed run leaves none behind" with scenarios {
     expect read_file_bytes("in") is some(kept) and kept == inbox
     expect read_file("out") is none and read_file("log") is none
   })
+}
+
+test "a full disk fails the run, and leaves no file" with scenarios {
+  with_tool(() => {
+    set_disk_fault(:full)
+    expect run_command(usual).exit_code == 3
+    expect read_file("out") is none and read_file("log") is none
+  })
+}
+
+test "two runs that name the same files act as if one ran after the other" with scenarios {
+  paths = each(outputs, "--out out --log other", "--out other --log log")
+  with_tool(() => check_concurrent(usual, "in {away} {january} --interval 1d {paths}"))
+}
+
+// ## A slow model of the spec
+// There are few authors and times, so that repeats, ties and exact intervals are common.
+table Author   | field: Str            | address: Str {
+  ann          | "ann@x.org"           | "ann@x.org"
+  ann_capitals | "Ann <ANN@X.org>"     | "ann@x.org"
+  bob          | "Bob <bob@x.org>"     | "bob@x.org"
+  me           | "Me <Me@example.org>" | "me@example.org"
+}
+
+table Label | field: Str                     | may_be_answered: Bool {
+  plain     | "Subject: Hi"                  | true
+  manual    | "Auto-Submitted: no"           | true
+  urgent    | "Precedence: first-class"      | true
+  list      | "List-Id: <dev.x.org>"         | false
+  bulk      | "Precedence: bulk"             | false
+  automatic | "Auto-Submitted: auto-replied" | false
+}
+
+type Day = Int where 1 <= it <= 9  // in January 2027
+type Days = Int where 1 <= it <= 4
+data Letter { author: Author, label: Label, day: Day }
+
+fn midnight(day: Int) -> Moment { helpers.at("2027-01-0{day}T00:00:00Z") }
+
+fn mbox_of(letters: [Letter]) -> Text {
+  var text = ""
+  for index, letter in letters {
+    text.add("From - {zone.format("%a %b %e %H:%M:%S %Y", midnight(letter.day))}\n")
+    text.add("From: {letter.author.field}\n{letter.label.field}\nMessage-ID: <{index}@x.org>\n\n")
+  }
+
+  text
+}
+
+// Returns the indexes of the letters that are answered and of the others, for January 2 to 8.
+fn model(letters: [Letter], interval: Days) -> (List<Int>, List<Int>) {
+  var answered = List<Int>(), skipped = List<Int>()
+  for day in 1..=9 {
+    for index, letter in letters {
+      if letter.day != day { continue }
+      is_repeat = answered.any(earlier => {
+        letters[earlier].author.address == letter.author.address
+          and day - letters[earlier].day < interval
+      })
+
+      is_wanted = 2 <= day <= 8 and letter.label.may_be_answered and letter.author != :me
+      if is_wanted and not is_repeat { answered.push(index) } else { skipped.push(index) }
+    }
+  }
+
+  (answered, skipped)
+}
+
+test "the replies and the log match the model" (letters: List<Letter>, interval: Days)
+    with scenarios {
+  (answered, skipped) = model(letters, interval)
+  with_tool(() => {
+    write_file("in", mbox_of(letters))
+    options = "--from 2027-01-02 --until 2027-01-08 --interval {interval}d"
+    expect run_command("in {away} {options} {outputs}").exit_code == 0
+
+    saved = saved_replies()
+    expect saved.size == answered.size
+    for position, reply in saved {
+      index = answered[position]
+      letter = letters[index]
+      header = mime.Headers.parse(reply.bytes)
+      expect header.get_text("to")?.lower_ascii() == letter.author.field.lower_ascii()
+      expect header.get_text("auto-submitted") == "auto-replied"
+      expect header.get_text("in-reply-to") == "<{index}@x.org>"
+      expect zone.parse_email_date(header.get_text("date") else "")?.moment()
+        == midnight(letter.day)
+      expect reply.received_at == midnight(letter.day)
+    }
+
+    log = read_file("log") else panic("no log was saved")
+    expect log.lines()[1..].map(row => row.cut('\t').0.to_int())
+      == skipped.map(index => some(index + 1))
+  })
+}
+
+// Changes some bytes of the example, and runs all that the command does between reading and saving.
+test "a damaged mbox is refused or replayed, and never causes a panic" (changes: List<(u16, u8)>) {
+  var input = copy inbox
+  for (position, byte) in changes { input[Int(position) % inbox.size] = byte }
+  stored = mbox.parse(input) catch _ { return }
+  var mailbox = List<Message>()
+  for index, message in stored { mailbox.push(messages.read(index + 1, message)) }
+
+  settings = replay.Settings { own_keys: [], first: midnight(1), last: midnight(9), interval: 1s }
+  outcomes = replay.run(settings, mailbox)
+  from = addresses.parse("me@example.org") else panic("it's an address")
+  reply_count = mbox.parse(replies.to_mbox(replies.Notice { from, text: "Away." }, outcomes)).size
+  logged_count = report.skip_log(outcomes).lines().size - 1
+  expect reply_count + logged_count == stored.size
 }

@@ -26,7 +26,7 @@ pub fn summary(outcomes: [Outcome]) -> Text {
 
   skipped_count = outcomes.size - answered.size
   total = outcomes.size.with_noun("message", "messages")
-  text + "{total}: {answered.size} answered, {skipped_count} skipped\n"
+  text + "{total}: {answered.size.with_commas()} answered, {skipped_count.with_commas()} skipped\n"
 }
 
 // Returns the message's number, receipt time and sender.

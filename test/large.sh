@@ -1,0 +1,26 @@
+#!/bin/sh
+# Replays 200,000 messages, newest first, from 50,000 senders, and one message with a 300 MB body.
+set -e
+
+simulate() {
+  "$PROGRAM" /dev/stdin --address me@example.org --text Away. --from 2027-01-01 --until 2027-01-31 \
+    --out "$1.mbox" --log "$1.tsv" | tail -n 1
+}
+
+# Each sender writes on January 13, 9, 5 and 1, and so is answered on January 1 and 9.
+totals=$(awk 'BEGIN {
+  split("Wed Sat Tue Fri", weekdays)
+  for (round = 1; round <= 4; round++) for (sender = 0; sender < 50000; sender++) {
+    printf "From - %s Jan %2d 10:00:00 2027\n", weekdays[round], 17 - 4 * round
+    printf "From: user%d@example.com\nMessage-ID: <%d.%d@example.com>\n\nHello.\n\n", sender, round, sender
+  }
+}' | simulate many)
+test "$totals" = '200,000 messages: 100,000 answered, 100,000 skipped'
+test "$(grep -c '^Date: Sat, 09 Jan 2027' many.mbox)" = 50000
+test "$(grep -c 'already answered' many.tsv)" = 100000
+
+totals=$({
+  printf 'From - Mon Jan  4 10:00:00 2027\nFrom: ann@example.com\n\n'
+  yes 'A line of a very large attachment.' | head -c 300000000
+} | simulate big)
+test "$totals" = '1 message: 1 answered, 0 skipped'
