@@ -26,9 +26,47 @@ pub data Outcome { message: Message, verdict: Verdict }
 type History = Map<addresses.Key, Moment>
 
 pub fn run(settings: Settings, take mailbox: List<Message>) -> List<Outcome> {
+  // Every message has one outcome, and they're in order of receipt.
+  claim is_permutation(result.map(outcome => outcome.message), old mailbox)
+  claim every later in 0..result.size {
+    every earlier in 0..later {
+      if result[later].message.received_at is some(second) {
+        result[earlier].message.received_at is some(first) and first <= second
+      }
+    }
+  }
+
+  // Only mail that may be answered is, and any other is skipped for a true reason.
+  claim every index, outcome in result { is_justified(settings, result[..index], outcome) }
+
+  // Nobody gets two replies within the interval.
+  claim is_spaced(result, settings.interval)
+
   mailbox.sort_by(message => replay_position(message))
+  decide_each(settings, mailbox)
+}
+
+fn decide_each(settings: Settings, take mailbox: List<Message>) -> List<Outcome> {
+  claim result.map(outcome => outcome.message) == old mailbox
+  claim every index, outcome in result { is_justified(settings, result[..index], outcome) }
+  claim is_spaced(result, settings.interval)
+
   var outcomes = List<Outcome>(), history = History()
-  for message in take mailbox {
+  for done, message in take mailbox {
+    invariant outcomes.map(outcome => outcome.message) == (old mailbox)[..done]
+    invariant every index, outcome in outcomes {
+      is_justified(settings, outcomes[..index], outcome)
+    }
+
+    invariant is_spaced(outcomes, settings.interval)
+    invariant every outcome in outcomes {
+      if outcome.verdict is :answer(answer) {
+        history.get(answer.to.key) is some(latest) and answer.at <= latest
+      }
+    }
+
+    invariant every key, latest in history { was_answered(outcomes, key, latest) }
+
     verdict = decide(settings, history, message)
     if verdict is :answer(answer) { history[answer.to.key] = answer.at }
     outcomes.push(Outcome { message, verdict })
@@ -54,4 +92,47 @@ fn decide(settings: Settings, history: History, message: Message) -> Verdict {
   }
 
   :answer(Answer { to: sender, at: now })
+}
+
+// ## The terms that the claims use
+spec fn is_justified(settings: Settings, earlier: [Outcome], outcome: Outcome) -> Bool {
+  message = outcome.message
+  match outcome.verdict {
+    :answer(answer) => message.received_at == answer.at
+      and message.sender == answer.to
+      and settings.first <= answer.at <= settings.last
+      and message.flag is none
+      and not is_own(settings, message)
+    :skip(:no_receipt_time) => message.received_at is none
+    :skip(:before_range) => message.received_at is some(moment) and moment < settings.first
+    :skip(:after_range) => message.received_at is some(moment) and moment > settings.last
+    :skip(:own_address) => is_own(settings, message)
+    :skip(:flagged(flag)) => message.flag == flag
+    :skip(:no_sender) => message.sender is none
+    :skip(:already_answered(previous)) => message.sender is some(sender)
+      and message.received_at is some(moment)
+      and moment - previous < settings.interval
+      and was_answered(earlier, sender.key, previous)
+  }
+}
+
+spec fn is_own(settings: Settings, message: Message) -> Bool {
+  any origin in message.origins { settings.own_keys.has(origin) }
+}
+
+spec fn was_answered(outcomes: [Outcome], key: addresses.Key, moment: Moment) -> Bool {
+  any outcome in outcomes {
+    outcome.verdict is :answer(answer) and answer.to.key == key and answer.at == moment
+  }
+}
+
+spec fn is_spaced(outcomes: [Outcome], interval: Duration) -> Bool {
+  every later in 0..outcomes.size {
+    every earlier in 0..later {
+      if outcomes[earlier].verdict is :answer(first)
+          and outcomes[later].verdict is :answer(second) {
+        first.to.key != second.to.key or second.at - first.at >= interval
+      }
+    }
+  }
 }
