@@ -9,6 +9,10 @@ import ./replay
 import ./replies
 import ./report
 
+// No file that was already there is changed: a run only makes new ones, and removes only its own.
+claim never uses files except [files.read, io.save_new, io.remove]
+claim before io.remove(removed, _) { io.save_new(path: removed) returned _ }
+
 // The ways that a run can fail. Each one holds the message for the user.
 type Failure = bad_input(Text) | write_failed(Text)
 

@@ -35,6 +35,13 @@ fn append(notice: Notice, cause: Message, answer: Answer, edit file: List<u8>) {
 }
 
 fn compose(notice: Notice, cause: Message, answer: Answer) -> smtp.Mail {
+  // It's marked as automatic, refers to its cause, and goes to that sender alone.
+  claim has_field(result, "Auto-Submitted", "auto-replied")
+  claim has_field(result, "X-Original-Message-Number", "{cause.number}")
+  claim if cause.id is some(id) { has_field(result, "In-Reply-To", "<{id}>") }
+  claim result.to is [recipient] and recipient.address.as_str() == answer.to.address.as_str()
+  claim result.cc.is_empty() and result.bcc.is_empty()
+
   var headers: List<smtp.Header> = [
     smtp.Header { name: "Auto-Submitted", value: "auto-replied" },
     smtp.Header { name: "X-Original-Message-Number", value: "{cause.number}" },
@@ -52,6 +59,10 @@ fn compose(notice: Notice, cause: Message, answer: Answer) -> smtp.Mail {
     text: notice.text,
     headers,
   }
+}
+
+spec fn has_field(mail: smtp.Mail, name: Str, value: Str) -> Bool {
+  any header in mail.headers { header.name == name and header.value == value }
 }
 
 // It's a hash so that the same run always writes the same file.
