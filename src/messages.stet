@@ -70,7 +70,7 @@ fn origins(stored: mbox.Message, headers: mime.Headers) -> List<Text> {
   var found: List<Text> = [stored.sender.trim_prefix("<").trim_suffix(">")]
   for name in ["from", "sender", "return-path"] {
     for value in headers.get_all(name) {
-      for mailbox in mime.parse_mailboxes_lossy(value) { found.push_unique(mailbox.address) }
+      for mailbox in mime.parse_mailboxes_lossy(value) { found.push(mailbox.address) }
     }
   }
 

@@ -1,5 +1,5 @@
 #!/bin/sh
-# Replays 200,000 messages, newest first, from 50,000 senders, and one message with a 300 MB body.
+# Replays 200,000 messages, newest first, and then messages with a huge body and a huge header.
 set -e
 
 simulate() {
@@ -24,3 +24,11 @@ totals=$({
   yes 'A line of a very large attachment.' | head -c 300000000
 } | simulate big)
 test "$totals" = '1 message: 1 answered, 0 skipped'
+
+# This takes minutes if each address is compared with those before it.
+totals=$(awk 'BEGIN {
+  printf "From - Mon Jan  4 10:00:00 2027\nFrom: ann@example.com"
+  for (author = 0; author < 500000; author++) printf ",\n user%d@example.com", author
+  printf ", me@example.org\n\n"
+}' | simulate wide)
+test "$totals" = '1 message: 0 answered, 1 skipped'
