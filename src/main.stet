@@ -26,9 +26,12 @@ fn read_mailbox(path: Path) -> List<Message> {
   mailbox
 }
 
+const byte_order_mark = "\u{feff}"
+
 fn read_notice(options: Options) -> replies.Notice {
   text = if options.text_file is some(file) {
-    io.read_text(file.path()) catch e { fail Failure.bad_input("{e}") }
+    contents = io.read_text(file.path()) catch e { fail Failure.bad_input("{e}") }
+    Text(contents.trim_prefix(byte_order_mark))
   } else {
     options.text else panic("the options have either a text or a file")
   }

@@ -67,7 +67,7 @@ test "the options choose who is answered" with scenarios {
 
 test "the away message can come from a file" with scenarios {
   with_tool(() => {
-    write_file("text", "Away.\r\nBack soon.\r\n")
+    write_file("text", "{each("", "\u{feff}")}Away.\r\nBack soon.\r\n")
     command = "in --address me@example.org --text-file text {january} {outputs}"
     expect run_command(command).exit_code == 0
     expect saved_replies()[0].bytes.ends_with("\n\nAway.\nBack soon.\n")
