@@ -20,3 +20,29 @@
 5. Every message is either answered or in the log with a true reason, in order of receipt.
 6. Every reply is marked as automatic, refers to its message, and is dated when that was received.
 7. My mailbox, and every other file that I already have, is left as it was.
+
+## Other rules
+- List mail has a `List-…`, Mailing-List, X-Mailing-List or X-BeenThere field or `Precedence: list`,
+  or is sent by `owner-…`, `…-owner`, `…-request` or `…-bounces`.
+- Bulk mail has a Precedence or X-Precedence of `bulk` or `junk`.
+- Automatic mail has an Auto-Submitted other than `no`, X-Autoreply, X-Autorespond,
+  `Precedence: auto_reply`, an X-Auto-Response-Suppress of `All`, `OOF` or `AutoReply`, the type
+  multipart/report or the envelope sender `<>`, or is sent by mailer-daemon, noreply, no-reply,
+  donotreply or do-not-reply.
+- Those senders are looked for in From, Sender and Return-Path. MAILER-DAEMON on a `From ` line
+  doesn't count, since some programs write it for every message.
+- Mail is my own if one of my addresses is in From, Sender, Return-Path or the `From ` line.
+- Addresses are compared without regard to case or quoting, and an international domain equals its
+  ASCII form. `ann+news@` and `ann@` are different addresses.
+- A message is skipped if its header breaks off early, since the rest could mark it as list mail.
+  So is one with no receipt time from 1900 to 9999, or with no address in From that's safe to write.
+- The log gives the first reason that applies: no receipt time, the date range, own address, list,
+  bulk, automatic, damaged header, no address, already answered.
+- Messages received in the same second keep the mbox's order. Those with no receipt time go last.
+- A message that comes exactly one interval after the previous reply is answered. The interval has
+  to be longer than zero, and a day is 24 hours.
+- A reply's subject is `Auto: ` and the message's subject. Its Date is written in UTC, and its
+  X-Original-Message-Number is the message's position in the mbox, counting from 1.
+- The same input always gives the same output, including the replies' Message-IDs.
+- The log is saved first, and removed again if the mbox can't be saved. A run that's killed between
+  the two leaves just the log.
