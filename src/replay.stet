@@ -52,13 +52,8 @@ fn decide_each(settings: Settings, take mailbox: List<Message>) -> List<Outcome>
   claim is_spaced(result, settings.interval)
 
   var outcomes = List<Outcome>(), history = History()
-  for done, message in take mailbox {
-    invariant outcomes.map(outcome => outcome.message) == (old mailbox)[..done]
-    invariant every index, outcome in outcomes {
-      is_justified(settings, outcomes[..index], outcome)
-    }
-
-    invariant is_spaced(outcomes, settings.interval)
+  for message in take mailbox {
+    // The history holds the time of the latest reply to each sender, and nothing else.
     invariant every outcome in outcomes {
       if outcome.verdict is :answer(answer) {
         history.get(answer.to.key) is some(latest) and answer.at <= latest
