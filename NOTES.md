@@ -1,6 +1,10 @@
 # Notes
 
 ## Open questions
+- **Should a Content-Length field ever say where a message ends?** It doesn't, since a sender can
+  write one that hides the messages after theirs. But Mutt and Dovecot rely on it, and leave a body's
+  `From ` lines unquoted. In their files, a body line that looks like a separator, as in a pasted
+  patch, starts an extra message, which is logged or answered by its own header like any other.
 - **Who is a message's sender?** The first address in From is, and the reply goes there. RFC 3834
   prefers Return-Path, but forwarders change that for each message, so one person could be answered
   many times. Reply-To is ignored.
@@ -22,6 +26,8 @@
 7. My mailbox, and every other file that I already have, is left as it was.
 
 ## Other rules
+- A message starts at a line that begins with `From `, if the rest has a time and a year, is just an
+  address, is empty or starts with a dash. Any other, such as `From root`, is part of a body.
 - List mail has a `List-…`, Mailing-List, X-Mailing-List or X-BeenThere field or `Precedence: list`,
   or is sent by `owner-…`, `…-owner`, `…-request` or `…-bounces`.
 - Bulk mail has a Precedence or X-Precedence of `bulk` or `junk`.

@@ -19,6 +19,9 @@ type Failure = bad_input(Text) | write_failed(Text)
 fn read_mailbox(path: Path) -> List<Message> {
   var file = io.reader(path), reader = mbox.Reader.new(), mailbox = List<Message>()
   reader.max_message_bytes = system.no_limit
+
+  // A sender can write Content-Length, and could make the messages that follow part of their own.
+  reader.trusts_content_length = false
   while reader.next(() => file.next()) is some(stored) {
     mailbox.push(messages.read(mailbox.size + 1, stored))
   }

@@ -82,6 +82,36 @@ test "an empty mailbox gets an empty mbox" with scenarios {
   })
 }
 
+const separator = "From - Mon Jan  4 10:00:00 2027\n"
+
+// The first message's Content-Length reaches exactly to the end of the second, or of the file.
+test "a sender's Content-Length can't hide the messages that follow" with scenarios {
+  second = "{separator}From: bob@x.org\n\nHello.\n"
+  third = "{separator}From: cho@x.org\nPrecedence: bulk\n\nBuy.\n"
+  length = each("Hi.\n\n{second}".size, "Hi.\n\n{second}\n{third}".size)
+  first = "{separator}From: ann@x.org\nContent-Length: {length}\n\nHi.\n"
+  with_tool(() => {
+    write_file("in", "{first}\n{second}\n{third}")
+    expect run_command(usual).stdout.ends_with("3 messages: 2 answered, 1 skipped\n")
+    expect saved_replies().map(reply => mime.Headers.parse(reply.bytes).get_text("to") else "")
+      == ["ann@x.org", "bob@x.org"]
+    expect read_file("log") is some(log) and log.lines()[1].starts_with("3\t")
+  })
+}
+
+// This is the price of ignoring Content-Length, which NOTES.md asks the owner about.
+test "only an unquoted line that looks like a separator splits a body" with scenarios {
+  (body, totals) = each(
+    ("From Monday on, I'm free.\n", "1 message: 1 answered, 0 skipped\n"),
+    (">{separator}", "1 message: 1 answered, 0 skipped\n"),
+    (separator, "2 messages: 1 answered, 1 skipped\n"),
+  )
+  with_tool(() => {
+    write_file("in", "{separator}From: ann@x.org\nContent-Length: {body.size}\n\n{body}")
+    expect run_command(usual).stdout.ends_with(totals)
+  })
+}
+
 test "wrong input is refused, and nothing is written" with scenarios {
   (arguments, message) = each(
     ("missing {away} {january}", `"missing": no such file or folder`),
