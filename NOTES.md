@@ -39,7 +39,8 @@
   doesn't count, since some programs write it for every message.
 - Mail is my own if one of my addresses is in From, Sender, Return-Path or the `From ` line.
 - Addresses are compared without regard to case or quoting, and an international domain equals its
-  ASCII form. `ann+news@` and `ann@` are different addresses.
+  ASCII form, unless it has a symbol such as ☃. A domain's full-width letters count as plain ones,
+  and its invisible characters are ignored. `ann+news@` and `ann@` are different addresses.
 - A message is skipped if its header breaks off early, since the rest could mark it as list mail.
   So is one with no receipt time from 1900 to 9999, or with no address in From that's safe to write.
 - The log gives the first reason that applies: no receipt time, the date range, own address, list,

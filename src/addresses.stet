@@ -9,15 +9,27 @@ pub type Key = distinct Text
 pub fn key(address: Str) -> Key {
   (local_part, some(domain)) = address.cut_last('@') else return Key(unicode.name_key(address))
   unquoted = local_part.replace("\"", "").replace("\\", "")
-  Key(unicode.name_key("{unquoted}@{ascii_domain(domain.trim_suffix("."))}"))
+  Key(unicode.name_key("{unquoted}@{ascii_domain(domain).trim_suffix(".")}"))
 }
 
 // Returns xn--mller-kva.de for müller.de. The placeholder x is there because smtp only converts the
 // domain of an address whose local part is ASCII.
 fn ascii_domain(domain: Str) -> Text {
   if domain.is_ascii() { return domain }
-  address = smtp.Address.parse_international("x@{domain}") else return domain
+  plain = plain_letters(domain)
+  address = smtp.Address.parse_international("x@{plain.trim_suffix(".")}") else return plain
   address.with_ascii_domain().as_str().trim_prefix("x@")
+}
+
+// Mail for ｅxample.org, with a full-width e or an invisible hyphen, goes to example.org (UTS 46).
+// smtp leaves such a domain as it is.
+fn plain_letters(domain: Str) -> Text {
+  var visible = ""
+  for char in domain.chars {
+    if not unicode.is_default_ignorable(char) { visible.push_char(char) }
+  }
+
+  unicode.nfkc(visible)
 }
 
 // Returns none unless the text is an address, with a domain, that's safe to write in a header.

@@ -8,9 +8,59 @@ test "an international domain has the same key as its ASCII form" {
   expect key("ZOË@müller.de") == key("zoë@xn--mller-kva.de")
 }
 
+test "a domain's full-width and invisible characters don't make another address" {
+  (domain, plain) = each(
+    ("ｅxample.org", "example.org"),
+    ("exam\u{ad}ple.org", "example.org"),
+    ("example\u{2024}org", "example.org"),
+    ("example.org.\u{200b}", "example.org"),
+    ("ｍü\u{ad}ller.de", "xn--mller-kva.de"),
+  )
+  expect key("me@{domain}") == key("me@{plain}")
+}
+
 test "different addresses have different keys" {
   other = each("anne@example.org", "ann@example.com", "ann+news@example.org", "a.nn@example.org")
   expect key(other) != key("ann@example.org")
+}
+
+table Local | text: Str {
+  ann       | "ann"
+  anne      | "anne"
+  dotted    | "a.nn"
+  tagged    | "ann+news"
+  accented  | "ánn"
+}
+
+table Domain | text: Str    | ascii: Str {
+  org        | "x.org"      | "x.org"
+  below      | "mail.x.org" | "mail.x.org"
+  plain      | "muller.de"  | "muller.de"
+  accented   | "müller.de"  | "xn--mller-kva.de"
+  sharp      | "faß.de"     | "xn--fa-hia.de"
+  doubled    | "fass.de"    | "fass.de"
+}
+
+fn spellings(local: Local, domain: Domain) -> List<Text> {
+  [
+    "{local.text}@{domain.text}",
+    "{unicode.upper(local.text)}@{domain.text.upper_ascii()}",
+    "\"{local.text}\"@{domain.ascii}",
+    unicode.nfd("{local.text}@{domain.text}."),
+  ]
+}
+
+test "two spellings have one key exactly if they're of one address" {
+  addresses = Local.all.flat_map(local => Domain.all.map(domain => spellings(local, domain)))
+  for index, own in addresses {
+    for other_index, others in addresses {
+      for spelling in own {
+        for other in others {
+          expect (key(spelling) == key(other)) == (index == other_index)
+        }
+      }
+    }
+  }
 }
 
 test "unusual addresses can be written to" {
