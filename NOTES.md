@@ -35,14 +35,16 @@
   `Precedence: auto_reply`, an X-Auto-Response-Suppress of `All`, `OOF` or `AutoReply`, the type
   multipart/report or the envelope sender `<>`, or is sent by mailer-daemon, noreply, no-reply,
   donotreply or do-not-reply.
-- Those senders are looked for in From, Sender and Return-Path. MAILER-DAEMON on a `From ` line
-  doesn't count, since some programs write it for every message.
+- Those senders are looked for in From, Sender and Return-Path, without any `+tag`. MAILER-DAEMON on
+  a `From ` line doesn't count, since some programs write it for every message.
 - Mail is my own if one of my addresses is in From, Sender, Return-Path or the `From ` line.
 - Addresses are compared without regard to case or quoting, and an international domain equals its
   ASCII form, unless it has a symbol such as ☃. A domain's full-width letters count as plain ones,
   and its invisible characters are ignored. `ann+news@` and `ann@` are different addresses.
-- A message is skipped if its header breaks off early, since the rest could mark it as list mail.
-  So is one with no receipt time from 1900 to 9999, or with no address in From that's safe to write.
+- A message is skipped as damaged if its header breaks off early, or if an address in From, Sender
+  or Return-Path lacks its `>` or has words after its domain. What's unread could forbid a reply.
+- A message is skipped if it has no receipt time from 1900 to 9999, or no address in From that's
+  safe to write.
 - The log gives the first reason that applies: no receipt time, the date range, own address, list,
   bulk, automatic, damaged header, no address, already answered.
 - Messages received in the same second keep the mbox's order. Those with no receipt time go last.

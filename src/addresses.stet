@@ -8,9 +8,10 @@ pub type Key = distinct Text
 // Accepts any text, since even an address that can't be written to may be the person's own.
 pub fn key(address: Str) -> Key {
   (local_part, some(domain)) = address.cut_last('@') else return Key(unicode.name_key(address))
-  unquoted = local_part.replace("\"", "").replace("\\", "")
-  Key(unicode.name_key("{unquoted}@{ascii_domain(domain).trim_suffix(".")}"))
+  Key(unicode.name_key("{unquoted(local_part)}@{ascii_domain(domain).trim_suffix(".")}"))
 }
+
+pub fn unquoted(local_part: Str) -> Text { local_part.replace("\"", "").replace("\\", "") }
 
 // Returns xn--mller-kva.de for müller.de. The placeholder x is there because smtp only converts the
 // domain of an address whose local part is ASCII.

@@ -1,6 +1,7 @@
 // Recognizes the mail that no away message may answer, whoever it's from and whenever it came.
 import extra/mbox
 import extra/mime
+import ./addresses
 
 pub table Kind | description: Str {
   list         | "mailing list"
@@ -46,17 +47,19 @@ fn field_kind(name: Str, value: [u8]) -> Kind? {
   match name {
     "mailing-list" | "x-mailing-list" | "x-beenthere" => :list
     "precedence" | "x-precedence" =>
-      keywords(value).filter_map(word => precedence_kind(word)).first()
+      first_kind(keywords(value).filter_map(word => precedence_kind(word)))
     "auto-submitted" => automatic_if(keywords(value) != ["no"])
     "x-autoreply" | "x-autorespond" => :automatic
     "x-auto-response-suppress" =>
       automatic_if(keywords(value).any(word => word is "all" | "oof" | "autoreply"))
-    "content-type" => automatic_if(keywords(value) == ["multipart/report"])
-    "return-path" => if keywords(value) == ["<>"] { :automatic } else { senders_kind(value) }
+    "content-type" => automatic_if(keywords(value).join("") == "multipart/report")
+    "return-path" => if is_empty_path(value) { :automatic } else { senders_kind(value) }
     "from" | "sender" => senders_kind(value)
     else => none
   }
 }
+
+fn first_kind(kinds: [Kind]) -> Kind? { kinds.min_by(kind => Int(kind)) }
 
 fn automatic_if(condition: Bool) -> Kind? {
   if condition { :automatic } else { none }
@@ -69,8 +72,19 @@ table precedence_kind(keyword: Str) -> Kind? {
   else             => none
 }
 
+fn is_empty_path(value: [u8]) -> Bool { keywords(value).join("").starts_with("<>") }
+
+// An address that can't be read counts as damage, since it may be a list's or the person's own.
 fn senders_kind(value: [u8]) -> Kind? {
-  mime.parse_mailboxes_lossy(value).filter_map(mailbox => address_kind(mailbox.address)).first()
+  mailboxes = mime.parse_mailboxes_strict(value) catch _ {
+    return mailboxes_kind(mime.parse_mailboxes_lossy(value)) else :damaged
+  }
+
+  mailboxes_kind(mailboxes)
+}
+
+fn mailboxes_kind(mailboxes: [mime.Mailbox]) -> Kind? {
+  first_kind(mailboxes.filter_map(mailbox => address_kind(mailbox.address)))
 }
 
 const list_suffixes: List<Text> = ["-request", "-owner", "-bounces"]
@@ -81,13 +95,16 @@ const robot_names: List<Text> = [
 
 // Lists and robots that set no field can still be known by their names (RFC 3834, section 2).
 fn address_kind(address: Str) -> Kind? {
-  (local_part, _) = address.cut_last('@')
-  name = local_part.cut('+').0.lower_ascii()
+  (local_part, domain) = address.cut_last('@')
+  name = addresses.unquoted(local_part.cut('+').0).lower_ascii()
   if name.starts_with("owner-") or list_suffixes.any(suffix => name.ends_with(suffix)) {
     return :list
   }
 
-  automatic_if(robot_names.has(name))
+  if robot_names.has(name) { return :automatic }
+
+  // A stray line that follows an address is read as more of its domain.
+  if domain is some(text) and text.has(' ') { :damaged } else { none }
 }
 
 const keyword_separators = ascii_set(" \t,\"")

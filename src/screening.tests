@@ -49,7 +49,11 @@ test "automatic mail" {
     "Precedence: auto_reply",
     "X-Auto-Response-Suppress: DR,OOF",
     "Content-Type: multipart/report; report-type=delivery-status",
+    "Content-Type: Multipart / Report",
     "Return-Path: <>",
+    "Return-Path: < (nobody) >",
+    "Return-Path: <>\nstray",
+    `Sender: "no\reply"@x.org`,
     "Sender: MAILER-DAEMON",
     "From: Shop <No-Reply+42@x.org>",
   )
@@ -65,6 +69,20 @@ test "a header that ends early may hide a list's fields" {
   expect kind_of("stray\nList-Id: <dev.x.org>\nstray\n") == :damaged
 }
 
+test "an address that can't be read may be a list's, or the person's own" {
+  value = each("<owner-dev@x.org", "bob@x.org, Me <me@x.org", "me@x.org\nstray")
+  expect kind_of("{each("From", "Sender", "Return-Path")}: {value}") == :damaged
+}
+
+test "a field that says two things is logged as the first kind" {
+  fields = each(
+    "Precedence: auto_reply, bulk, list",
+    "From: noreply@x.org, dev-request@x.org",
+    "From: dev-request@x.org, <bob@x.org",
+  )
+  expect kind_of(fields) == :list
+}
+
 test "mail from a person" {
   fields = each(
     "To: dev-request@x.org",
@@ -74,6 +92,9 @@ test "mail from a person" {
     "X-Auto-Response-Suppress: DR, RN",
     "Return-Path: <ann@x.org>",
     "Sender: landowner@x.org",
+    "Sender: Ann Lee",
+    `Sender: "ann lee"@x.org`,
+    "Content-Type: multipart/mixed; name=multipart/report",
     "X-Note: List-Id: <dev.x.org>",
     "\nList-Id: <in.the.body>",
   )
