@@ -21,6 +21,13 @@ pub data Message {
 pub data Sender { name: Text, address: smtp.Address, key: addresses.Key }
 
 pub fn read(number: Size, stored: mbox.Message) -> Message {
+  // List, bulk and auto-submitted mail gets a flag, wherever in its header the field is.
+  claim every field in mime.Headers.parse(stored.bytes).fields() {
+    if screening.forbids_reply(field.name, field.unfolded_value()) { result.flag is not none }
+  }
+
+  claim result.flag == screening.screen(stored, mime.Headers.parse(stored.bytes))
+
   headers = mime.Headers.parse(stored.bytes)
   Message {
     number,

@@ -16,6 +16,31 @@ pub data Flag { kind: Kind, evidence: Text }
 // Returns none for a message that a person seems to have written. Every field is looked at, since
 // one that appears twice may say two things.
 pub fn screen(stored: mbox.Message, headers: mime.Headers) -> Flag? {
+  // Each mark gets a flag of its own kind, or of a kind that the log gives first.
+  claim every field in headers.fields() {
+    every kind: Kind {
+      if is_mark(field.name.lower_ascii(), field.unfolded_value(), kind) {
+        result is some(flag) and Int(flag.kind) <= Int(kind)
+      }
+    }
+  }
+
+  claim if stored.sender == "<>" or is_cut_short(stored, headers) { result is not none }
+
+  // The marks that most such mail has, worded without any of this module's code.
+  claim every field in headers.fields() {
+    if forbids_reply(field.name, field.unfolded_value()) { result is not none }
+  }
+
+  // No message is flagged without a mark of that kind.
+  claim if result is some(flag) {
+    (flag.kind == :automatic and stored.sender == "<>")
+      or (flag.kind == :damaged and is_cut_short(stored, headers))
+      or any field in headers.fields() {
+        is_mark(field.name.lower_ascii(), field.unfolded_value(), flag.kind)
+      }
+  }
+
   var flags = headers.fields().filter_map(field => field_flag(field))
   if stored.sender == "<>" {
     flags.push(Flag { kind: :automatic, evidence: "envelope sender <>" })
@@ -43,6 +68,11 @@ fn field_flag(field: mime.Field) -> Flag? {
 }
 
 fn field_kind(name: Str, value: [u8]) -> Kind? {
+  claim if result is some(kind) { is_mark(name, value, kind) }
+  claim every kind: Kind {
+    if is_mark(name, value, kind) { result is some(found) and Int(found) <= Int(kind) }
+  }
+
   if name.starts_with("list-") { return :list }
   match name {
     "mailing-list" | "x-mailing-list" | "x-beenthere" => :list
@@ -111,8 +141,21 @@ const keyword_separators = ascii_set(" \t,\"")
 
 // Returns a value's words in lower case, without its comments or the parameters after a semicolon.
 fn keywords(value: [u8]) -> List<Text> {
+  claim if not leading_word(value).is_empty() {
+    result.size > 0 and result[0] == leading_word(value).lower_ascii().utf8_lossy()
+  }
+
+  claim if value.is_empty() { result.is_empty() }
+
   var kept = List<u8>(), comment_depth = 0, is_escaped = false
-  for byte in value {
+  spec word = leading_word(value).lower_ascii()
+  for at, byte in value {
+    invariant if at <= word.size {
+      kept == word[..at] and comment_depth == 0 and not is_escaped
+    } else {
+      kept.size > word.size and kept[..word.size] == word and kept[word.size].is_space()
+    }
+
     if is_escaped {
       is_escaped = false
     } else if byte == '(' {
@@ -128,5 +171,62 @@ fn keywords(value: [u8]) -> List<Text> {
     }
   }
 
+  proof first_word(kept, word)
   kept.words().map(word => word.utf8_lossy())
+}
+
+// ## The terms that the claims use
+// Whether the field is a List-Id, says that the mail is bulk, or is an Auto-Submitted that's empty
+// or begins with a word other than `no`.
+pub spec fn forbids_reply(name: Str, value: [u8]) -> Bool {
+  word = leading_word(value).lower_ascii()
+  match name.lower_ascii() {
+    "list-id" => true
+    "precedence" => word == "bulk" or word == "junk" or word == "list"
+    "auto-submitted" => value.is_empty() or (not word.is_empty() and word != "no")
+    else => false
+  }
+}
+
+// Whether NOTES.md counts this field, whose name is in lower case, as a mark of this kind of mail.
+spec fn is_mark(name: Str, value: [u8], kind: Kind) -> Bool {
+  words = keywords(value)
+  is_precedence = name is "precedence" | "x-precedence"
+  match kind {
+    :list => name.starts_with("list-")
+      or name is "mailing-list" | "x-mailing-list" | "x-beenthere"
+      or (is_precedence and any word in words { word == "list" })
+      or has_sender_mark(name, value, :list)
+    :bulk => is_precedence and any word in words { word == "bulk" or word == "junk" }
+    :automatic => (name == "auto-submitted" and not (words.size == 1 and words[0] == "no"))
+      or name is "x-autoreply" | "x-autorespond"
+      or (is_precedence and any word in words { word == "auto_reply" })
+      or (name == "x-auto-response-suppress"
+        and any word in words { word is "all" | "oof" | "autoreply" })
+      or (name == "content-type" and words.join("") == "multipart/report")
+      or has_sender_mark(name, value, :automatic)
+    :damaged => has_sender_mark(name, value, :damaged)
+  }
+}
+
+// What an address gives away is only tested.
+spec fn has_sender_mark(name: Str, value: [u8], kind: Kind) -> Bool {
+  if name == "return-path" and is_empty_path(value) { return kind == :automatic }
+  name is "from" | "sender" | "return-path" and senders_kind(value) == kind
+}
+
+spec fn is_word_end(byte: u8) -> Bool {
+  byte is ' ' | '\t' | '\n' | '\r' | 12 | ',' | '"' | '(' | ';'
+}
+
+// Returns what comes before the first space, comma, quote, comment or parameter.
+spec fn leading_word(value: [u8]) -> [u8] {
+  value[..value.find_where(byte => is_word_end(byte)) else value.size]
+}
+
+proof fn first_word(text: [u8], word: [u8]) {
+  require text.size >= word.size and text[..word.size] == word
+  require text.size == word.size or text[word.size].is_space()
+  require every byte in word { not byte.is_space() }
+  claim if word.size > 0 { text.word_list().size > 0 and text.word_list()[0] == word }
 }

@@ -60,6 +60,35 @@ test "automatic mail" {
   expect kind_of(fields) == :automatic
 }
 
+test "every robot's name is known in each field that names a sender" {
+  name = each("mailer-daemon", "noreply", "no-reply", "donotreply", "do-not-reply")
+  expect kind_of("{each("From", "Sender", "Return-Path")}: <{name}@x.org>") == :automatic
+}
+
+// What may stand on either side of a keyword without changing it.
+table Padding | text: Str {
+  space       | " "
+  fold        | "\n\t"
+  crlf_fold   | "\r\n "
+  comment     | "(no)"
+  nested      | "(a (bulk; b) c)"
+  escaped     | `(\) bulk \()`
+  backslash   | `(\\)`
+}
+
+test "comments and folding neither hide a keyword nor make one" (
+  before: List<Padding>,
+  after: List<Padding>,
+) {
+  left = before.map(padding => padding.text).join("")
+  right = after.map(padding => padding.text).join("")
+  expect kind_of("Precedence:{left}Bulk{right}") == :bulk
+  expect kind_of("Precedence:{left}first-class{right}") is none
+  expect kind_of("Auto-Submitted:{left}auto-notified{right}") == :automatic
+  expect kind_of("Auto-Submitted:{left}{right}") == :automatic
+  expect kind_of("Auto-Submitted:{left}No{right}") is none
+}
+
 test "an empty envelope sender marks a bounce" {
   bounce = mbox.Message { ..stored("From: ann@x.org"), sender: "<>" }
   expect messages.read(1, bounce).flag?.kind == :automatic
