@@ -7,18 +7,26 @@ import extra/mime
 import ./addresses
 import ./screening
 
-pub data Message {
-  number: Size,  // its position in the mbox, counting from 1
-  received_at: Moment?,
-  sender: Sender?,               // none if it names nobody who can be written to
-  origins: List<addresses.Key>,  // every address that it says it was sent from
-  flag: screening.Flag?,
-  subject: Text,
-  id: Text?,                // without its angle brackets
-  earlier_ids: List<Text>,  // of the messages before it in its thread
+pub type Message {
+  pub readonly number: Size,  // its position in the mbox, counting from 1
+  pub readonly received_at: Moment?,
+  pub readonly sender: Sender?,               // none if it names nobody who can be written to
+  pub readonly origins: List<addresses.Key>,  // every address that it says it was sent from
+  pub readonly flag: screening.Flag?,
+  pub readonly subject: Text,
+  pub readonly id: Text?,                // without its angle brackets
+  pub readonly earlier_ids: List<Text>,  // of the messages before it in its thread
 }
+  // A reply can't go to an address that the test for the person's own mail didn't see.
+  claim if @sender is some(author) { @origins.has(author.key) }
 
-pub data Sender { name: Text, address: smtp.Address, key: addresses.Key }
+pub type Sender {
+  pub readonly name: Text,
+  pub readonly address: smtp.Address,
+  pub readonly key: addresses.Key,
+}
+  // The rules go by the key, and the reply goes to the address.
+  claim @key == addresses.key(@address.as_str())
 
 pub fn read(number: Size, stored: mbox.Message) -> Message {
   // List, bulk and auto-submitted mail gets a flag, wherever in its header the field is.
@@ -29,11 +37,16 @@ pub fn read(number: Size, stored: mbox.Message) -> Message {
   claim result.flag == screening.screen(stored, mime.Headers.parse(stored.bytes))
 
   headers = mime.Headers.parse(stored.bytes)
+  author = sender(headers)
+  var origin_keys = origins(stored, headers).map(address => addresses.key(address))
+
+  // From is read twice, by a strict parser and a lenient one, and nothing shows that they agree.
+  if author is some(found) { origin_keys.push_unique(found.key) }
   Message {
     number,
     received_at: receipt_time(stored, headers),
-    sender: sender(headers),
-    origins: origins(stored, headers).map(address => addresses.key(address)),
+    sender: author,
+    origins: origin_keys,
     flag: screening.screen(stored, headers),
     subject: one_line(headers.get_text("subject") else ""),
     id: message_id(headers),

@@ -42,6 +42,19 @@ pub fn run(settings: Settings, take mailbox: List<Message>) -> List<Outcome> {
   // Nobody gets two replies within the interval.
   claim is_spaced(result, settings.interval)
 
+  // The address that a reply goes to is never the person's own, and never gets another too soon.
+  claim every later, outcome in result {
+    if outcome.verdict is :answer(answer) {
+      recipient = addresses.key(answer.to.address.as_str())
+      not settings.own_keys.has(recipient) and every earlier in result[..later] {
+        if earlier.verdict is :answer(previous)
+            and addresses.key(previous.to.address.as_str()) == recipient {
+          answer.at - previous.at >= settings.interval
+        }
+      }
+    }
+  }
+
   mailbox.sort_by(message => replay_position(message))
   decide_each(settings, mailbox)
 }
