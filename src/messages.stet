@@ -36,9 +36,26 @@ pub fn read(number: Size, stored: mbox.Message) -> Message {
 
   claim result.flag == screening.screen(stored, mime.Headers.parse(stored.bytes))
 
+  // Every address in From, Sender and Return-Path is an origin.
+  claim every name in ["from", "sender", "return-path"] {
+    every value in mime.Headers.parse(stored.bytes).get_all(name) {
+      every mailbox in mime.parse_mailboxes_lossy(value) {
+        result.origins.has(addresses.key(mailbox.address))
+      }
+    }
+  }
+
+  // The receipt time is one that a reply's Date can hold exactly, and the separator's comes first.
+  claim if result.received_at is some(moment) { is_mail_time(moment) }
+  claim if stored.received_at is some(moment) and is_mail_time(moment) {
+    result.received_at == moment
+  }
+
+  claim result.number == number
+
   headers = mime.Headers.parse(stored.bytes)
   author = sender(headers)
-  var origin_keys = origins(stored, headers).map(address => addresses.key(address))
+  var origin_keys = origins(stored, headers)
 
   // From is read twice, by a strict parser and a lenient one, and nothing shows that they agree.
   if author is some(found) { origin_keys.push_unique(found.key) }
@@ -61,6 +78,12 @@ fn receipt_time(stored: mbox.Message, headers: mime.Headers) -> Moment? {
 // The topmost Received field was added by the server that delivered the message.
 fn delivery_time(headers: mime.Headers) -> Moment? {
   trace = try headers.get_text("received")
+
+  // The date may be followed by a comment, which may have a semicolon of its own.
+  final_date(trace) else final_date(trace.cut_last('(').0)
+}
+
+fn final_date(trace: Str) -> Moment? {
   (_, date) = trace.cut_last(';')
   parsed = try zone.parse_email_date((try date).trim())
   if parsed.offset is not none { return parsed.moment() }
@@ -71,6 +94,9 @@ fn delivery_time(headers: mime.Headers) -> Moment? {
 // A reply's Date field has whole seconds, and a year from 1900 to 9999 (RFC 5322). Returns none for
 // a time outside those years, since no reply could be dated at it.
 fn as_mail_time(recorded: Moment?) -> Moment? {
+  claim if result is some(moment) { is_mail_time(moment) }
+  claim if recorded is some(moment) and is_mail_time(moment) { result == moment }
+
   moment = try recorded
   if moment.ms() > time.max_millis or time.date(moment).year < 1900 { return none }
   moment.round_down(1s)
@@ -86,15 +112,26 @@ fn sender(headers: mime.Headers) -> Sender? {
   }
 }
 
-fn origins(stored: mbox.Message, headers: mime.Headers) -> List<Text> {
-  var found: List<Text> = [stored.sender.trim_prefix("<").trim_suffix(">")]
-  for name in ["from", "sender", "return-path"] {
-    for value in headers.get_all(name) {
-      for mailbox in mime.parse_mailboxes_lossy(value) { found.push(mailbox.address) }
+fn origins(stored: mbox.Message, headers: mime.Headers) -> List<addresses.Key> {
+  [addresses.key(stored.sender.trim_prefix("<").trim_suffix(">"))]
+    + keys_in(headers, "from")
+    + keys_in(headers, "sender")
+    + keys_in(headers, "return-path")
+}
+
+fn keys_in(headers: mime.Headers, field_name: Str) -> List<addresses.Key> {
+  claim every value in headers.get_all(field_name) {
+    every mailbox in mime.parse_mailboxes_lossy(value) {
+      result.has(addresses.key(mailbox.address))
     }
   }
 
-  found
+  var keys = List<addresses.Key>()
+  for value in headers.get_all(field_name) {
+    keys += mime.parse_mailboxes_lossy(value).map(mailbox => addresses.key(mailbox.address))
+  }
+
+  keys
 }
 
 fn message_id(headers: mime.Headers) -> Text? {
@@ -132,4 +169,11 @@ pub fn one_line(text: Str) -> Text {
   }
 
   line.trim()
+}
+
+// ## The terms that the claims use
+// Whether it's a whole second from 1900-01-01T00:00:00Z to 9999-12-31T23:59:59Z.
+spec fn is_mail_time(moment: Moment) -> Bool {
+  moment.micros() % 1_000_000 == 0
+    and -2_208_988_800 <= moment.micros() / 1_000_000 <= 253_402_300_799
 }

@@ -16,6 +16,11 @@ test "the receipt time is the separator's, or else the topmost Received field's"
     == at("2027-01-05T09:30:00Z")
 }
 
+test "a comment after a Received field's date may have a semicolon" {
+  fields = "Received: from a (b; c) by mx; 5 Jan 2027 09:30 +0100 (CET; queued)"
+  expect read(1, stored(fields, none)).received_at == at("2027-01-05T08:30:00Z")
+}
+
 test "a message may have no receipt time" {
   fields = each(
     "Date: Fri, 1 Jan 2027 00:00:00 +0000",

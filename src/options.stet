@@ -25,6 +25,28 @@ pub Options is cli.Cli {
 }
 
 pub fn Options.settings(self) -> replay.Settings {
+  // Every address counts as the person's own, and no other does.
+  claim every key: addresses.Key {
+    result.own_keys.has(key) == any own in @address { addresses.key(own.address.as_str()) == key }
+  }
+
+  // The range includes all of its first and last days, and nothing more.
+  claim every moment: Moment {
+    (result.first <= moment) == match @from {
+      :day(date) => day_number(moment) >= day_number(date.start_of_day())
+      :instant(first) => moment >= first
+    }
+  }
+
+  claim every moment: Moment {
+    (moment <= result.last) == match @until {
+      :day(date) => day_number(moment) <= day_number(date.start_of_day())
+      :instant(last) => moment <= last
+    }
+  }
+
+  claim result.interval == @interval
+
   replay.Settings {
     own_keys: @address.map(own => addresses.key(own.address.as_str())),
     first: @from.first(),
@@ -80,3 +102,5 @@ fn Bound.last(self) -> Moment {
     :instant(moment) => moment
   }
 }
+
+spec fn day_number(moment: Moment) -> Int { moment.micros().floor_div(86_400_000_000) }
