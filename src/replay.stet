@@ -36,6 +36,15 @@ pub fn run(settings: Settings, take mailbox: List<Message>) -> List<Outcome> {
     }
   }
 
+  // Those that were received together keep the mbox's order.
+  claim every later in 0..result.size {
+    every earlier in 0..later {
+      if result[earlier].message.received_at == result[later].message.received_at {
+        result[earlier].message.number <= result[later].message.number
+      }
+    }
+  }
+
   // Only mail that may be answered is, and any other is skipped for a true reason.
   claim every index, outcome in result { is_justified(settings, result[..index], outcome) }
 

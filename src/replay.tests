@@ -73,4 +73,26 @@ test "mail with no sender is skipped" {
   expect outcomes_of([("Subject: Hi", hour(1))])[0].verdict is :skip(:no_sender)
 }
 
+test "of several reasons to skip a message, the first is given" {
+  own_bulk = "From: me@home.org\nPrecedence: bulk"
+  outcomes = outcomes_of([
+    (own_bulk, hour(-1)),
+    (ann, hour(0)),
+    (own_bulk, hour(1)),
+    ("Precedence: bulk", hour(2)),
+    ("{ann}\nPrecedence: bulk", hour(3)),
+    (own_bulk, hour(101)),
+    (own_bulk, none),
+  ])
+  expect outcomes.map(outcome => outcome.verdict) is [
+    :skip(:before_range),
+    :answer(_),
+    :skip(:own_address),
+    :skip(:flagged(_)),
+    :skip(:flagged(_)),
+    :skip(:after_range),
+    :skip(:no_receipt_time),
+  ]
+}
+
 test "an empty mailbox has no outcomes" { expect outcomes_of([]).is_empty() }
