@@ -11,15 +11,46 @@ pub data Notice { from: smtp.Address, text: Text }
 
 // Returns an mbox with a reply for each message that's answered.
 pub fn to_mbox(notice: Notice, outcomes: [Outcome]) -> List<u8> {
+  proved require every outcome in outcomes {
+    if outcome.verdict is :answer(answer) { is_answer_to(outcome.message, answer) }
+  }
+
+  // It's one entry for each answer, in order, and nothing else.
+  claim result == outcomes.flat_map(outcome => match outcome.verdict {
+    :answer(answer) => entry(render(notice, outcome.message, answer))
+    :skip(_) => List<u8>()
+  })
+
   var file = List<u8>()
   for outcome in outcomes {
-    if outcome.verdict is :answer(answer) { append(notice, outcome.message, answer, edit file) }
+    if outcome.verdict is :answer(answer) { file += entry(render(notice, outcome.message, answer)) }
   }
 
   file
 }
 
-fn append(notice: Notice, cause: Message, answer: Answer, edit file: List<u8>) {
+// Returns the message as an mbox holds it, after a separator line.
+fn entry(message: mbox.Message) -> List<u8> {
+  claim result.starts_with("From ") and result.ends_with("\n")
+  claim mbox.write.calls.size == 1
+  claim before mbox.write(written, _) { written == message }
+
+  var bytes = List<u8>()
+  mbox.write(message, edit bytes)
+  bytes
+}
+
+fn render(notice: Notice, cause: Message, answer: Answer) -> mbox.Message {
+  proved require is_answer_to(cause, answer)
+
+  // Both its Date field and its separator line are given the time when its cause was received.
+  claim result.received_at == cause.received_at
+  claim cause.received_at is some(received)
+    and result.bytes
+      == compose(notice, cause, answer)
+        .full_text(received, unique_id(notice, cause, answer))
+        .replace("\r\n", "\n")
+
   var text = ""
   compose(notice, cause, answer)
       .write(answer.at, unique_id(notice, cause, answer), edit text) catch e {
@@ -28,10 +59,7 @@ fn append(notice: Notice, cause: Message, answer: Answer, edit file: List<u8>) {
 
   // SMTP's lines end in CR LF, and an mbox's in LF.
   bytes = text.replace("\r\n", "\n").into_bytes()
-  mbox.write(
-    mbox.Message { bytes, sender: notice.from.as_str(), received_at: answer.at },
-    edit file,
-  )
+  mbox.Message { bytes, sender: notice.from.as_str(), received_at: answer.at }
 }
 
 fn compose(notice: Notice, cause: Message, answer: Answer) -> smtp.Mail {
@@ -41,6 +69,7 @@ fn compose(notice: Notice, cause: Message, answer: Answer) -> smtp.Mail {
   claim if cause.id is some(id) { has_field(result, "In-Reply-To", "<{id}>") }
   claim result.to is [recipient] and recipient.address.as_str() == answer.to.address.as_str()
   claim result.cc.is_empty() and result.bcc.is_empty()
+  claim result.sender.address.as_str() == notice.from.as_str() and result.text == notice.text
 
   var headers: List<smtp.Header> = [
     smtp.Header { name: "Auto-Submitted", value: "auto-replied" },
@@ -59,6 +88,10 @@ fn compose(notice: Notice, cause: Message, answer: Answer) -> smtp.Mail {
     text: notice.text,
     headers,
   }
+}
+
+spec fn is_answer_to(cause: Message, answer: Answer) -> Bool {
+  cause.received_at == answer.at and cause.sender == answer.to
 }
 
 spec fn has_field(mail: smtp.Mail, name: Str, value: Str) -> Bool {

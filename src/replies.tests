@@ -85,6 +85,41 @@ test "the longest names, subjects and IDs are written" {
   expect file.split('\n').all(line => line.size <= 998)
 }
 
+// Pieces of an away message that an mbox or a header could take for its own.
+table Piece | text: Str {
+  separator | "From - Mon Jan  4 10:00:00 2027"
+  quote     | ">"
+  field     | "Content-Length: 0"
+  line_end  | "\n"
+  crlf      | "\r\n"
+  dot       | "."
+  space     | " "
+  accent    | "é"
+}
+
+test "whatever the away message is, each answer is one reply that holds it" (pieces: List<Piece>) {
+  text = "{pieces.map(piece => piece.text).join("")}\n"
+  saved = mbox.parse(replies_to(["From: ann@x.org", "From: bob@x.org"], text: text))
+  expect saved.size == 2
+  for stored_reply in saved {
+    (part, problems) = mime.parse(stored_reply.bytes, mime.Limits {})
+    expect problems.is_empty()
+    expect part.text_strict().replace("\r\n", "\n") == text.replace("\r\n", "\n")
+  }
+}
+
+type Seconds = Int where -2_208_988_800 <= it <= 253_402_300_799  // the years 1900 to 9999
+
+test "a reply's Date and separator line read back as the receipt time" (seconds: Seconds) {
+  received = Moment.from_seconds(seconds)
+  settings = replay.Settings { own_keys: [], first: received, last: received, interval: 1h }
+  message = messages.read(1, stored("From: ann@x.org\nDate: 1 Jan 2001 00:00 +0000", received))
+  notice = Notice { from: addresses.parse("me@home.org") else panic("not an address"), text: away }
+  file = to_mbox(notice, replay.run(settings, [message]))
+  expect zone.parse_email_date(only_header(file).get_text("date") else "")?.moment() == received
+  expect mbox.parse(file)[0].received_at == received
+}
+
 fn encoded_word(bytes: [u8]) -> Text { "=?utf-8?B?{codec.base64(bytes)}?=" }
 
 test "whatever a sender writes, the reply has its marks and no other recipient" (
