@@ -4,16 +4,34 @@ import time
 import ./messages { Message }
 import ./replay { Outcome, SkipReason }
 
+const headings = "message\treceived\tsender\treason\tsubject\n"
+
 // Returns a table, with tabs between its columns, that has a row for each skipped message.
 pub fn skip_log(outcomes: [Outcome]) -> Text {
-  var log = row(["message", "received", "sender", "reason", "subject"])
+  // After the headings, it's one row for each skip, in order, and nothing else.
+  claim result.bytes
+    == headings.bytes + outcomes.flat_map(outcome => match outcome.verdict {
+      :skip(reason) => skip_row(outcome.message, reason).bytes
+      :answer(_) => []
+    })
+
+  // No sender can add a line to it, or take one away.
+  claim result.bytes.count_of('\n') == 1 + outcomes.count(outcome => outcome.verdict is :skip(_))
+
+  var log = Text(headings)
   for outcome in outcomes {
-    :skip(reason) = outcome.verdict else continue
-    message = outcome.message
-    log.add(row(identity(message) + [describe(reason), message.subject]))
+    if outcome.verdict is :skip(reason) { log.add(skip_row(outcome.message, reason)) }
   }
 
   log
+}
+
+fn skip_row(message: Message, reason: SkipReason) -> Text {
+  claim result.starts_with("{message.number}\t")
+  claim result.ends_with("\n") and result.bytes.count_of('\n') == 1
+  claim result.bytes.count_of('\t') == 4
+
+  "{identity(message)}\t{cell(describe(reason))}\t{cell(message.subject)}\n"
 }
 
 // Returns a line for each message that's answered, and then the totals.
@@ -21,7 +39,7 @@ pub fn summary(outcomes: [Outcome]) -> Text {
   var text = ""
   answered = outcomes.filter(outcome => outcome.verdict is :answer(_))
   for outcome in answered {
-    text.add(row(identity(outcome.message) + [outcome.message.subject]))
+    text.add("{identity(outcome.message)}\t{cell(outcome.message.subject)}\n")
   }
 
   skipped_count = outcomes.size - answered.size
@@ -29,10 +47,10 @@ pub fn summary(outcomes: [Outcome]) -> Text {
   text + "{total}: {answered.size.with_commas()} answered, {skipped_count.with_commas()} skipped\n"
 }
 
-// Returns the message's number, receipt time and sender.
-fn identity(message: Message) -> List<Text> {
+// Returns three cells: the message's number, receipt time and sender.
+fn identity(message: Message) -> Text {
   received = if message.received_at is some(moment) { "{time.Timestamp.of(moment)}" } else { "-" }
-  ["{message.number}", received, message.sender?.address.as_str() else "-"]
+  "{message.number}\t{cell(received)}\t{cell(message.sender?.address.as_str() else "-")}"
 }
 
 fn describe(reason: SkipReason) -> Text {
@@ -47,7 +65,9 @@ fn describe(reason: SkipReason) -> Text {
   }
 }
 
-// Senders wrote most of these cells, so they mustn't be able to add a row or control a terminal.
-fn row(cells: [Text]) -> Text {
-  cells.map(cell => printf.replace_control_chars(messages.one_line(cell))).join("\t") + "\n"
+// Senders wrote most cells, so they mustn't be able to add a row or control a terminal.
+fn cell(text: Str) -> Text {
+  claim result.bytes.count_of('\n') == 0 and result.bytes.count_of('\t') == 0
+
+  printf.replace_control_chars(messages.one_line(text))
 }

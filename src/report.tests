@@ -1,5 +1,6 @@
 import ./helpers { at, message_with }
 import ./replay { Answer }
+import ./screening
 
 fn skipped(fields: Str, reason: SkipReason) -> Outcome {
   Outcome { message: message_with(fields), verdict: :skip(reason) }
@@ -11,8 +12,6 @@ fn answered(fields: Str) -> Outcome {
   Outcome { message, verdict: :answer(Answer { to, at: at("2027-01-04T10:00:00Z") }) }
 }
 
-const headings = "message\treceived\tsender\treason\tsubject\n"
-
 test "the log has the skipped messages, and the summary has the others" {
   outcomes = [answered("From: ann@x.org\nSubject: Lunch?"), skipped("Subject: Hi", :no_sender)]
   expect skip_log(outcomes) == "{headings}1\t2027-01-04T10:00:00Z\t-\tno address to reply to\tHi\n"
@@ -20,8 +19,18 @@ test "the log has the skipped messages, and the summary has the others" {
     == "1\t2027-01-04T10:00:00Z\tann@x.org\tLunch?\n2 messages: 1 answered, 1 skipped\n"
 }
 
+test describe {
+  :no_receipt_time                              => "no receipt time"
+  :before_range                                 => "before the date range"
+  :after_range                                  => "after the date range"
+  :own_address                                  => "sent from your own address"
+  :flagged(screening.Flag { kind: :damaged, evidence: "why" }) => "damaged header (why)"
+  :no_sender                                    => "no address to reply to"
+  :already_answered(at("2027-01-03T09:00:00Z")) => "already answered at 2027-01-03T09:00:00Z"
+}
+
 test "with no messages there are only the headings and the totals" {
-  expect skip_log([]) == headings
+  expect skip_log([]) == "message\treceived\tsender\treason\tsubject\n"
   expect summary([]) == "0 messages: 0 answered, 0 skipped\n"
 }
 
