@@ -17,6 +17,23 @@ claim before io.remove(removed, _) { io.save_new(path: removed) returned _ }
 type Failure = bad_input(Text) | write_failed(Text)
 
 fn read_mailbox(path: Path) -> List<Message> {
+  // It reads to the end, and keeps each message that the reader finds, under its own number.
+  claim if succeeds {
+    last mbox.Reader.next returned none
+      and mbox.Reader.next.calls.size == result.size + 1
+      and every index, message in result { message.number == index + 1 }
+  }
+
+  claim if succeeds {
+    every mbox.Reader.next(_, _) returned found {
+      if found is some(stored) {
+        any index, message in result { message == messages.read(index + 1, stored) }
+      }
+    }
+  }
+
+  claim before mbox.Reader.next(reader, _) { not reader.trusts_content_length }
+
   var file = io.reader(path), reader = mbox.Reader.new(), mailbox = List<Message>()
   reader.max_message_bytes = system.no_limit
 
@@ -60,6 +77,25 @@ fn save(log_path: Path, log: Str, out_path: Path, replies_file: [u8]) {
 }
 
 fn run(options: Options) {
+  // All that's saved is the log and the replies for the whole mailbox, and the log comes first.
+  claim before io.save_new(path, contents, _) {
+    any read_mailbox(source) returned mailbox {
+      outcomes = replay.run(options.settings(), mailbox)
+      is_log = path == options.log.path() and contents == report.skip_log(outcomes).bytes
+      is_mbox = path == options.out.path()
+        and io.save_new(path: options.log.path()) returned _
+        and any read_notice(_) returned notice { contents == replies.to_mbox(notice, outcomes) }
+      source == options.mailbox.path() and (is_log or is_mbox)
+    }
+  }
+
+  // A run that succeeds has saved both.
+  claim if succeeds {
+    io.save_new(path: options.log.path()) returned _
+      and io.save_new(path: options.out.path()) returned _
+      and io.remove never called
+  }
+
   check_is_new(options.out.path())
   check_is_new(options.log.path())
   notice = read_notice(options)
