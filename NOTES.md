@@ -54,4 +54,5 @@
   X-Original-Message-Number is the message's position in the mbox, counting from 1.
 - The same input always gives the same output, including the replies' Message-IDs.
 - The log is saved first, and removed again if the mbox can't be saved. A run that's killed between
-  the two leaves just the log.
+  the two leaves just the log. If a disk fails just after a file is written, that file may stay,
+  though the run fails. An mbox is never left without its log.

@@ -66,12 +66,21 @@ fn check_is_new(path: Path) {
   if is_taken { fail Failure.write_failed("{io.error(path, :exists)}") }
 }
 
+// A save can fail at its last sync, when the whole file is already there.
+fn may_have_saved(path: Path, error: io.Error) -> Bool {
+  if error.reason is :exists { return false }
+  io.exists(path) catch _ { true }
+}
+
 // The mbox comes last, so that it's only ever there beside its log.
 fn save(log_path: Path, log: Str, out_path: Path, replies_file: [u8]) {
   io.save_new(log_path, log)
   io.save_new(out_path, replies_file) catch e {
-    // Otherwise the log would make the next try fail.
-    io.remove(log_path) catch removal { Log.line("vacation: the log was left behind: {removal}") }
+    // A log that's left alone would make the next try fail.
+    if not may_have_saved(out_path, e) {
+      io.remove(log_path) catch removal { Log.line("vacation: the log was left behind: {removal}") }
+    }
+
     fail e
   }
 }

@@ -116,6 +116,7 @@ test "wrong input is refused, and nothing is written" with scenarios {
   (arguments, message) = each(
     ("missing {away} {january}", `"missing": no such file or folder`),
     ("notes {away} {january}", `"notes": `),
+    ("in --address me@example.org --text-file missing {january}", `"missing": no such file`),
     ("in --text Away. {january}", "--address: give at least one"),
     ("in --address me --text Away. {january}", "--address has to be an address"),
     ("in --address me@example.org {january}", "give either --text or --text-file"),
@@ -152,6 +153,23 @@ test "a full disk fails the run, and leaves no file" with scenarios {
     set_disk_fault(:full)
     expect run_command(usual).exit_code == 3
     expect read_file("out") is none and read_file("log") is none
+  })
+}
+
+test "whatever fails, the mailbox is kept, and an mbox is whole and beside its whole log"
+    with scenarios {
+  with_tool(() => {
+    expect run_command("in {away} {january} --out whole.mbox --log whole.log").exit_code == 0
+    whole_mbox = read_file("whole.mbox")
+    whole_log = read_file("whole.log")
+
+    result = simulate(() => run_command(usual))
+    expect read_file_bytes("in") is some(kept) and kept == inbox
+    expect read_file("whole.mbox") == whole_mbox and read_file("whole.log") == whole_log
+    expect read_file("log") is none or read_file("log") == whole_log
+    if result.exit_code == 0 or read_file("out") is not none {
+      expect read_file("out") == whole_mbox and read_file("log") == whole_log
+    }
   })
 }
 

@@ -45,5 +45,27 @@ expect_text skipped.tsv 'bulk mail (Precedence: bulk)'
 expect_exit 3 simulate inbox.mbox
 expect_text err 'replies.mbox'
 
+# A link isn't written through, whether it leads to the mailbox or to nothing.
+cp inbox.mbox original.mbox
+for target in inbox.mbox nowhere; do
+  rm -f replies.mbox skipped.tsv
+  ln -s "$target" replies.mbox
+  expect_exit 3 simulate inbox.mbox
+  test "$(readlink replies.mbox)" = "$target"
+  test ! -e nowhere
+  test ! -e skipped.tsv
+  cmp inbox.mbox original.mbox
+done
+
+# If only the summary is lost, both files are kept.
+rm replies.mbox
+simulate_with_full_stdout() { simulate inbox.mbox > /dev/full; }
+if [ -w /dev/full ]; then
+  expect_exit 3 simulate_with_full_stdout
+  expect_text err 'both files were saved'
+  expect_text replies.mbox 'In-Reply-To: <1@example.com>'
+  expect_text skipped.tsv 'bulk mail (Precedence: bulk)'
+fi
+
 expect_exit 0 "$PROGRAM" --help
 expect_text out usage
