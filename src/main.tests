@@ -185,46 +185,80 @@ table Author   | field: Str            | address: Str {
   ann_capitals | "Ann <ANN@X.org>"     | "ann@x.org"
   bob          | "Bob <bob@x.org>"     | "bob@x.org"
   me           | "Me <Me@example.org>" | "me@example.org"
+  nobody       | "root"                | "root"
 }
 
-table Label | field: Str                     | may_be_answered: Bool {
-  plain     | "Subject: Hi"                  | true
-  manual    | "Auto-Submitted: no"           | true
-  urgent    | "Precedence: first-class"      | true
-  list      | "List-Id: <dev.x.org>"         | false
-  bulk      | "Precedence: bulk"             | false
-  automatic | "Auto-Submitted: auto-replied" | false
+table Label | field: Str                     | reason: Str? {
+  plain     | "Subject: Hi"                  | none
+  manual    | "Auto-Submitted: no"           | none
+  urgent    | "Precedence: first-class"      | none
+  list      | "List-Id: <dev.x.org>"         | "mailing list"
+  bulk      | "Precedence: bulk"             | "bulk mail"
+  automatic | "Auto-Submitted: auto-replied" | "automatic mail"
+  damaged   | "Sender: <eve@x.org"           | "damaged header"
 }
+
+// How the mbox holds a letter, which changes nothing about its reply.
+type Storage = plain | crlf | time_in_received_field | length_to_end_of_file
 
 type Day = Int where 1 <= it <= 9  // in January 2027
 type Days = Int where 1 <= it <= 4
-data Letter { author: Author, label: Label, day: Day }
+data Letter { author: Author, label: Label, day: Day, storage: Storage }
 
 fn midnight(day: Int) -> Moment { helpers.at("2027-01-0{day}T00:00:00Z") }
 
 fn mbox_of(letters: [Letter]) -> Text {
   var text = ""
-  for index, letter in letters {
-    text.add("From - {zone.format("%a %b %e %H:%M:%S %Y", midnight(letter.day))}\n")
-    text.add("From: {letter.author.field}\n{letter.label.field}\nMessage-ID: <{index}@x.org>\n\n")
+  for index, letter in reverse letters {
+    moment = midnight(letter.day)
+    start = "From - {zone.format("%a %b %e %H:%M:%S %Y", moment)}\n"
+    fields = "From: {letter.author.field}\n{letter.label.field}\nMessage-ID: <{index}@x.org>\n"
+    body = ">From here on, it's the body.\nList-Id: <body.x.org>\n"
+    entry = match letter.storage {
+      :plain => "{start}{fields}\n{body}\n"
+      :crlf => "{start}{fields}\n{body}\n".replace("\n", "\r\n")
+      :time_in_received_field =>
+        "From -\nReceived: by mx; {zone.format("%e %b %Y 01:00 +0100", moment)}\n{fields}\n{body}\n"
+      :length_to_end_of_file => "{start}{fields}Content-Length: {body.size + text.size}\n\n{body}\n"
+    }
+
+    text = entry + text
   }
 
   text
 }
 
-// Returns the indexes of the letters that are answered and of the others, for January 2 to 8.
-fn model(letters: [Letter], interval: Days) -> (List<Int>, List<Int>) {
-  var answered = List<Int>(), skipped = List<Int>()
+data Skip { index: Int, reason: Text }
+
+// Returns the indexes of the letters that are answered, and the others, for January 2 to 8.
+fn model(letters: [Letter], interval: Days) -> (List<Int>, List<Skip>) {
+  var answered = List<Int>(), skipped = List<Skip>()
   for day in 1..=9 {
     for index, letter in letters {
       if letter.day != day { continue }
-      is_repeat = answered.any(earlier => {
+      previous = answered.first_where(earlier => {
         letters[earlier].author.address == letter.author.address
           and day - letters[earlier].day < interval
       })
 
-      is_wanted = 2 <= day <= 8 and letter.label.may_be_answered and letter.author != :me
-      if is_wanted and not is_repeat { answered.push(index) } else { skipped.push(index) }
+      reason: Text = if day < 2 {
+        "before the date range"
+      } else if day > 8 {
+        "after the date range"
+      } else if letter.author == :me {
+        "sent from your own address"
+      } else if letter.label.reason is some(label_reason) {
+        label_reason
+      } else if letter.author == :nobody {
+        "no address to reply to"
+      } else if previous is some(earlier) {
+        "already answered at 2027-01-0{letters[earlier].day}T00:00:00Z"
+      } else {
+        answered.push(index)
+        continue
+      }
+
+      skipped.push(Skip { index, reason })
     }
   }
 
@@ -236,7 +270,7 @@ test "the replies and the log match the model" (letters: List<Letter>, interval:
   (answered, skipped) = model(letters, interval)
   with_tool(() => {
     write_file("in", mbox_of(letters))
-    options = "--from 2027-01-02 --until 2027-01-08 --interval {interval}d"
+    options = "--from 2027-01-02 --until 2027-01-08 --interval {interval}d --address alias@x.org"
     expect run_command("in {away} {options} {outputs}").exit_code == 0
 
     saved = saved_replies()
@@ -248,6 +282,8 @@ test "the replies and the log match the model" (letters: List<Letter>, interval:
       expect header.get_text("to")?.lower_ascii() == letter.author.field.lower_ascii()
       expect header.get_text("auto-submitted") == "auto-replied"
       expect header.get_text("in-reply-to") == "<{index}@x.org>"
+      expect header.get_text("x-original-message-number") == "{index + 1}"
+      expect header.get_text("from") == "me@example.org"
       expect zone.parse_email_date(header.get_text("date") else "")?.moment()
         == midnight(letter.day)
       expect reply.received_at == midnight(letter.day)
@@ -255,7 +291,12 @@ test "the replies and the log match the model" (letters: List<Letter>, interval:
 
     log = read_file("log") else panic("no log was saved")
     expect log.lines()[1..].map(row => row.cut('\t').0.to_int())
-      == skipped.map(index => some(index + 1))
+      == skipped.map(skip => some(skip.index + 1))
+    for position, skip in skipped {
+      cells = log.lines()[position + 1].split('\t').list()
+      expect cells[1] == "2027-01-0{letters[skip.index].day}T00:00:00Z"
+      expect cells[3].cut_text(" (").0 == skip.reason
+    }
   })
 }
 
