@@ -5,6 +5,7 @@ test "spellings of one address have the same key" {
 
 test "an international domain has the same key as its ASCII form" {
   expect key("ann@MÜLLER.de") == key("ann@xn--mller-kva.de")
+  expect key(`"a@b"@müller.de`) == key(`"a@b"@xn--mller-kva.de`)
   expect key("ZOË@müller.de") == key("zoë@xn--mller-kva.de")
 }
 

@@ -65,6 +65,16 @@ test "the options choose who is answered" with scenarios {
   })
 }
 
+test "the interval is seven days by default" with scenarios {
+  times = ["Mon Jan  4 10:00:00", "Mon Jan 11 09:59:59", "Mon Jan 11 10:00:00"]
+  with_tool(() => {
+    write_file("in", times.map(time => "From - {time} 2027\nFrom: ann@x.org\n\n").join(""))
+    expect run_command(usual).exit_code == 0
+    expect saved_replies().map(reply => reply.received_at)
+      == ["2027-01-04T10:00:00Z", "2027-01-11T10:00:00Z"].map(time => some(helpers.at(time)))
+  })
+}
+
 test "the away message can come from a file" with scenarios {
   with_tool(() => {
     write_file("text", "{each("", "\u{feff}")}Away.\r\nBack soon.\r\n")

@@ -59,6 +59,7 @@ test "the subject is decoded to one line" {
 
 test "IDs are kept if a reply can cite them" {
   expect message_with("Message-ID: (new) <1@x.org>").id == "1@x.org"
+  expect message_with("Message-ID: <1@x.org> <2@x.org>").id == "1@x.org"
   expect message_with("Message-ID: 1@x.org").id == "1@x.org"
   expect message_with("Message-ID: {each("", "<>", "<é@x>", "<=?@x>", "<{"a".repeat(899)}>")}").id
     is none

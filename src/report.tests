@@ -40,3 +40,8 @@ test "a sender can't add a row or a column, or control the terminal" {
   expect skip_log([skipped(fields, :flagged(flag))])
     == "{headings}1\t2027-01-04T10:00:00Z\t-\tmailing list (List-Id: a b [2J)\tc d e\n"
 }
+
+test "control characters beyond ASCII don't reach the terminal either" {
+  outcome = answered("From: ann@x.org\nSubject: a{each("\u{9b}", "\u{85}", "\u{202e}")}b")
+  expect summary([outcome]).starts_with("1\t2027-01-04T10:00:00Z\tann@x.org\ta\u{fffd}b\n")
+}
