@@ -2,14 +2,15 @@
 
 ## Open questions
 - **Should a Content-Length field ever say where a message ends?** It doesn't, since a sender can
-  write one that hides the messages after theirs. But Mutt and Dovecot rely on it, and leave a body's
-  `From ` lines unquoted. In their files, a body line that looks like a separator, as in a pasted
-  patch, starts an extra message, which is logged or answered by its own header like any other.
+  write one that hides the messages after theirs. But Mutt and Dovecot rely on it, and leave a
+  body's `From ` lines unquoted. In their files, a body line that looks like a separator, as in a
+  pasted patch, starts an extra message, which is logged or answered by its own header like any
+  other.
 - **Who is a message's sender?** The first address in From is, and the reply goes there. RFC 3834
   prefers Return-Path, but forwarders change that for each message, so one person could be answered
   many times. Reply-To is ignored.
-- **Should mail that doesn't name the person in To or Cc be answered?** It is, since the spec doesn't
-  list that as a reason to skip. Many real responders would skip it.
+- **Should mail that doesn't name the person in To or Cc be answered?** It is, since the spec
+  doesn't list that as a reason to skip. Many real responders would skip it.
 - **What is the receipt time?** The time on the mbox's `From ` line, or else the time in the topmost
   Received field. A time with no zone is read as UTC, though some programs write local time there.
   The Date field is never used, since the sender's clock set it.

@@ -35,20 +35,50 @@ output. A million messages take about 6 seconds and 700 MB of memory.
 
 ## What's proved
 
-- Each message that's read gets one decision, and they're made in order of receipt.
-- A message is never answered if it was found to be list, bulk or automatic mail, to be from one of
-  your addresses, or to have been received outside the range.
-- Two replies to one sender are always at least the interval apart.
+The proofs begin at the messages, fields and addresses that Stet's mail libraries find, and end at
+the bytes that are saved. They rely on those libraries' own claims.
+
+**Who is answered**
+- A message is never answered if it has a List-Id, a Precedence that begins with the word `bulk`,
+  `junk` or `list`, or an Auto-Submitted that's empty or begins with a word other than `no`. That
+  holds in any letter case, and wherever in the header the field is.
+- Nor is one with any other field that NOTES.md counts as a mark of list, bulk or automatic mail,
+  and no message is logged as one of those without such a mark. Finding a value's words after its
+  first or after a comment is only tested, and so is recognizing a list or a robot by its address.
+- A message is never answered if one of your addresses was found in its From, Sender or Return-Path.
+  No reply goes to one of your addresses, and two replies to one address are always at least the
+  interval apart. Deciding that two spellings are one address is only tested.
+- Only mail that was received in the range is answered, and the range covers all of its first and
+  last days. A time on the `From ` line, in the years 1900 to 9999, is taken as the receipt time.
+  Finding that time, or one in a Received field, is only tested.
 - A message is only skipped for a reason that's true of what was read from it. So "already answered"
   means that its sender did get a reply less than the interval before.
-- Each reply is composed with `Auto-Submitted: auto-replied`, its message's position in the mbox and
-  its message's ID, if a usable one was found, and with that message's sender as its only recipient.
+
+**What's saved**
+- The mailbox is read to its end, with Content-Length ignored. Each message that's found gets one
+  decision. They're made in order of receipt, and ties keep the mbox's order. Finding where each
+  message starts is only tested.
+- A run that succeeds has saved the log and then the mbox. The mbox is one reply for each answer,
+  and the log is its headings and one line for each skip, both in the order of the decisions. A line
+  starts with its message's number and has five columns, whatever the sender wrote. The words in the
+  other four are only tested.
+- Each reply is composed with your text, `Auto-Submitted: auto-replied`, its message's position in
+  the mbox and its message's ID, if a usable one was found, and with that message's sender as its
+  only recipient. The libraries that write its Date and its `From ` line are given that message's
+  receipt time. That a mail reader gets the same replies, fields and times back is only tested.
 - The command only makes new files, and only removes one that it made in the same run.
 
-## What's only tested
+## What else is only tested
 
-- Reading the options and the mbox, including finding each message's receipt time, sender and ID,
-  recognizing list, bulk and automatic mail, and matching two spellings of an address.
-- Turning the decisions into the log and the mbox, including each reply's date. Whole runs are
-  compared with a slow model of the spec.
-- Failed and simultaneous runs, and damaged and very large mailboxes.
+- Reading the options and the text file, and finding a message's sender, subject and IDs.
+- Recognizing your address on the `From ` line, and recognizing a damaged header.
+- Which reason the log gives when several apply, and the summary that's printed.
+- Whole runs, whose replies and logged reasons are compared with a slow model of the spec.
+- Failed and simultaneous runs, and damaged and very large mailboxes. A simulation tries kills,
+  power cuts and disk errors, and checks that no file is left half written, and no mbox without its
+  log.
+
+## What's checked at run time
+
+- That a header can hold each name, subject and ID that a reply takes from its message. If one
+  couldn't, the run would panic before it saved anything. No test has found one that can't.

@@ -224,6 +224,7 @@ spec fn leading_word(value: [u8]) -> [u8] {
   value[..value.find_where(byte => is_word_end(byte)) else value.size]
 }
 
+// A text that starts with a word, and then ends or has a space, splits into that word first.
 proof fn first_word(text: [u8], word: [u8]) {
   require text.size >= word.size and text[..word.size] == word
   require text.size == word.size or text[word.size].is_space()
