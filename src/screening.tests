@@ -139,3 +139,11 @@ test "the evidence is the field" {
   expect message_with("Precedence:\n Bulk").flag
     == Flag { kind: :bulk, evidence: "Precedence: Bulk" }
 }
+
+const japanese = "Content-Type: text/plain; charset=iso-2022-jp"
+
+// The name is 社員, whose first byte in this charset is a <.
+test "a robot is known behind a name that's written in the message's own charset" {
+  expect message_with("From: \u{1b}$B<R0w\u{1b}(B <noreply@x.jp>\n{japanese}").flag?.kind
+    == :automatic
+}
