@@ -147,3 +147,26 @@ test "a robot is known behind a name that's written in the message's own charset
   expect message_with("From: \u{1b}$B<R0w\u{1b}(B <noreply@x.jp>\n{japanese}").flag?.kind
     == :automatic
 }
+
+// A kanji is two bytes in ISO-2022-JP, and either may look like ASCII punctuation.
+type Row = u8 where '0' <= it <= 'N'
+type Cell = u8 where '!' <= it <= '~'
+
+table Correspondent | address: Str            | kind: Kind? {
+  person            | "ann@x.jp"              | none
+  robot             | "noreply@x.jp"          | :automatic
+  list_owner        | "owner-dev@x.jp"        | :list
+  list_bounces      | "dev-bounces+me=y@x.jp" | :list
+}
+
+test "a sender's address says what kind of mail it is, whatever the name before it" (
+  kanji: List<(Row, Cell)>,
+) {
+  name = kanji.map(((row, cell)) => "{Char(row)}{Char(cell)}").join("")
+  for field in ["From", "Sender", "Return-Path"] {
+    for sender in Correspondent.all {
+      fields = "{field}: \u{1b}$B{name}0!\u{1b}(B <{sender.address}>\n{japanese}"
+      expect message_with(fields).flag?.kind == sender.kind
+    }
+  }
+}
