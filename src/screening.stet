@@ -25,6 +25,14 @@ pub fn screen(stored: mbox.Message, headers: mime.Headers) -> Flag? {
     }
   }
 
+  claim every name in sender_fields {
+    every value in headers.get_all(name) {
+      if sender_field_kind(name, value) is some(kind) {
+        result is some(flag) and Int(flag.kind) <= Int(kind)
+      }
+    }
+  }
+
   claim if stored.sender == "<>" or is_cut_short(stored, headers) { result is not none }
 
   // The marks that most such mail has, worded without any of this module's code.
@@ -39,9 +47,12 @@ pub fn screen(stored: mbox.Message, headers: mime.Headers) -> Flag? {
       or any field in headers.fields() {
         is_mark(field.name.lower_ascii(), field.unfolded_value(), flag.kind)
       }
+      or any name in sender_fields {
+        any value in headers.get_all(name) { sender_field_kind(name, value) == flag.kind }
+      }
   }
 
-  var flags = headers.fields().filter_map(field => field_flag(field))
+  var flags = headers.fields().filter_map(field => field_flag(field)) + sender_flags(headers)
   if stored.sender == "<>" {
     flags.push(Flag { kind: :automatic, evidence: "envelope sender <>" })
   }
@@ -83,8 +94,6 @@ fn field_kind(name: Str, value: [u8]) -> Kind? {
     "x-auto-response-suppress" =>
       automatic_if(keywords(value).any(word => word is "all" | "oof" | "autoreply"))
     "content-type" => automatic_if(keywords(value).join("") == "multipart/report")
-    "return-path" => if is_empty_path(value) { :automatic } else { senders_kind(value) }
-    "from" | "sender" => senders_kind(value)
     else => none
   }
 }
@@ -100,6 +109,25 @@ table precedence_kind(keyword: Str) -> Kind? {
   "bulk" or "junk" => :bulk
   "auto_reply"     => :automatic
   else             => none
+}
+
+const sender_fields: List<Text> = ["Return-Path", "From", "Sender"]
+
+// These are read as the reply's address is, after `get_all` has converted them to UTF-8. In the
+// charset that it was sent in, a name may have bytes that look like a < or a quote.
+fn sender_flags(headers: mime.Headers) -> List<Flag> {
+  sender_fields.flat_map(
+    name => headers.get_all(name).filter_map(value => sender_flag(name, value))
+  )
+}
+
+fn sender_flag(name: Str, value: [u8]) -> Flag? {
+  Flag { kind: try sender_field_kind(name, value), evidence: "{name}: {value.utf8_lossy()}" }
+}
+
+// What an address gives away is only tested.
+fn sender_field_kind(name: Str, value: [u8]) -> Kind? {
+  if name == "Return-Path" and is_empty_path(value) { :automatic } else { senders_kind(value) }
 }
 
 fn is_empty_path(value: [u8]) -> Bool { keywords(value).join("").starts_with("<>") }
@@ -188,7 +216,8 @@ pub spec fn forbids_reply(name: Str, value: [u8]) -> Bool {
   }
 }
 
-// Whether NOTES.md counts this field, whose name is in lower case, as a mark of this kind of mail.
+// Whether NOTES.md counts this field, whose name is in lower case, as a mark of this kind of mail,
+// apart from the fields that name a sender.
 spec fn is_mark(name: Str, value: [u8], kind: Kind) -> Bool {
   words = keywords(value)
   is_precedence = name is "precedence" | "x-precedence"
@@ -196,7 +225,6 @@ spec fn is_mark(name: Str, value: [u8], kind: Kind) -> Bool {
     :list => name.starts_with("list-")
       or name is "mailing-list" | "x-mailing-list" | "x-beenthere"
       or (is_precedence and any word in words { word == "list" })
-      or has_sender_mark(name, value, :list)
     :bulk => is_precedence and any word in words { word == "bulk" or word == "junk" }
     :automatic => (name == "auto-submitted" and not (words.size == 1 and words[0] == "no"))
       or name is "x-autoreply" | "x-autorespond"
@@ -204,15 +232,8 @@ spec fn is_mark(name: Str, value: [u8], kind: Kind) -> Bool {
       or (name == "x-auto-response-suppress"
         and any word in words { word is "all" | "oof" | "autoreply" })
       or (name == "content-type" and words.join("") == "multipart/report")
-      or has_sender_mark(name, value, :automatic)
-    :damaged => has_sender_mark(name, value, :damaged)
+    :damaged => false
   }
-}
-
-// What an address gives away is only tested.
-spec fn has_sender_mark(name: Str, value: [u8], kind: Kind) -> Bool {
-  if name == "return-path" and is_empty_path(value) { return kind == :automatic }
-  name is "from" | "sender" | "return-path" and senders_kind(value) == kind
 }
 
 spec fn is_word_end(byte: u8) -> Bool {
