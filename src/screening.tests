@@ -170,3 +170,11 @@ test "a sender's address says what kind of mail it is, whatever the name before 
     }
   }
 }
+
+fn kind_with_envelope(sender: Str) -> Kind? {
+  messages.read(1, mbox.Message { ..stored("From: bob@x.org"), sender }).flag?.kind
+}
+
+test "a list may only be named on the separator line" {
+  expect kind_with_envelope("dev-bounces@x.org") == :list
+}
