@@ -178,3 +178,18 @@ fn kind_with_envelope(sender: Str) -> Kind? {
 test "a list may only be named on the separator line" {
   expect kind_with_envelope("dev-bounces@x.org") == :list
 }
+
+test "an envelope sender says the same on the separator line as in Return-Path" {
+  name =
+    each("ann", "noreply", "Do-Not-Reply", "owner-dev", "dev-request", "dev-owner", "landowner")
+  address = each("{name}{each("", "+tag")}{each("", "@x.org")}", "")
+  kind = kind_of("Return-Path: <{address}>")
+  expect kind_with_envelope("<{address}>") == kind
+  if address != "" { expect kind_with_envelope(address) == kind }
+}
+
+// Some programs write these for every message.
+test "a placeholder on the separator line says nothing" {
+  expect kind_with_envelope(each("", "-", "MAILER-DAEMON", "mailer-daemon@x.org", "123@xxx"))
+    is none
+}
