@@ -36,8 +36,9 @@
   `Precedence: auto_reply`, an X-Auto-Response-Suppress of `All`, `OOF` or `AutoReply`, the type
   multipart/report or the envelope sender `<>`, or is sent by mailer-daemon, noreply, no-reply,
   donotreply or do-not-reply.
-- Those senders are looked for in From, Sender and Return-Path, without any `+tag`. MAILER-DAEMON on
-  a `From ` line doesn't count, since some programs write it for every message.
+- Those senders are looked for in From, Sender, Return-Path and the `From ` line, without any
+  `+tag`. MAILER-DAEMON on a `From ` line doesn't count, since some programs write it for every
+  message.
 - Mail is my own if one of my addresses is in From, Sender, Return-Path or the `From ` line.
 - Addresses are compared without regard to case or quoting, and an international domain equals its
   ASCII form, unless it has a symbol such as ☃. A domain's full-width letters count as plain ones,

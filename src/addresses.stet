@@ -13,6 +13,8 @@ pub fn key(address: Str) -> Key {
 
 pub fn unquoted(local_part: Str) -> Text { local_part.replace("\"", "").replace("\\", "") }
 
+pub fn without_brackets(address: Str) -> Str { address.trim_prefix("<").trim_suffix(">") }
+
 // Returns xn--mller-kva.de for müller.de. The placeholder x is there because smtp only converts the
 // domain of an address whose local part is ASCII.
 fn ascii_domain(domain: Str) -> Text {

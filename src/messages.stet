@@ -113,7 +113,7 @@ fn sender(headers: mime.Headers) -> Sender? {
 }
 
 fn origins(stored: mbox.Message, headers: mime.Headers) -> List<addresses.Key> {
-  [addresses.key(stored.sender.trim_prefix("<").trim_suffix(">"))]
+  [addresses.key(addresses.without_brackets(stored.sender))]
     + keys_in(headers, "from")
     + keys_in(headers, "sender")
     + keys_in(headers, "return-path")

@@ -34,6 +34,9 @@ pub fn screen(stored: mbox.Message, headers: mime.Headers) -> Flag? {
   }
 
   claim if stored.sender == "<>" or is_cut_short(stored, headers) { result is not none }
+  claim if envelope_kind(stored.sender) is some(kind) {
+    result is some(flag) and Int(flag.kind) <= Int(kind)
+  }
 
   // The marks that most such mail has, worded without any of this module's code.
   claim every field in headers.fields() {
@@ -42,7 +45,7 @@ pub fn screen(stored: mbox.Message, headers: mime.Headers) -> Flag? {
 
   // No message is flagged without a mark of that kind.
   claim if result is some(flag) {
-    (flag.kind == :automatic and stored.sender == "<>")
+    envelope_kind(stored.sender) == flag.kind
       or (flag.kind == :damaged and is_cut_short(stored, headers))
       or any field in headers.fields() {
         is_mark(field.name.lower_ascii(), field.unfolded_value(), flag.kind)
@@ -53,8 +56,8 @@ pub fn screen(stored: mbox.Message, headers: mime.Headers) -> Flag? {
   }
 
   var flags = headers.fields().filter_map(field => field_flag(field)) + sender_flags(headers)
-  if stored.sender == "<>" {
-    flags.push(Flag { kind: :automatic, evidence: "envelope sender <>" })
+  if envelope_kind(stored.sender) is some(kind) {
+    flags.push(Flag { kind, evidence: "envelope sender {stored.sender}" })
   }
 
   if is_cut_short(stored, headers) {
@@ -145,6 +148,27 @@ fn mailboxes_kind(mailboxes: [mime.Mailbox]) -> Kind? {
   first_kind(mailboxes.filter_map(mailbox => address_kind(mailbox.address)))
 }
 
+fn address_kind(address: Str) -> Kind? {
+  if name_kind(mailbox_name(address)) is some(kind) { return kind }
+
+  // A stray line that follows an address is read as more of its domain.
+  if address.cut_last('@').1 is some(domain) and domain.has(' ') { :damaged } else { none }
+}
+
+// Some programs write MAILER-DAEMON on every separator line, so there it says nothing.
+fn envelope_kind(sender: Str) -> Kind? {
+  claim if sender == "<>" { result == :automatic }
+
+  if sender == "<>" { return :automatic }
+  name = mailbox_name(addresses.without_brackets(sender))
+  if name == "mailer-daemon" { none } else { name_kind(name) }
+}
+
+// Returns the local part in lower case, without its quoting or any +tag.
+fn mailbox_name(address: Str) -> Text {
+  addresses.unquoted(address.cut_last('@').0.cut('+').0).lower_ascii()
+}
+
 const list_suffixes: List<Text> = ["-request", "-owner", "-bounces"]
 
 const robot_names: List<Text> = [
@@ -152,17 +176,12 @@ const robot_names: List<Text> = [
 ]
 
 // Lists and robots that set no field can still be known by their names (RFC 3834, section 2).
-fn address_kind(address: Str) -> Kind? {
-  (local_part, domain) = address.cut_last('@')
-  name = addresses.unquoted(local_part.cut('+').0).lower_ascii()
+fn name_kind(name: Str) -> Kind? {
   if name.starts_with("owner-") or list_suffixes.any(suffix => name.ends_with(suffix)) {
     return :list
   }
 
-  if robot_names.has(name) { return :automatic }
-
-  // A stray line that follows an address is read as more of its domain.
-  if domain is some(text) and text.has(' ') { :damaged } else { none }
+  automatic_if(robot_names.has(name))
 }
 
 const keyword_separators = ascii_set(" \t,\"")
