@@ -193,3 +193,7 @@ test "a placeholder on the separator line says nothing" {
   expect kind_with_envelope(each("", "-", "MAILER-DAEMON", "mailer-daemon@x.org", "123@xxx"))
     is none
 }
+
+test "an address that runs into another isn't lost" {
+  expect message_with("From: <me@example.org> <ann@x.org>").flag?.kind == :damaged
+}
