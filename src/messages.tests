@@ -68,3 +68,40 @@ test "IDs are kept if a reply can cite them" {
   expect message_with("In-Reply-To: <3@x>").earlier_ids == ["3@x"]
   expect message_with("In-Reply-To: <3@x> <4@x>").earlier_ids == []
 }
+
+// What a careless program may leave on either side of an address.
+table Litter | text: Str {
+  space      | " "
+  tab        | "\t"
+  fold       | "\n\t"
+  comma      | ","
+  semicolon  | ";"
+  opening    | "<"
+  closing    | ">"
+  word       | " word "
+  comment    | "(a, <b@x.org>)"
+  quoted     | `"c, <d@x.org>"`
+  bare       | " bob@x.org "
+  bracketed  | "<bob@x.org>"
+}
+
+test "whatever is around an address in angle brackets, it's an origin or the message is flagged" (
+  before: List<Litter>,
+  after: List<Litter>,
+) {
+  value = "{before.map(litter => litter.text).join("")}<me@example.org>"
+    + after.map(litter => litter.text).join("")
+  for field in ["From", "Sender", "Return-Path"] {
+    message = message_with("{field}: {value}\nFrom: ann@x.org")
+    expect message.origins.has(addresses.key("me@example.org")) or message.flag is not none
+  }
+}
+
+// Before a <, it would be a display name.
+test "whatever follows a bare address, it's an origin or the message is flagged" (
+  after: List<Litter>,
+) {
+  rest = after.filter(litter => litter is not :opening | :bracketed).map(litter => litter.text)
+  message = message_with("From: ann@x.org\nSender: me@example.org{rest.join("")}")
+  expect message.origins.has(addresses.key("me@example.org")) or message.flag is not none
+}

@@ -197,3 +197,19 @@ test "a placeholder on the separator line says nothing" {
 test "an address that runs into another isn't lost" {
   expect message_with("From: <me@example.org> <ann@x.org>").flag?.kind == :damaged
 }
+
+test "an odd name doesn't make an address damaged" {
+  value = each(
+    "me@example.org <ann@x.org>",
+    `"Bob <bob@x.org> via Ann" <ann@x.org>`,
+    `"a \" <bob@x.org>" <ann@x.org> (not <bob@x.org> (really))`,
+    "<Ann> <ann@x.org>",
+    "Ann -> Sales <ann@x.org>",
+    "Ann :-( <ann@x.org>",
+    `Ann 6" <ann@x.org>`,
+    "Team: Ann <ann@x.org> , Bob <bob@x.org>;",
+    "<@relay.org:ann@x.org>",
+    "<ann@[IPv6:::1]>",
+  )
+  expect message_with("From: {value}").flag is none
+}
