@@ -44,7 +44,8 @@
   ASCII form, unless it has a symbol such as ☃. A domain's full-width letters count as plain ones,
   and its invisible characters are ignored. `ann+news@` and `ann@` are different addresses.
 - A message is skipped as damaged if its header breaks off early, or if an address in From, Sender
-  or Return-Path lacks its `>` or has words after its domain. What's unread could forbid a reply.
+  or Return-Path lacks its `>`, has stray words or punctuation in it, or runs into another with no
+  comma between them. What's unread could forbid a reply.
 - A message is skipped if it has no receipt time from 1900 to 9999, or no address in From that's
   safe to write.
 - The log gives the first reason that applies: no receipt time, the date range, own address, list,

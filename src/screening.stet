@@ -2,6 +2,7 @@
 import extra/mbox
 import extra/mime
 import ./addresses
+import ./syntax
 
 pub table Kind | description: Str {
   list         | "mailing list"
@@ -141,7 +142,20 @@ fn senders_kind(value: [u8]) -> Kind? {
     return mailboxes_kind(mime.parse_mailboxes_lossy(value)) else :damaged
   }
 
-  mailboxes_kind(mailboxes)
+  mailboxes_kind(mailboxes) else if has_joined_addresses(value) { :damaged } else { none }
+}
+
+const address_separators = ascii_set(",;")
+
+// Whether an address in angle brackets is followed by another with no comma between them. The
+// parser keeps only one of the two.
+fn has_joined_addresses(value: [u8]) -> Bool {
+  syntax.masked(value).split_where(byte => address_separators.has(byte)).any(entry => {
+    (_, some(address)) = entry.cut('<') else return false
+    (_, some(domain)) = address.cut('@') else return false
+    (_, some(rest)) = domain.cut('>') else return false
+    rest.has('<') or rest.has('@')
+  })
 }
 
 fn mailboxes_kind(mailboxes: [mime.Mailbox]) -> Kind? {
@@ -149,10 +163,19 @@ fn mailboxes_kind(mailboxes: [mime.Mailbox]) -> Kind? {
 }
 
 fn address_kind(address: Str) -> Kind? {
-  if name_kind(mailbox_name(address)) is some(kind) { return kind }
+  name_kind(mailbox_name(address)) else if is_garbled(address) { :damaged } else { none }
+}
 
-  // A stray line that follows an address is read as more of its domain.
-  if address.cut_last('@').1 is some(domain) and domain.has(' ') { :damaged } else { none }
+const domain_punctuation = ascii_set("-._[]:")
+const never_in_local_part = ascii_set(" \t<>@")
+
+// The parser reads stray words, lines and brackets as more of the address that they're beside.
+fn is_garbled(address: Str) -> Bool {
+  (local_part, some(domain)) = address.cut_last('@') else return false
+  syntax.masked(local_part).any(byte => never_in_local_part.has(byte))
+    or not domain.bytes.all(byte => {
+      byte >= 128 or byte.is_letter() or byte.is_digit() or domain_punctuation.has(byte)
+    })
 }
 
 // Some programs write MAILER-DAEMON on every separator line, so there it says nothing.
