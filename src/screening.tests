@@ -50,6 +50,7 @@ test "automatic mail" {
     "X-Auto-Response-Suppress: DR,OOF",
     "Content-Type: multipart/report; report-type=delivery-status",
     "Content-Type: Multipart / Report",
+    "Content-Type: multipart/report\n report-type=delivery-status",
     "Return-Path: <>",
     "Return-Path: < (nobody) >",
     "Return-Path: <>\nstray",
