@@ -97,9 +97,14 @@ fn field_kind(name: Str, value: [u8]) -> Kind? {
     "x-autoreply" | "x-autorespond" => :automatic
     "x-auto-response-suppress" =>
       automatic_if(keywords(value).any(word => word is "all" | "oof" | "autoreply"))
-    "content-type" => automatic_if(keywords(value).join("") == "multipart/report")
+    "content-type" => automatic_if(media_type(value) == "multipart/report")
     else => none
   }
+}
+
+// The message's own `content_type()` only reads the first of its Content-Type fields.
+fn media_type(value: [u8]) -> Text {
+  mime.Headers.parse(concat(["Content-Type: ", value])).content_type()
 }
 
 fn first_kind(kinds: [Kind]) -> Kind? { kinds.min_by(kind => Int(kind)) }
@@ -273,7 +278,7 @@ spec fn is_mark(name: Str, value: [u8], kind: Kind) -> Bool {
       or (is_precedence and any word in words { word == "auto_reply" })
       or (name == "x-auto-response-suppress"
         and any word in words { word is "all" | "oof" | "autoreply" })
-      or (name == "content-type" and words.join("") == "multipart/report")
+      or (name == "content-type" and media_type(value) == "multipart/report")
     :damaged => false
   }
 }
