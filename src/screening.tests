@@ -214,3 +214,8 @@ test "an odd name doesn't make an address damaged" {
   )
   expect message_with("From: {value}").flag is none
 }
+
+test "a file that ends in the middle of a field may have lost a mark" {
+  [cut] = mbox.parse("From -\nFrom: shop@x.org\nPrecedence: bu") else panic("it's one message")
+  expect messages.read(1, cut).flag?.kind == :damaged
+}
