@@ -219,3 +219,15 @@ test "a file that ends in the middle of a field may have lost a mark" {
   [cut] = mbox.parse("From -\nFrom: shop@x.org\nPrecedence: bu") else panic("it's one message")
   expect messages.read(1, cut).flag?.kind == :damaged
 }
+
+// A header that ends with a whole line can't be told from a message that has no body.
+test "a message that's cut off is damaged exactly if that was inside a line of its header" {
+  line_end = each("\n", "\r\n")
+  header = "From: ann@x.org\nSubject: Lunch\n today?\nTo: me@x.org\n".replace("\n", line_end)
+  whole = "{header}{line_end}Hello.{line_end}"
+  for size in 1..=whole.size {
+    bytes = copy whole.bytes[..size]
+    is_damaged = messages.read(1, mbox.Message { bytes }).flag?.kind == :damaged
+    expect is_damaged == (size < header.size + line_end.size and whole[size - 1] != '\n')
+  }
+}
