@@ -45,7 +45,8 @@
   and its invisible characters are ignored. `ann+news@` and `ann@` are different addresses.
 - A message is skipped as damaged if its header breaks off early, or if an address in From, Sender
   or Return-Path lacks its `>`, has stray words or punctuation in it, or runs into another with no
-  comma between them. What's unread could forbid a reply.
+  comma between them. What's unread could forbid a reply. A file that ends just after a whole field
+  can't be told from one whose last message has no body.
 - A message is skipped if it has no receipt time from 1900 to 9999, or no address in From that's
   safe to write.
 - The log gives the first reason that applies: no receipt time, the date range, own address, list,

@@ -62,18 +62,20 @@ pub fn screen(stored: mbox.Message, headers: mime.Headers) -> Flag? {
   }
 
   if is_cut_short(stored, headers) {
-    flags.push(Flag { kind: :damaged, evidence: "it has a line that isn't a field" })
+    flags.push(Flag { kind: :damaged, evidence: "it has a line that isn't a whole field" })
   }
 
   // A list's mail is often marked as bulk too, and the kind that's declared first says the most.
   flags.min_by(flag => Int(flag.kind))
 }
 
-// Whether the header ended before its blank line, so that a list's fields may have gone unread.
+// Whether the header ended before its blank line, so that a list's fields may have gone unread. A
+// message with no body needs no blank line, but its last field still needs a line ending.
 fn is_cut_short(stored: mbox.Message, headers: mime.Headers) -> Bool {
   raw = headers.raw
   has_blank_line = raw.ends_with("\n\n") or raw.ends_with("\n\r\n")
-  not has_blank_line and raw.size < stored.bytes.size
+  is_mid_line = not raw.is_empty() and not raw.ends_with("\n")
+  is_mid_line or (not has_blank_line and raw.size < stored.bytes.size)
 }
 
 fn field_flag(field: mime.Field) -> Flag? {
