@@ -21,6 +21,11 @@ test "a comment after a Received field's date may have a semicolon" {
   expect read(1, stored(fields, none)).received_at == at("2027-01-05T08:30:00Z")
 }
 
+test "a Received field's date may be followed by several comments" {
+  fields = "Received: by mx; 5 Jan 2027 09:30 +0100 (queued; late) (CET)"
+  expect read(1, stored(fields, none)).received_at == at("2027-01-05T08:30:00Z")
+}
+
 test "a message may have no receipt time" {
   fields = each(
     "Date: Fri, 1 Jan 2027 00:00:00 +0000",
