@@ -26,6 +26,31 @@ test "a Received field's date may be followed by several comments" {
   expect read(1, stored(fields, none)).received_at == at("2027-01-05T08:30:00Z")
 }
 
+table Comment | text: Str {
+  plain       | " (TLS)"
+  semicolon   | " (a; b)"
+  nested      | " (a (b; c); d)"
+  escaped     | ` (a \); b)`
+  quote       | ` (a "b; c)`
+  dated       | "\n\t(queued; 9 Jan 2027 10:00 +0000)"
+}
+
+test "no comment in a Received field hides its date, changes it or stands in for it" (
+  before: List<Comment>,
+  after: List<Comment>,
+) {
+  route = "Received: from a{before.map(comment => comment.text).join("")} by mx"
+  date = "5 Jan 2027 09:30 +0100{after.map(comment => comment.text).join("")}"
+  expect read(1, stored("{route}; {date}", none)).received_at == at("2027-01-05T08:30:00Z")
+  expect read(1, stored(route, none)).received_at is none
+}
+
+test "a stray parenthesis or quote doesn't hide a Received field's date" {
+  fields = "Received: from a{each("(", ")", "\"")}b by mx; 5 Jan 2027 09:30 {each("EST", "(EST)")}"
+  expect read(1, stored(fields, none)).received_at == at("2027-01-05T14:30:00Z")
+  expect read(1, stored("{fields} (a; b)", none)).received_at is not none
+}
+
 test "a message may have no receipt time" {
   fields = each(
     "Date: Fri, 1 Jan 2027 00:00:00 +0000",
