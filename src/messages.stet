@@ -6,6 +6,7 @@ import extra/mbox
 import extra/mime
 import ./addresses
 import ./screening
+import ./syntax
 
 pub type Message {
   pub readonly number: Size,  // its position in the mbox, counting from 1
@@ -79,13 +80,16 @@ fn receipt_time(stored: mbox.Message, headers: mime.Headers) -> Moment? {
 fn delivery_time(headers: mime.Headers) -> Moment? {
   trace = try headers.get_text("received")
 
-  // The date may be followed by a comment, which may have a semicolon of its own.
-  final_date(trace) else final_date(trace.cut_last('(').0)
+  // The date follows the last semicolon that isn't in a comment.
+  if syntax.masked(trace) is some(bytes) { return date_after(trace, bytes.find_last(';')) }
+
+  // With a stray ( or quote, there's no telling where the comments are, so try without the last.
+  date_after(trace, trace.find_last(';'))
+    else date_after(trace, trace.cut_last('(').0.find_last(';'))
 }
 
-fn final_date(trace: Str) -> Moment? {
-  (_, date) = trace.cut_last(';')
-  parsed = try zone.parse_email_date((try date).trim())
+fn date_after(trace: Str, semicolon: Size?) -> Moment? {
+  parsed = try zone.parse_email_date(trace[(try semicolon) + 1..].trim())
   if parsed.offset is not none { return parsed.moment() }
   written = parsed.local_time()
   written.date.at(written.time)

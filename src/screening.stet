@@ -152,12 +152,15 @@ fn senders_kind(value: [u8]) -> Kind? {
   mailboxes_kind(mailboxes) else if has_joined_addresses(value) { :damaged } else { none }
 }
 
+// If a comment or a quoted string isn't closed, the parser takes it that the value has neither.
+fn as_parsed(value: [u8]) -> List<u8> { syntax.masked(value) else copy value }
+
 const address_separators = ascii_set(",;")
 
 // Whether an address in angle brackets is followed by another with no comma between them. The
 // parser keeps only one of the two.
 fn has_joined_addresses(value: [u8]) -> Bool {
-  syntax.masked(value).split_where(byte => address_separators.has(byte)).any(entry => {
+  as_parsed(value).split_where(byte => address_separators.has(byte)).any(entry => {
     (_, some(address)) = entry.cut('<') else return false
     (_, some(domain)) = address.cut('@') else return false
     (_, some(rest)) = domain.cut('>') else return false
@@ -179,10 +182,9 @@ const never_in_local_part = ascii_set(" \t<>@")
 // The parser reads stray words, lines and brackets as more of the address that they're beside.
 fn is_garbled(address: Str) -> Bool {
   (local_part, some(domain)) = address.cut_last('@') else return false
-  syntax.masked(local_part).any(byte => never_in_local_part.has(byte))
-    or not domain.bytes.all(byte => {
-      byte >= 128 or byte.is_letter() or byte.is_digit() or domain_punctuation.has(byte)
-    })
+  as_parsed(local_part).any(byte => never_in_local_part.has(byte)) or not domain.bytes.all(byte => {
+    byte >= 128 or byte.is_letter() or byte.is_digit() or domain_punctuation.has(byte)
+  })
 }
 
 // Some programs write MAILER-DAEMON on every separator line, so there it says nothing.

@@ -1,10 +1,9 @@
 // The comments and quoted strings of a header field's value (RFC 5322, section 3.2).
 
 // Returns the value with a _ for each byte of its comments and quoted strings, so that any
-// punctuation that's left is the field's own. If one isn't closed, there's no telling where it
-// ends, so nothing is masked, as in mime's parser of addresses.
-pub fn masked(value: [u8]) -> List<u8> {
-  claim result.size == value.size
+// punctuation that's left is the field's own. Returns none if one of them isn't closed.
+pub fn masked(value: [u8]) -> List<u8>? {
+  claim if result is some(bytes) { bytes.size == value.size }
 
   var bytes = List<u8>(), comment_depth = 0, is_quoted = false, is_escaped = false
   for byte in value {
@@ -24,5 +23,5 @@ pub fn masked(value: [u8]) -> List<u8> {
     bytes.push(if was_inside or is_quoted or comment_depth > 0 { '_' } else { byte })
   }
 
-  if is_quoted or comment_depth > 0 { copy value } else { bytes }
+  if is_quoted or comment_depth > 0 { none } else { bytes }
 }
