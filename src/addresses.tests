@@ -9,6 +9,11 @@ test "an international domain has the same key as its ASCII form" {
   expect key("ZOË@müller.de") == key("zoë@xn--mller-kva.de")
 }
 
+test "a domain with a symbol or a joiner has the same key as its ASCII form" {
+  expect key("me@☃.net") == key("me@xn--n3h.net")
+  expect key("me@نامه\u{200c}ای.com") == key("me@xn--mgba3gch31f060k.com")
+}
+
 test "a domain's full-width and invisible characters don't make another address" {
   (domain, plain) = each(
     ("ｅxample.org", "example.org"),
