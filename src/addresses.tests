@@ -38,13 +38,20 @@ table Local | text: Str {
   accented  | "ánn"
 }
 
-table Domain | text: Str    | ascii: Str {
-  org        | "x.org"      | "x.org"
-  below      | "mail.x.org" | "mail.x.org"
-  plain      | "muller.de"  | "muller.de"
-  accented   | "müller.de"  | "xn--mller-kva.de"
-  sharp      | "faß.de"     | "xn--fa-hia.de"
-  doubled    | "fass.de"    | "fass.de"
+table Domain | text: Str            | ascii: Str {
+  org        | "x.org"              | "x.org"
+  below      | "mail.x.org"         | "mail.x.org"
+  plain      | "muller.de"          | "muller.de"
+  accented   | "müller.de"          | "xn--mller-kva.de"
+  sharp      | "faß.de"             | "xn--fa-hia.de"
+  doubled    | "fass.de"            | "fass.de"
+  snowman    | "☃.net"              | "xn--n3h.net"
+  umbrella   | "☂.net"              | "xn--m3h.net"
+  emoji      | "i❤😀.ws"            | "xn--i-7iqs158q.ws"
+  persian    | "نامه\u{200c}ای.com" | "xn--mgba3gch31f060k.com"
+  sinhala    | "ශ්\u{200d}රී.lk"      | "xn--10cl1a0b660p.lk"
+  japanese   | "例え.テスト"        | "xn--r8jz45g.xn--zckzah"
+  mixed      | "müller.☃.net"       | "xn--mller-kva.xn--n3h.net"
 }
 
 fn spellings(local: Local, domain: Domain) -> List<Text> {
@@ -52,6 +59,8 @@ fn spellings(local: Local, domain: Domain) -> List<Text> {
     "{local.text}@{domain.text}",
     "{unicode.upper(local.text)}@{domain.text.upper_ascii()}",
     "\"{local.text}\"@{domain.ascii}",
+    "{local.text}@{domain.ascii.upper_ascii()}",
+    "{local.text}@{domain.text.replace(".", "。")}",
     unicode.nfd("{local.text}@{domain.text}."),
   ]
 }
