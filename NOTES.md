@@ -41,8 +41,8 @@
   message.
 - Mail is my own if one of my addresses is in From, Sender, Return-Path or the `From ` line.
 - Addresses are compared without regard to case or quoting, and an international domain equals its
-  ASCII form, unless it has a symbol such as ☃. A domain's full-width letters count as plain ones,
-  and its invisible characters are ignored. `ann+news@` and `ann@` are different addresses.
+  ASCII form. A domain's full-width letters and dots count as plain ones, and its invisible
+  characters are ignored. `ann+news@` and `ann@` are different addresses.
 - A message is skipped as damaged if its header breaks off early, or if an address in From, Sender
   or Return-Path lacks its `>`, has stray words or punctuation in it, or runs into another with no
   comma between them. What's unread could forbid a reply. A file that ends just after a whole field

@@ -1,6 +1,7 @@
 // E-mail addresses, and how two spellings of the same one are recognized.
 import smtp
 import unicode
+import ./punycode
 
 // An address in its one standard spelling. The rules compare these, and never a header's text.
 pub type Key = distinct Text
@@ -17,12 +18,17 @@ pub fn without_brackets(address: Str) -> Str { address.trim_prefix("<").trim_suf
 
 // Returns xn--mller-kva.de for müller.de. The placeholder x is there because smtp only converts the
 // domain of an address whose local part is ASCII.
+//
+// smtp leaves some domains in Unicode, such as ☃.net, so one that's already in its ASCII form is
+// decoded first, and takes the same path.
 fn ascii_domain(domain: Str) -> Text {
-  if domain.is_ascii() { return domain }
-  plain = plain_letters(domain)
+  if domain.is_ascii() and not domain.contains("--") { return domain }
+  plain = plain_letters(domain).split('.').map(label => unicode_label(label)).join(".")
   address = smtp.Address.parse_international("x@{plain.trim_suffix(".")}") else return plain
   address.with_ascii_domain().as_str().trim_prefix("x@")
 }
+
+fn unicode_label(label: Str) -> Text { plain_letters(punycode.decode(label) else return label) }
 
 // Mail for ｅxample.org, with a full-width e or an invisible hyphen, goes to example.org (UTS 46).
 // smtp leaves such a domain as it is.
@@ -32,7 +38,7 @@ fn plain_letters(domain: Str) -> Text {
     if not unicode.is_default_ignorable(char) { visible.push_char(char) }
   }
 
-  unicode.nfkc(visible)
+  unicode.nfkc(visible).replace("。", ".")
 }
 
 // Returns none unless the text is an address, with a domain, that's safe to write in a header.
