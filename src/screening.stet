@@ -48,15 +48,15 @@ pub fn screen(stored: mbox.Message, headers: mime.Headers) -> Flag? {
   claim if result is some(flag) {
     envelope_kind(stored.sender) == flag.kind
       or (flag.kind == :damaged and is_cut_short(stored, headers))
-      or any field in headers.fields() {
-        is_mark(field.name.lower_ascii(), field.unfolded_value(), flag.kind)
-      }
-      or any name in sender_fields {
-        any value in headers.get_all(name) { sender_field_kind(name, value) == flag.kind }
-      }
+      or has_field_mark(headers, flag.kind)
+      or has_sender_mark(headers, flag.kind)
   }
 
-  var flags = headers.fields().filter_map(field => field_flag(field)) + sender_flags(headers)
+  var flags = field_flags(headers) + sender_flags(headers)
+  prove every flag in flags {
+    has_field_mark(headers, flag.kind) or has_sender_mark(headers, flag.kind)
+  }
+
   if envelope_kind(stored.sender) is some(kind) {
     flags.push(Flag { kind, evidence: "envelope sender {stored.sender}" })
   }
@@ -76,6 +76,24 @@ fn is_cut_short(stored: mbox.Message, headers: mime.Headers) -> Bool {
   has_blank_line = raw.ends_with("\n\n") or raw.ends_with("\n\r\n")
   is_mid_line = not raw.is_empty() and not raw.ends_with("\n")
   is_mid_line or (not has_blank_line and raw.size < stored.bytes.size)
+}
+
+fn field_flags(headers: mime.Headers) -> List<Flag> {
+  claim every field in headers.fields() {
+    every kind: Kind {
+      if is_mark(field.name.lower_ascii(), field.unfolded_value(), kind) {
+        any flag in result { Int(flag.kind) <= Int(kind) }
+      }
+    }
+  }
+
+  claim every field in headers.fields() {
+    if forbids_reply(field.name, field.unfolded_value()) { not result.is_empty() }
+  }
+
+  claim every flag in result { has_field_mark(headers, flag.kind) }
+
+  headers.fields().filter_map(field => field_flag(field))
 }
 
 fn field_flag(field: mime.Field) -> Flag? {
@@ -127,6 +145,16 @@ const sender_fields: List<Text> = ["Return-Path", "From", "Sender"]
 // These are read as the reply's address is, after `get_all` has converted them to UTF-8. In the
 // charset that it was sent in, a name may have bytes that look like a < or a quote.
 fn sender_flags(headers: mime.Headers) -> List<Flag> {
+  claim every name in sender_fields {
+    every value in headers.get_all(name) {
+      if sender_field_kind(name, value) is some(kind) {
+        any flag in result { flag.kind == kind }
+      }
+    }
+  }
+
+  claim every flag in result { has_sender_mark(headers, flag.kind) }
+
   sender_fields.flat_map(
     name => headers.get_all(name).filter_map(value => sender_flag(name, value))
   )
@@ -284,6 +312,18 @@ spec fn is_mark(name: Str, value: [u8], kind: Kind) -> Bool {
         and any word in words { word is "all" | "oof" | "autoreply" })
       or (name == "content-type" and media_type(value) == "multipart/report")
     :damaged => false
+  }
+}
+
+spec fn has_field_mark(headers: mime.Headers, kind: Kind) -> Bool {
+  any field in headers.fields() {
+    is_mark(field.name.lower_ascii(), field.unfolded_value(), kind)
+  }
+}
+
+spec fn has_sender_mark(headers: mime.Headers, kind: Kind) -> Bool {
+  any name in sender_fields {
+    any value in headers.get_all(name) { sender_field_kind(name, value) == kind }
   }
 }
 
