@@ -17,7 +17,7 @@ claim before io.remove(removed, _) { io.save_new(path: removed) returned _ }
 type Failure = bad_input(Text) | write_failed(Text)
 
 fn read_mailbox(path: Path) -> List<Message> {
-  // It reads to the end, and keeps each message that the reader finds, under its own number.
+  // It reads to the end, and keeps each message that the reader finds, numbered in that order.
   claim if succeeds {
     last mbox.Reader.next returned none
       and mbox.Reader.next.calls.size == result.size + 1
@@ -25,10 +25,9 @@ fn read_mailbox(path: Path) -> List<Message> {
   }
 
   claim if succeeds {
-    every mbox.Reader.next(_, _) returned found {
-      if found is some(stored) {
-        any index, message in result { message == messages.read(index + 1, stored) }
-      }
+    every index, message in result {
+      mbox.Reader.next.calls[index].result is some(some(stored))
+        and message == messages.read(index + 1, stored)
     }
   }
 

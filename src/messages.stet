@@ -37,7 +37,8 @@ pub fn read(number: Size, stored: mbox.Message) -> Message {
 
   claim result.flag == screening.screen(stored, mime.Headers.parse(stored.bytes))
 
-  // Every address in From, Sender and Return-Path is an origin.
+  // The separator line's address is an origin, and so is each in From, Sender and Return-Path.
+  claim result.origins.has(addresses.key(addresses.without_brackets(stored.sender)))
   claim every name in ["from", "sender", "return-path"] {
     every value in mime.Headers.parse(stored.bytes).get_all(name) {
       every mailbox in mime.parse_mailboxes_lossy(value) {
