@@ -5,7 +5,12 @@
   write one that hides the messages after theirs. But Mutt and Dovecot rely on it, and leave a
   body's `From ` lines unquoted. In their files, a body line that looks like a separator, as in a
   pasted patch, starts an extra message, which is logged or answered by its own header like any
-  other.
+  other, even if it was pasted into a list's mail.
+- **Should every line that begins with `From ` start a message?** One such as `From root`, with no
+  date, or one with a two-digit year, is taken for body text. So if it was a separator, its message
+  is neither answered nor logged. The alternative splits a Mutt or Dovecot body at each line such as
+  "From Monday on", and logs the pieces. Knowing which program wrote the mailbox would settle both
+  this and the question above.
 - **Who is a message's sender?** The first address in From is, and the reply goes there. RFC 3834
   prefers Return-Path, but forwarders change that for each message, so one person could be answered
   many times. Reply-To is ignored.
@@ -13,9 +18,20 @@
   doesn't list that as a reason to skip. Many real responders would skip it.
 - **What is the receipt time?** The time on the mbox's `From ` line, or else the time in the topmost
   Received field. A time with no zone is read as UTC, though some programs write local time there.
-  The Date field is never used, since the sender's clock set it.
+  The Date field is never used, since the sender's clock set it. Two cases might be read otherwise:
+  - A `From ` line's time isn't read if it has a zone's name such as PST, has no seconds, or is in
+    ISO's or a Date field's form. With no Received field, that message has "no receipt time".
+  - Some programs write January 1, 1970 for a time that they don't know. It's believed, so the
+    message is "before the date range" even if its Received field is in the range.
+- **Is `me+tag@` my own address?** It isn't, unless it's given with `--address`, so mail from it is
+  answered. Most providers deliver it to `me@`, but at others it's someone else.
+- **Should more names count as robots?** Unmarked mail from `no_reply@`, `postmaster@`, `listserv@`
+  and `majordomo@` is answered. Adding them would also skip a person who writes from one.
+- **Should the replies and the log be private?** They get the usual permissions for a new file, so
+  other users may be able to read senders and subjects from a mailbox that they can't.
 - **How does a reply refer to a message with no usable Message-ID?** The message is still answered.
   Its reply has no In-Reply-To, and names it only by its position in the mbox, as every reply does.
+  That includes a valid ID that smtp won't write, because it isn't ASCII or has `=?` in it.
 
 ## Rules that must always hold
 1. Mail from a list, bulk mail and auto-submitted mail are never answered.
@@ -51,6 +67,7 @@
   safe to write.
 - The log gives the first reason that applies: no receipt time, the date range, own address, list,
   bulk, automatic, damaged header, no address, already answered.
+- The entry in which Dovecot or Alpine keeps a folder's own data counts as a message, and is logged.
 - Messages received in the same second keep the mbox's order. Those with no receipt time go last.
 - A message that comes exactly one interval after the previous reply is answered. The interval has
   to be longer than zero, and a day is 24 hours.

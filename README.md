@@ -44,20 +44,21 @@ the bytes that are saved. They rely on those libraries' own claims.
   holds in any letter case, and wherever in the header the field is.
 - Nor is one with any other field that NOTES.md counts as a mark of list, bulk or automatic mail,
   and no message is logged as one of those without such a mark. Finding a value's words after its
-  first or after a comment is only tested, and so is recognizing a list or a robot by its address.
-- A message is never answered if one of your addresses was found in its From, Sender or Return-Path.
-  No reply goes to one of your addresses, and two replies to one address are always at least the
-  interval apart. Deciding that two spellings are one address is only tested.
+  first or after a comment is only tested, and so are reading a Content-Type's type and recognizing
+  a list or a robot by its address.
+- A message is never answered if one of your addresses was found in its From, Sender, Return-Path or
+  `From ` line. No reply goes to one of your addresses, and two replies to one address are always at
+  least the interval apart. Deciding that two spellings are one address is only tested.
 - Only mail that was received in the range is answered, and the range covers all of its first and
-  last days. A time on the `From ` line, in the years 1900 to 9999, is taken as the receipt time.
-  Finding that time, or one in a Received field, is only tested.
+  last days. If a time in the years 1900 to 9999 was read from the `From ` line, it's taken as the
+  receipt time. Reading that time, or one in a Received field, is only tested.
 - A message is only skipped for a reason that's true of what was read from it. So "already answered"
   means that its sender did get a reply less than the interval before.
 
 **What's saved**
-- The mailbox is read to its end, with Content-Length ignored. Each message that's found gets one
-  decision. They're made in order of receipt, and ties keep the mbox's order. Finding where each
-  message starts is only tested.
+- The mailbox is read to its end, with Content-Length ignored. Each message that's found is numbered
+  by its position, and gets one decision. They're made in order of receipt, and ties keep the mbox's
+  order. Finding where each message starts is only tested.
 - A run that succeeds has saved the log and then the mbox. The mbox is one reply for each answer,
   and the log is its headings and one line for each skip, both in the order of the decisions. A line
   starts with its message's number and has five columns, whatever the sender wrote. The words in the
@@ -71,7 +72,7 @@ the bytes that are saved. They rely on those libraries' own claims.
 ## What else is only tested
 
 - Reading the options and the text file, and finding a message's sender, subject and IDs.
-- Recognizing your address on the `From ` line, and recognizing a damaged header.
+- Recognizing a damaged header, and that mail is only called your own if it has your address.
 - Which reason the log gives when several apply, and the summary that's printed.
 - Whole runs, whose replies and logged reasons are compared with a slow model of the spec.
 - Failed and simultaneous runs, and damaged and very large mailboxes. A simulation tries kills,
