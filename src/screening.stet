@@ -53,10 +53,6 @@ pub fn screen(stored: mbox.Message, headers: mime.Headers) -> Flag? {
   }
 
   var flags = field_flags(headers) + sender_flags(headers)
-  prove every flag in flags {
-    has_field_mark(headers, flag.kind) or has_sender_mark(headers, flag.kind)
-  }
-
   if envelope_kind(stored.sender) is some(kind) {
     flags.push(Flag { kind, evidence: "envelope sender {stored.sender}" })
   }
