@@ -26,7 +26,7 @@ pub fn screen(stored: mbox.Message, headers: mime.Headers) -> Flag? {
     }
   }
 
-  claim every name in sender_fields {
+  claim every name in ["Return-Path", "From", "Sender"] {
     every value in headers.get_all(name) {
       if sender_field_kind(name, value) is some(kind) {
         result is some(flag) and Int(flag.kind) <= Int(kind)
@@ -141,7 +141,7 @@ const sender_fields: List<Text> = ["Return-Path", "From", "Sender"]
 // These are read as the reply's address is, after `get_all` has converted them to UTF-8. In the
 // charset that it was sent in, a name may have bytes that look like a < or a quote.
 fn sender_flags(headers: mime.Headers) -> List<Flag> {
-  claim every name in sender_fields {
+  claim every name in ["Return-Path", "From", "Sender"] {
     every value in headers.get_all(name) {
       if sender_field_kind(name, value) is some(kind) {
         any flag in result { flag.kind == kind }
@@ -162,6 +162,8 @@ fn sender_flag(name: Str, value: [u8]) -> Flag? {
 
 // What an address gives away is only tested.
 fn sender_field_kind(name: Str, value: [u8]) -> Kind? {
+  claim if name == "Return-Path" and is_empty_path(value) { result == :automatic }
+
   if name == "Return-Path" and is_empty_path(value) { :automatic } else { senders_kind(value) }
 }
 
@@ -318,7 +320,7 @@ spec fn has_field_mark(headers: mime.Headers, kind: Kind) -> Bool {
 }
 
 spec fn has_sender_mark(headers: mime.Headers, kind: Kind) -> Bool {
-  any name in sender_fields {
+  any name in ["Return-Path", "From", "Sender"] {
     any value in headers.get_all(name) { sender_field_kind(name, value) == kind }
   }
 }
