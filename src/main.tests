@@ -188,6 +188,88 @@ test "two runs that name the same files act as if one ran after the other" with 
   with_tool(() => check_concurrent(usual, "in {away} {january} --interval 1d {paths}"))
 }
 
+// ## Receipt times
+const downloaded = "- Mon Jan 18 09:00:00 2027"
+
+fn received(date: Str) -> Text { "Received: from a.example by mx.example.org; {date}\n" }
+
+// Returns an mbox's entry. `start` is the rest of its separator line.
+fn mail(start: Str, fields: Str, from: Str, subject: Str) -> Text {
+  "From {start}\n{fields}From: {from}\nTo: me@example.org\nSubject: {subject}\n\nHi.\n\n"
+}
+
+// Checks what a run prints, that each reply is dated as it says, and the reasons in the log.
+fn check_replay(entries: [Text], printed: [Str], reasons: [Str]) {
+  with_tool(() => {
+    write_file("in", entries.join(""))
+    expect run_command(usual) == CommandResult { stdout: "{printed.join("\n")}\n" }
+
+    times = printed[..printed.size - 1].map(line => some(helpers.at(column(line, 1))))
+    expect saved_replies().map(reply => reply.received_at) == times
+    expect saved_replies().map(reply => date_of(reply)) == times
+
+    log = read_file("log") else panic("no log was saved")
+    expect log.lines()[1..].map(row => column(row, 3).cut_text(" (").0) == reasons
+  })
+}
+
+fn column(row: Str, index: Int) -> Str { row.split('\t').get(index) else panic("too few columns") }
+
+fn date_of(reply: mbox.Message) -> Moment? {
+  zone.parse_email_date(try mime.Headers.parse(reply.bytes).get_text("date"))?.moment()
+}
+
+test "mail that's fetched late is answered as of when the server received it" with scenarios {
+  check_replay(
+    [
+      mail(downloaded, received("Tue, 12 Jan 2027 11:00:00 +0000"), "ann@x.org", "Third"),
+      mail(downloaded, received("Wed, 6 Jan 2027 08:00:00 +0000"), "ann@x.org", "Second"),
+      mail(downloaded, received("Tue, 5 Jan 2027 11:00:00 +0000"), "ann@x.org", "First"),
+      mail(downloaded, received("Sat, 16 Jan 2027 00:00:00 +0000"), "bob@y.net", "Too late"),
+    ],
+    printed: [
+      "3\t2027-01-05T11:00:00Z\tann@x.org\tFirst",
+      "1\t2027-01-12T11:00:00Z\tann@x.org\tThird",
+      "4 messages: 2 answered, 2 skipped",
+    ],
+    reasons: ["already answered at 2027-01-05T11:00:00Z", "after the date range"],
+  )
+}
+
+test "a separator's time neither brings mail into the range nor keeps it out" with scenarios {
+  early = received("Mon, 4 Jan 2027 00:30:00 +0100")
+  relayed = received("Thu, 7 Jan 2027 09:00:00 -0500") + received("Tue, 5 Jan 2027 09:00:00 +0000")
+  check_replay(
+    [
+      mail("- Mon Jan  4 09:00:00 2027", early, "ann@x.org", "Came before"),
+      mail("bob@y.net Thu Jan  1 00:00:00 1970", relayed, "bob@y.net", "Placeholder"),
+    ],
+    printed: [
+      "2\t2027-01-07T14:00:00Z\tbob@y.net\tPlaceholder",
+      "2 messages: 1 answered, 1 skipped",
+    ],
+    reasons: ["before the date range"],
+  )
+}
+
+test "only the separator stands in for the topmost Received field" with scenarios {
+  dated = "Date: Mon, 4 Jan 2027 10:00:00 +0000\n"
+  unreadable = received("some time today") + received("Fri, 8 Jan 2027 09:00:00 +0000")
+  check_replay(
+    [
+      mail("ann@x.org Wed Jan  6 10:00:00 2027", dated, "ann@x.org", "No field"),
+      mail("bob@y.net Tue Jan  5 10:00:00 2027", unreadable, "bob@y.net", "Unreadable"),
+      mail("- ", unreadable, "cho@z.com", "Neither"),
+    ],
+    printed: [
+      "2\t2027-01-05T10:00:00Z\tbob@y.net\tUnreadable",
+      "1\t2027-01-06T10:00:00Z\tann@x.org\tNo field",
+      "3 messages: 2 answered, 1 skipped",
+    ],
+    reasons: ["no receipt time"],
+  )
+}
+
 // ## A slow model of the spec
 // There are few authors and times, so that repeats, ties and exact intervals are common.
 table Author   | field: Str            | address: Str {
@@ -294,8 +376,7 @@ test "the replies and the log match the model" (letters: List<Letter>, interval:
       expect header.get_text("in-reply-to") == "<{index}@x.org>"
       expect header.get_text("x-original-message-number") == "{index + 1}"
       expect header.get_text("from") == "me@example.org"
-      expect zone.parse_email_date(header.get_text("date") else "")?.moment()
-        == midnight(letter.day)
+      expect date_of(reply) == midnight(letter.day)
       expect reply.received_at == midnight(letter.day)
     }
 
