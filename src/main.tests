@@ -291,7 +291,14 @@ table Label | field: Str                     | reason: Str? {
 }
 
 // How the mbox holds a letter, which changes nothing about its reply.
-type Storage = plain | crlf | time_in_received_field | length_to_end_of_file
+type Storage =
+  | plain
+  | crlf
+  | time_in_received_field
+  | fetched_on(Day)
+  | placeholder_time
+  | unreadable_received_field
+  | length_to_end_of_file
 
 type Day = Int where 1 <= it <= 9  // in January 2027
 type Days = Int where 1 <= it <= 4
@@ -299,18 +306,24 @@ data Letter { author: Author, label: Label, day: Day, storage: Storage }
 
 fn midnight(day: Int) -> Moment { helpers.at("2027-01-0{day}T00:00:00Z") }
 
+fn separator_at(moment: Moment) -> Text { "From - {zone.format("%a %b %e %H:%M:%S %Y", moment)}\n" }
+
 fn mbox_of(letters: [Letter]) -> Text {
   var text = ""
   for index, letter in reverse letters {
     moment = midnight(letter.day)
-    start = "From - {zone.format("%a %b %e %H:%M:%S %Y", moment)}\n"
+    start = separator_at(moment)
+    relay = received("Fri, 1 Jan 2027 12:00:00 +0000")
+    trace = received(zone.format("%e %b %Y 01:00 +0100", moment)) + relay
     fields = "From: {letter.author.field}\n{letter.label.field}\nMessage-ID: <{index}@x.org>\n"
     body = ">From here on, it's the body.\nList-Id: <body.x.org>\n"
     entry = match letter.storage {
       :plain => "{start}{fields}\n{body}\n"
       :crlf => "{start}{fields}\n{body}\n".replace("\n", "\r\n")
-      :time_in_received_field =>
-        "From -\nReceived: by mx; {zone.format("%e %b %Y 01:00 +0100", moment)}\n{fields}\n{body}\n"
+      :time_in_received_field => "From -\n{trace}{fields}\n{body}\n"
+      :fetched_on(day) => "{separator_at(midnight(day))}{trace}{fields}\n{body}\n"
+      :placeholder_time => "{separator_at(Moment.epoch())}{trace}{fields}\n{body}\n"
+      :unreadable_received_field => "{start}{received("today")}{relay}{fields}\n{body}\n"
       :length_to_end_of_file => "{start}{fields}Content-Length: {body.size + text.size}\n\n{body}\n"
     }
 

@@ -47,10 +47,15 @@ pub fn read(number: Size, stored: mbox.Message) -> Message {
     }
   }
 
-  // The receipt time is one that a reply's Date can hold exactly, and the separator's comes first.
+  // The receipt time is one that a reply's Date can hold exactly. It's the topmost Received
+  // field's, or else the separator's, and never any other.
   claim if result.received_at is some(moment) { is_mail_time(moment) }
-  claim if stored.received_at is some(moment) and is_mail_time(moment) {
-    result.received_at == moment
+  claim if is_dated_by_server(stored) {
+    result.received_at == delivery_time(mime.Headers.parse(stored.bytes))?.round_down(1s)
+  } else if is_in_mail_years(stored.received_at) {
+    result.received_at == stored.received_at?.round_down(1s)
+  } else {
+    result.received_at is none
   }
 
   claim result.number == number
@@ -70,6 +75,15 @@ pub fn read(number: Size, stored: mbox.Message) -> Message {
     subject: one_line(headers.get_text("subject") else ""),
     id: message_id(headers),
     earlier_ids: earlier_ids(headers),
+  }
+}
+
+// A separator's time may be a download's or a placeholder, so it mustn't outweigh the server's.
+pub proof fn separator_time_changes_nothing(number: Size, stored: mbox.Message, other: Moment?) {
+  require is_dated_by_server(stored)
+  claim if read(number, stored) returns message
+      and read(number, mbox.Message { ..stored, received_at: other }) returns redated {
+    redated == message
   }
 }
 
@@ -100,7 +114,7 @@ fn date_after(trace: Str, semicolon: Size?) -> Moment? {
 // a time outside those years, since no reply could be dated at it.
 fn as_mail_time(recorded: Moment?) -> Moment? {
   claim if result is some(moment) { is_mail_time(moment) }
-  claim if recorded is some(moment) and is_mail_time(moment) { result == moment }
+  claim result == if is_in_mail_years(recorded) { recorded?.round_down(1s) } else { none }
 
   moment = try recorded
   if moment.ms() > time.max_millis or time.date(moment).year < 1900 { return none }
@@ -181,4 +195,13 @@ pub fn one_line(text: Str) -> Text {
 spec fn is_mail_time(moment: Moment) -> Bool {
   moment.micros() % 1_000_000 == 0
     and -2_208_988_800 <= moment.micros() / 1_000_000 <= 253_402_300_799
+}
+
+// Whether there's a time, and it's in the years 1900 to 9999.
+spec fn is_in_mail_years(recorded: Moment?) -> Bool {
+  recorded is some(moment) and -2_208_988_800_000_000 <= moment.micros() < 253_402_300_800_000_000
+}
+
+spec fn is_dated_by_server(stored: mbox.Message) -> Bool {
+  is_in_mail_years(delivery_time(mime.Headers.parse(stored.bytes)))
 }
