@@ -16,13 +16,6 @@
   many times. Reply-To is ignored.
 - **Should mail that doesn't name the person in To or Cc be answered?** It is, since the spec
   doesn't list that as a reason to skip. Many real responders would skip it.
-- **What is the receipt time?** The time on the mbox's `From ` line, or else the time in the topmost
-  Received field. A time with no zone is read as UTC, though some programs write local time there.
-  The Date field is never used, since the sender's clock set it. Two cases might be read otherwise:
-  - A `From ` line's time isn't read if it has a zone's name such as PST, has no seconds, or is in
-    ISO's or a Date field's form. With no Received field, that message has "no receipt time".
-  - Some programs write January 1, 1970 for a time that they don't know. It's believed, so the
-    message is "before the date range" even if its Received field is in the range.
 - **Is `me+tag@` my own address?** It isn't, unless it's given with `--address`, so mail from it is
   answered. Most providers deliver it to `me@`, but at others it's someone else.
 - **Should more names count as robots?** Unmarked mail from `no_reply@`, `postmaster@`, `listserv@`
@@ -41,6 +34,8 @@
 5. Every message is either answered or in the log with a true reason, in order of receipt.
 6. Every reply is marked as automatic, refers to its message, and is dated when that was received.
 7. My mailbox, and every other file that I already have, is left as it was.
+8. When a message's topmost Received field has a readable time, the time on its `From ` line changes
+   nothing.
 
 ## Other rules
 - A message starts at a line that begins with `From `, if the rest has a time and a year, is just an
@@ -63,6 +58,10 @@
   or Return-Path lacks its `>`, has stray words or punctuation in it, or runs into another with no
   comma between them. What's unread could forbid a reply. A file that ends just after a whole field
   can't be told from one whose last message has no body.
+- A `From ` line's time isn't read if it has a zone's name such as PST, has no seconds, or is in
+  ISO's or a Date field's form.
+- A time with no zone, or with a zone's name that's unknown or ambiguous, such as IST, is read as
+  UTC. A Received field with a date alone means midnight.
 - A message is skipped if it has no receipt time from 1900 to 9999, or no address in From that's
   safe to write.
 - The log gives the first reason that applies: no receipt time, the date range, own address, list,

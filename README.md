@@ -33,6 +33,14 @@ The log is a table with tabs between its columns, and has rows such as these:
 It exits with 2 for a wrong option or input that can't be read, and with 3 if it can't write its
 output. A million messages take about 6 seconds and 700 MB of memory.
 
+## How it reads the mailbox
+
+A message's receipt time is the time in its topmost Received field. The time on its separator, the
+`From ` line, is used only if that field is missing or has no readable time from 1900 to 9999. Lower
+Received fields and Date are never used. The order, the range, the interval, the log and the
+replies' dates all go by this one time. So if the program that fetches your mail adds a Received
+field of its own, the download counts as receipt.
+
 ## What's proved
 
 The proofs begin at the messages, fields and addresses that Stet's mail libraries find, and end at
@@ -50,8 +58,11 @@ the bytes that are saved. They rely on those libraries' own claims.
   `From ` line. No reply goes to one of your addresses, and two replies to one address are always at
   least the interval apart. Deciding that two spellings are one address is only tested.
 - Only mail that was received in the range is answered, and the range covers all of its first and
-  last days. If a time in the years 1900 to 9999 was read from the `From ` line, it's taken as the
-  receipt time. Reading that time, or one in a Received field, is only tested.
+  last days.
+- If a time in the years 1900 to 9999 was read from the Received field, it's the receipt time, and
+  the time that was read from the `From ` line changes nothing. Otherwise that one is, if it's in
+  those years, and there's no other. Finding the topmost Received field, and reading either time,
+  are only tested.
 - A message is only skipped for a reason that's true of what was read from it. So "already answered"
   means that its sender did get a reply less than the interval before.
 

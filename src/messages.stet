@@ -88,7 +88,7 @@ pub proof fn separator_time_changes_nothing(number: Size, stored: mbox.Message, 
 }
 
 fn receipt_time(stored: mbox.Message, headers: mime.Headers) -> Moment? {
-  as_mail_time(stored.received_at) else as_mail_time(delivery_time(headers))
+  as_mail_time(delivery_time(headers)) else as_mail_time(stored.received_at)
 }
 
 // The topmost Received field was added by the server that delivered the message.

@@ -7,8 +7,8 @@ const trace = """
   Date: Fri, 1 Jan 2027 00:00:00 +0000
   """
 
-test "the receipt time is the separator's, or else the topmost Received field's" {
-  expect read(1, stored(trace)).received_at == at("2027-01-04T10:00:00Z")
+test "the receipt time is the topmost Received field's" {
+  expect read(1, stored(trace)).received_at == at("2027-01-05T08:30:00Z")
   expect read(1, stored(trace, none)).received_at == at("2027-01-05T08:30:00Z")
   expect read(1, stored(trace, at("0999-01-04T10:00:00Z"))).received_at
     == at("2027-01-05T08:30:00Z")
@@ -51,13 +51,17 @@ test "a stray parenthesis or quote doesn't hide a Received field's date" {
   expect read(1, stored("{fields} (a; b)", none)).received_at is not none
 }
 
-test "a message may have no receipt time" {
+test "without a Received time from 1900 to 9999, it's the separator's, or there's none" {
   fields = each(
     "Date: Fri, 1 Jan 2027 00:00:00 +0000",
     "Received: by mx",
     "Received: by mx; yesterday",
     "Received: by mx; 31 Dec 9999 23:59:59 -1200",
+    "Received: by mx; 1 Jan 1900 00:30:00 +0100",
+    "Received: by mx\nReceived: by relay; 3 Jan 2027 08:00:00 +0000",
   )
+  expect read(1, stored(fields)).received_at == at("2027-01-04T10:00:00Z")
+  expect read(1, stored(fields, at("0999-01-04T10:00:00Z"))).received_at is none
   expect read(1, stored(fields, none)).received_at is none
 }
 
