@@ -270,6 +270,21 @@ test "only the separator stands in for the topmost Received field" with scenario
   )
 }
 
+test "a Received time may have a fraction of a second, or a final semicolon" with scenarios {
+  check_replay(
+    [
+      mail(downloaded, received("Fri, 15 Jan 2027 23:59:59.900 +0000"), "ann@x.org", "Fraction"),
+      mail(downloaded, received("Tue, 5 Jan 2027 11:00:00 +0100;"), "bob@y.net", "Semicolon"),
+    ],
+    printed: [
+      "2\t2027-01-05T10:00:00Z\tbob@y.net\tSemicolon",
+      "1\t2027-01-15T23:59:59Z\tann@x.org\tFraction",
+      "2 messages: 2 answered, 0 skipped",
+    ],
+    reasons: [],
+  )
+}
+
 // ## A slow model of the spec
 // There are few authors and times, so that repeats, ties and exact intervals are common.
 table Author   | field: Str            | address: Str {
