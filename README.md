@@ -41,6 +41,9 @@ Received fields and Date are never used. The order, the range, the interval, the
 replies' dates all go by this one time. So if the program that fetches your mail adds a Received
 field of its own, the download counts as receipt.
 
+A Received time may have a fraction of a second, which is dropped, or be followed by a final
+semicolon.
+
 ## What's proved
 
 The proofs begin at the messages, fields and addresses that Stet's mail libraries find, and end at

@@ -95,19 +95,53 @@ fn receipt_time(stored: mbox.Message, headers: mime.Headers) -> Moment? {
 fn delivery_time(headers: mime.Headers) -> Moment? {
   trace = try headers.get_text("received")
 
-  // The date follows the last semicolon that isn't in a comment.
-  if syntax.masked(trace) is some(bytes) { return date_after(trace, bytes.find_last(';')) }
+  // A semicolon in a comment doesn't count.
+  if syntax.masked(trace) is some(bytes) { return last_date(trace, bytes) }
 
   // With a stray ( or quote, there's no telling where the comments are, so try without the last.
-  date_after(trace, trace.find_last(';'))
-    else date_after(trace, trace.cut_last('(').0.find_last(';'))
+  last_date(trace, trace) else last_date(trace, trace.cut_last('(').0)
 }
 
-fn date_after(trace: Str, semicolon: Size?) -> Moment? {
-  parsed = try zone.parse_email_date(trace[(try semicolon) + 1..].trim())
+// The date follows the last semicolon, or the one before if the last just ends the field. They're
+// looked for in `searched`, which has the same positions as the trace.
+fn last_date(trace: Str, searched: [u8]) -> Moment? {
+  last = try searched.find_last(';')
+  date_after(trace, last) else date_after(trace, try searched[..last].find_last(';'))
+}
+
+fn date_after(trace: Str, semicolon: Size) -> Moment? {
+  date = without_fraction(try without_final_semicolon(trace[semicolon + 1..]))
+  parsed = try zone.parse_email_date(date.trim())
   if parsed.offset is not none { return parsed.moment() }
   written = parsed.local_time()
   written.date.at(written.time)
+}
+
+// Returns none if more than spaces and comments follows a semicolon, which then isn't final.
+fn without_final_semicolon(date: Str) -> Str? {
+  bytes = syntax.masked(date) else return date
+  (before, some(after)) = bytes.cut(';') else return date
+  if after.all(byte => byte.is_space() or byte == '_') { date[..before.size] } else { none }
+}
+
+// Turns 09:30:07.25 into 09:30:07. The seconds are what follows two colons with a number between.
+fn without_fraction(date: Str) -> Text {
+  var parts = date.split(':').map(part => Text(part))
+  for index in 2..parts.size {
+    if parts[index - 1].parse_digits(10) is not none { parts[index] = whole_seconds(parts[index]) }
+  }
+
+  parts.join(":")
+}
+
+const digits = ascii_set("0123456789")
+
+// Turns "07.25 +0100" into "07 +0100".
+fn whole_seconds(text: Str) -> Text {
+  dot = text.skip(0, digits)
+  if text.get(dot) != '.' { return text }
+  end = text.skip(dot + 1, digits)
+  if end == dot + 1 { text } else { text[..dot] + text[end..] }
 }
 
 // A reply's Date field has whole seconds, and a year from 1900 to 9999 (RFC 5322). Returns none for
