@@ -285,6 +285,64 @@ test "a Received time may have a fraction of a second, or a final semicolon" wit
   )
 }
 
+// ## Robots by name
+fn hello(from: Str) -> Text {
+  mail("MAILER-DAEMON Tue Jan  5 10:00:00 2027", "", from, "Hello")
+}
+
+test "unmarked mail from a robot or a list server isn't answered" with scenarios {
+  authors = [
+    "no_reply@shop.example",
+    "messages-noreply@net.example",
+    "NoReply-dmarc+7@x.org",
+    "Shop <do_not_reply@shop.example>",
+    "billing.no.reply@shop.example",
+    "Postmaster@x.org",
+    "listserv@x.org",
+    "majordomo@x.org",
+    "ann@x.org",
+  ]
+  check_replay(
+    authors.map(author => hello(author)),
+    printed: ["9\t2027-01-05T10:00:00Z\tann@x.org\tHello", "9 messages: 1 answered, 8 skipped"],
+    reasons: List.filled(6, "automatic mail") + List.filled(2, "mailing list"),
+  )
+}
+
+test "people whose addresses resemble a robot's, or mine, are answered" with scenarios {
+  authors = [
+    "bruno.reply@x.org", "noreplyfan@x.org", "postmaster.general@x.org", "ann+noreply@x.org",
+    "bob@noreply.example", "me+tag@example.org",
+  ]
+  check_replay(
+    authors.map(author => hello(author)),
+    printed: [
+      "1\t2027-01-05T10:00:00Z\tbruno.reply@x.org\tHello",
+      "2\t2027-01-05T10:00:00Z\tnoreplyfan@x.org\tHello",
+      "3\t2027-01-05T10:00:00Z\tpostmaster.general@x.org\tHello",
+      "4\t2027-01-05T10:00:00Z\tann+noreply@x.org\tHello",
+      "5\t2027-01-05T10:00:00Z\tbob@noreply.example\tHello",
+      "6\t2027-01-05T10:00:00Z\tme+tag@example.org\tHello",
+      "6 messages: 6 answered, 0 skipped",
+    ],
+    reasons: [],
+  )
+}
+
+test "a robot that writes in someone's name doesn't use up their interval" with scenarios {
+  ann = "ann@x.org"
+  check_replay(
+    [
+      mail("{ann} Tue Jan  5 10:00:00 2027", "Sender: calendar-noreply@x.org\n", ann, "Invitation"),
+      mail("no_reply@x.org Tue Jan  5 11:00:00 2027", "", ann, "Shared file"),
+      mail("{ann} Tue Jan  5 12:00:00 2027", "Precedence: auto-reply\n", ann, "Out of office"),
+      mail("{ann} Wed Jan  6 10:00:00 2027", "", ann, "Lunch?"),
+    ],
+    printed: ["4\t2027-01-06T10:00:00Z\tann@x.org\tLunch?", "4 messages: 1 answered, 3 skipped"],
+    reasons: List.filled(3, "automatic mail"),
+  )
+}
+
 // ## A slow model of the spec
 // There are few authors and times, so that repeats, ties and exact intervals are common.
 table Author   | field: Str            | address: Str {
