@@ -353,14 +353,17 @@ table Author   | field: Str            | address: Str {
   nobody       | "root"                | "root"
 }
 
-table Label | field: Str                     | reason: Str? {
-  plain     | "Subject: Hi"                  | none
-  manual    | "Auto-Submitted: no"           | none
-  urgent    | "Precedence: first-class"      | none
-  list      | "List-Id: <dev.x.org>"         | "mailing list"
-  bulk      | "Precedence: bulk"             | "bulk mail"
-  automatic | "Auto-Submitted: auto-replied" | "automatic mail"
-  damaged   | "Sender: <eve@x.org"           | "damaged header"
+table Label | field: Str                      | reason: Str? {
+  plain     | "Subject: Hi"                   | none
+  manual    | "Auto-Submitted: no"            | none
+  urgent    | "Precedence: first-class"       | none
+  list      | "List-Id: <dev.x.org>"          | "mailing list"
+  bulk      | "Precedence: bulk"              | "bulk mail"
+  automatic | "Auto-Submitted: auto-replied"  | "automatic mail"
+  away      | "Precedence: auto-reply"        | "automatic mail"
+  robot     | "Sender: alerts.no_reply@x.org" | "automatic mail"
+  server    | "Return-Path: <listserv@x.org>" | "mailing list"
+  damaged   | "Sender: <eve@x.org"            | "damaged header"
 }
 
 // How the mbox holds a letter, which changes nothing about its reply.

@@ -305,7 +305,7 @@ spec fn is_mark(name: Str, value: [u8], kind: Kind) -> Bool {
     :bulk => is_precedence and any word in words { word == "bulk" or word == "junk" }
     :automatic => (name == "auto-submitted" and not (words.size == 1 and words[0] == "no"))
       or name is "x-autoreply" | "x-autorespond"
-      or (is_precedence and any word in words { word == "auto_reply" })
+      or (is_precedence and any word in words { word is "auto_reply" | "auto-reply" })
       or (name == "x-auto-response-suppress"
         and any word in words { word is "all" | "oof" | "autoreply" })
       or (name == "content-type" and media_type(value) == "multipart/report")

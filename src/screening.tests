@@ -1,3 +1,4 @@
+import sim
 import ./helpers { message_with, stored }
 import ./messages
 
@@ -47,6 +48,8 @@ test "automatic mail" {
     "X-Autoreply: yes",
     "X-Autorespond: Hi",
     "Precedence: auto_reply",
+    "Precedence: auto-reply",
+    "X-Precedence: Auto-Reply",
     "X-Auto-Response-Suppress: DR,OOF",
     "Content-Type: multipart/report; report-type=delivery-status",
     "Content-Type: Multipart / Report",
@@ -193,6 +196,81 @@ test "an envelope sender says the same on the separator line as in Return-Path" 
 test "a placeholder on the separator line says nothing" {
   expect kind_with_envelope(each("", "-", "MAILER-DAEMON", "mailer-daemon@x.org", "123@xxx"))
     is none
+}
+
+// The words of robots' names, and some that only resemble them.
+type Word =
+  | no
+  | do
+  | reply
+  | noreply
+  | donotreply
+  | postmaster
+  | listserv
+  | majordomo
+  | bruno
+  | noreplyfan
+
+type Phrase = word(Word) | no_reply | do_not_reply | do_not | not_reply
+
+fn Phrase.words(self) -> List<Text> {
+  match self {
+    :word(word) => [word.name]
+    :no_reply => ["no", "reply"]
+    :do_not_reply => ["do", "not", "reply"]
+    :do_not => ["do", "not"]
+    :not_reply => ["not", "reply"]
+  }
+}
+
+// What a name that's made of these words says about its mail.
+fn kind_of_words(words: [Text]) -> Kind? {
+  spaced = " {words.join(" ")} "
+  if spaced is " listserv " | " majordomo " { return :list }
+  signs = [" noreply ", " donotreply ", " no reply ", " do not reply "]
+  if spaced == " postmaster " or signs.any(sign => spaced.contains(sign)) { return :automatic }
+  none
+}
+
+table Joint  | text: Str {
+  dash       | "-"
+  underscore | "_"
+  dot        | "."
+  double     | "_-"
+}
+
+// Returns an address with these words before its @, and a robot's names where they don't count.
+fn drawn_address(words: [Text]) -> Text {
+  var name = ""
+  for index, word in words {
+    if index > 0 { name.add(sim.one_of(Joint.all).text) }
+    name.add(if Sim.below(2) == 0 { word } else { word.upper_ascii() })
+  }
+
+  "{name}{sim.one_of(["", "+7", "+noreply", "+a.no-reply+b"])}@noreply.example"
+}
+
+test "a name's words say what kind of mail it is, wherever a sender is named" (
+  first: Phrase,
+  rest: List<Phrase>,
+) {
+  words = first.words() + rest.flat_map(phrase => phrase.words())
+
+  // Few long names are a person's, so each beginning is tried too.
+  for size in 1..=words.size {
+    address = drawn_address(words[..size])
+    kind = kind_of_words(words[..size])
+    expect kind_with_envelope(address) == kind
+    for field in ["From", "Sender", "Return-Path"] {
+      expect kind_of("{field}: <{address}>") == kind
+    }
+
+    expect kind_of("To: {address}\nReply-To: {address}") is none
+  }
+}
+
+test "a list's name outweighs a robot's word in it" {
+  expect kind_of("Sender: {each("noreply-bounces", "owner-no_reply")}@x.org") == :list
 }
 
 test "an address that runs into another isn't lost" {
