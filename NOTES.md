@@ -18,8 +18,6 @@
   doesn't list that as a reason to skip. Many real responders would skip it.
 - **Is `me+tag@` my own address?** It isn't, unless it's given with `--address`, so mail from it is
   answered. Most providers deliver it to `me@`, but at others it's someone else.
-- **Should more names count as robots?** Unmarked mail from `no_reply@`, `postmaster@`, `listserv@`
-  and `majordomo@` is answered. Adding them would also skip a person who writes from one.
 - **Should the replies and the log be private?** They get the usual permissions for a new file, so
   other users may be able to read senders and subjects from a mailbox that they can't.
 - **How does a reply refer to a message with no usable Message-ID?** The message is still answered.
@@ -36,20 +34,25 @@
 7. My mailbox, and every other file that I already have, is left as it was.
 8. When a message's topmost Received field has a readable time, the time on its `From ` line changes
    nothing.
+9. No robot or list that's named below is ever answered, and its mail never uses up anyone's
+   interval.
 
 ## Other rules
 - A message starts at a line that begins with `From `, if the rest has a time and a year, is just an
   address, is empty or starts with a dash. Any other, such as `From root`, is part of a body.
 - List mail has a `List-…`, Mailing-List, X-Mailing-List or X-BeenThere field or `Precedence: list`,
-  or is sent by `owner-…`, `…-owner`, `…-request` or `…-bounces`.
+  or is sent by `owner-…`, `…-owner`, `…-request`, `…-bounces`, listserv or majordomo.
 - Bulk mail has a Precedence or X-Precedence of `bulk` or `junk`.
-- Automatic mail has an Auto-Submitted other than `no`, X-Autoreply, X-Autorespond,
-  `Precedence: auto_reply`, an X-Auto-Response-Suppress of `All`, `OOF` or `AutoReply`, the type
-  multipart/report or the envelope sender `<>`, or is sent by mailer-daemon, noreply, no-reply,
-  donotreply or do-not-reply.
-- Those senders are looked for in From, Sender, Return-Path and the `From ` line, without any
-  `+tag`. MAILER-DAEMON on a `From ` line doesn't count, since some programs write it for every
-  message.
+- Automatic mail has an Auto-Submitted other than `no`, X-Autoreply, X-Autorespond, a Precedence or
+  X-Precedence of `auto_reply` or `auto-reply`, an X-Auto-Response-Suppress of `All`, `OOF` or
+  `AutoReply`, the type multipart/report or the envelope sender `<>`, or is sent by mailer-daemon or
+  postmaster.
+- Mail is also automatic if its sender's name has the word `noreply` or `donotreply`, or the words
+  `no`, `reply` or `do`, `not`, `reply` in a row. A name is cut into words at each run of `-`, `_`
+  and `.`. So `bruno.reply@`, `noreplyfan@` and `postmaster.general@` are people.
+- Those senders are looked for in From, Sender, Return-Path and the `From ` line. A name is the part
+  of an address before its `@`, without any `+tag`, in any letter case. MAILER-DAEMON on a `From `
+  line doesn't count, since some programs write it for every message.
 - Mail is my own if one of my addresses is in From, Sender, Return-Path or the `From ` line.
 - Addresses are compared without regard to case or quoting, and an international domain equals its
   ASCII form. A domain's full-width letters and dots count as plain ones, and its invisible

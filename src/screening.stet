@@ -130,10 +130,10 @@ fn automatic_if(condition: Bool) -> Kind? {
 }
 
 table precedence_kind(keyword: Str) -> Kind? {
-  "list"           => :list
-  "bulk" or "junk" => :bulk
-  "auto_reply"     => :automatic
-  else             => none
+  "list"                       => :list
+  "bulk" or "junk"             => :bulk
+  "auto_reply" or "auto-reply" => :automatic
+  else                         => none
 }
 
 const sender_fields: List<Text> = ["Return-Path", "From", "Sender"]
@@ -229,17 +229,34 @@ fn mailbox_name(address: Str) -> Text {
 
 const list_suffixes: List<Text> = ["-request", "-owner", "-bounces"]
 
-const robot_names: List<Text> = [
-  "mailer-daemon", "noreply", "no-reply", "donotreply", "do-not-reply",
-]
-
 // Lists and robots that set no field can still be known by their names (RFC 3834, section 2).
 fn name_kind(name: Str) -> Kind? {
   if name.starts_with("owner-") or list_suffixes.any(suffix => name.ends_with(suffix)) {
     return :list
   }
 
-  automatic_if(robot_names.has(name))
+  match name {
+    "listserv" | "majordomo" => :list
+    "mailer-daemon" | "postmaster" => :automatic
+    else => automatic_if(says_no_reply(name))
+  }
+}
+
+const name_separators = ascii_set("-_.")
+
+// Only whole words count, since bruno.reply and noreplyfan are people.
+fn says_no_reply(name: Str) -> Bool {
+  if not name.contains("reply") { return false }  // This spares most names the work below.
+  words = name.split_in(name_separators).filter(word => not word.is_empty())
+  for start in 0..words.size {
+    match words[start..] {
+      ["noreply" | "donotreply", ..] | ["no", "reply", ..] | ["do", "not", "reply", ..] =>
+        return true
+      else => {}
+    }
+  }
+
+  false
 }
 
 const keyword_separators = ascii_set(" \t,\"")
