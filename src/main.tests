@@ -1,10 +1,12 @@
 // These tests run the real main on a simulated machine.
+import file_details
+import io
 import zone
 import extra/mbox
 import extra/mime
 import server/scenarios {
-  CommandResult, check_concurrent, read_file, read_file_bytes, run_command, set_disk_fault,
-  write_file,
+  CommandResult, check_concurrent, main_host, read_file, read_file_bytes, run_command,
+  set_disk_fault, write_file,
 }
 import ./addresses
 import ./helpers
@@ -180,6 +182,31 @@ test "whatever fails, the mailbox is kept, and an mbox is whole and beside its w
     if result.exit_code == 0 or read_file("out") is not none {
       expect read_file("out") == whole_mbox and read_file("log") == whole_log
     }
+  })
+}
+
+// Returns the permissions of each file that the machine didn't start with, including any hidden one
+// that a kill left.
+fn written_modes() -> List<Int> {
+  main_host().run_function(() => {
+    names = io.list_names(".").filter(name => name is not "in" | "data")
+    names.filter_map(name => file_details.metadata("./{name}", follow: false)?.mode)
+  })
+}
+
+test "only their owner can read or write the replies and the log" with scenarios {
+  mailbox_mode = each(0o400, 0o600, 0o666)
+  with_tool(() => {
+    main_host().run_function(() => file_details.chmod("in", mailbox_mode))
+    expect run_command(usual).exit_code == 0
+    expect written_modes() == [0o600, 0o600]
+  })
+}
+
+test "wherever a run is stopped, nobody else can read what it has written" with scenarios {
+  with_tool(() => {
+    _ = simulate(() => run_command(usual))
+    expect written_modes().all(mode => mode == 0o600)
   })
 }
 

@@ -67,5 +67,13 @@ if [ -w /dev/full ]; then
   expect_text skipped.tsv 'bulk mail (Precedence: bulk)'
 fi
 
+# Both files are private, even if the umask would let anybody in.
+rm -f replies.mbox skipped.tsv
+umask 000
+expect_exit 0 simulate inbox.mbox
+for file in replies.mbox skipped.tsv; do
+  test "$(ls -l "$file" | cut -c 1-10)" = -rw------- || { echo "$file isn't private"; exit 1; }
+done
+
 expect_exit 0 "$PROGRAM" --help
 expect_text out usage
