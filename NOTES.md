@@ -18,8 +18,9 @@
   doesn't list that as a reason to skip. Many real responders would skip it.
 - **Is `me+tag@` my own address?** It isn't, unless it's given with `--address`, so mail from it is
   answered. Most providers deliver it to `me@`, but at others it's someone else.
-- **Should the replies and the log be private?** They get the usual permissions for a new file, so
-  other users may be able to read senders and subjects from a mailbox that they can't.
+- **Should a run refuse to write to a disk that ignores permissions?** On FAT and many SMB mounts,
+  every file has the mount's permissions, so rule 10 is up to whoever mounted it. The files are
+  saved there, with a warning if others can read them. Refusing would rule out most USB sticks.
 - **How does a reply refer to a message with no usable Message-ID?** The message is still answered.
   Its reply has no In-Reply-To, and names it only by its position in the mbox, as every reply does.
   That includes a valid ID that smtp won't write, because it isn't ASCII or has `=?` in it.
@@ -36,6 +37,7 @@
    nothing.
 9. No robot or list that's named below is ever answered, and its mail never uses up anyone's
    interval.
+10. No other user can read what a run writes.
 
 ## Other rules
 - A message starts at a line that begins with `From `, if the rest has a time and a year, is just an

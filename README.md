@@ -30,6 +30,11 @@ The log is a table with tabs between its columns, and has rows such as these:
 | `--interval` | The least time between replies to one sender, such as `12h`. It's `7d` by default. |
 | `--out`, `--log` | The files for the replies and the log. Neither may exist yet, so remove them to run again. |
 
+Both files can be read and written only by their owner, from the moment that they exist. That takes a
+disk that keeps permissions: on FAT and many SMB mounts they get the mount's, and the command warns
+if others can read them. If you redirect what it prints to a file, your shell sets that file's
+permissions.
+
 It exits with 2 for a wrong option or input that can't be read, and with 3 if it can't write its
 output. A million messages take about 6 seconds and 700 MB of memory.
 
@@ -81,7 +86,8 @@ the bytes that are saved. They rely on those libraries' own claims.
   the mbox and its message's ID, if a usable one was found, and with that message's sender as its
   only recipient. The libraries that write its Date and its `From ` line are given that message's
   receipt time. That a mail reader gets the same replies, fields and times back is only tested.
-- The command only makes new files, and only removes one that it made in the same run.
+- The command only makes new files, and only removes one that it made in the same run. It makes each
+  one by Stet's call for a private file. The permissions that this gives are only tested.
 
 ## What else is only tested
 
@@ -90,8 +96,8 @@ the bytes that are saved. They rely on those libraries' own claims.
 - Which reason the log gives when several apply, and the summary that's printed.
 - Whole runs, whose replies and logged reasons are compared with a slow model of the spec.
 - Failed and simultaneous runs, and damaged and very large mailboxes. A simulation tries kills,
-  power cuts and disk errors, and checks that no file is left half written, and no mbox without its
-  log.
+  power cuts and disk errors, and checks that no file is left half written or open to other users,
+  and no mbox without its log.
 
 ## What's checked at run time
 

@@ -10,8 +10,9 @@ import ./replies
 import ./report
 
 // No file that was already there is changed: a run only makes new ones, and removes only its own.
-claim never uses files except [files.read, io.save_new, io.remove]
-claim before io.remove(removed, _) { io.save_new(path: removed) returned _ }
+// Each one that it makes is private to its owner from the start.
+claim never uses files except [files.read, io.save_new_private, io.remove]
+claim before io.remove(removed, _) { io.save_new_private(path: removed) returned _ }
 
 // The ways that a run can fail. Each one holds the message for the user.
 type Failure = bad_input(Text) | write_failed(Text)
@@ -73,8 +74,8 @@ fn may_have_saved(path: Path, error: io.Error) -> Bool {
 
 // The mbox comes last, so that it's only ever there beside its log.
 fn save(log_path: Path, log: Str, out_path: Path, replies_file: [u8]) {
-  io.save_new(log_path, log)
-  io.save_new(out_path, replies_file) catch e {
+  io.save_new_private(log_path, log)
+  io.save_new_private(out_path, replies_file) catch e {
     // A log that's left alone would make the next try fail.
     if not may_have_saved(out_path, e) {
       io.remove(log_path) catch removal { Log.line("vacation: the log was left behind: {removal}") }
@@ -86,12 +87,12 @@ fn save(log_path: Path, log: Str, out_path: Path, replies_file: [u8]) {
 
 fn run(options: Options) {
   // All that's saved is the log and the replies for the whole mailbox, and the log comes first.
-  claim before io.save_new(path, contents, _) {
+  claim before io.save_new_private(path, contents, _) {
     any read_mailbox(source) returned mailbox {
       outcomes = replay.run(options.settings(), mailbox)
       is_log = path == options.log.path() and contents == report.skip_log(outcomes).bytes
       is_mbox = path == options.out.path()
-        and io.save_new(path: options.log.path()) returned _
+        and io.save_new_private(path: options.log.path()) returned _
         and any read_notice(_) returned notice { contents == replies.to_mbox(notice, outcomes) }
       source == options.mailbox.path() and (is_log or is_mbox)
     }
@@ -99,8 +100,8 @@ fn run(options: Options) {
 
   // A run that succeeds has saved both.
   claim if succeeds {
-    io.save_new(path: options.log.path()) returned _
-      and io.save_new(path: options.out.path()) returned _
+    io.save_new_private(path: options.log.path()) returned _
+      and io.save_new_private(path: options.out.path()) returned _
       and io.remove never called
   }
 
