@@ -1,29 +1,9 @@
 # Notes
 
 ## Open questions
-- **Should a Content-Length field ever say where a message ends?** It doesn't, since a sender can
-  write one that hides the messages after theirs. But Mutt and Dovecot rely on it, and leave a
-  body's `From ` lines unquoted. In their files, a body line that looks like a separator, as in a
-  pasted patch, starts an extra message, which is logged or answered by its own header like any
-  other, even if it was pasted into a list's mail.
-- **Should every line that begins with `From ` start a message?** One such as `From root`, with no
-  date, or one with a two-digit year, is taken for body text. So if it was a separator, its message
-  is neither answered nor logged. The alternative splits a Mutt or Dovecot body at each line such as
-  "From Monday on", and logs the pieces. Knowing which program wrote the mailbox would settle both
-  this and the question above.
-- **Who is a message's sender?** The first address in From is, and the reply goes there. RFC 3834
-  prefers Return-Path, but forwarders change that for each message, so one person could be answered
-  many times. Reply-To is ignored.
-- **Should mail that doesn't name the person in To or Cc be answered?** It is, since the spec
-  doesn't list that as a reason to skip. Many real responders would skip it.
-- **Is `me+tag@` my own address?** It isn't, unless it's given with `--address`, so mail from it is
-  answered. Most providers deliver it to `me@`, but at others it's someone else.
 - **Should a run refuse to write to a disk that ignores permissions?** On FAT and many SMB mounts,
   every file has the mount's permissions, so rule 10 is up to whoever mounted it. The files are
   saved there, with a warning if others can read them. Refusing would rule out most USB sticks.
-- **How does a reply refer to a message with no usable Message-ID?** The message is still answered.
-  Its reply has no In-Reply-To, and names it only by its position in the mbox, as every reply does.
-  That includes a valid ID that smtp won't write, because it isn't ASCII or has `=?` in it.
 
 ## Rules that must always hold
 1. Mail from a list, bulk mail and auto-submitted mail are never answered.
@@ -40,8 +20,8 @@
 10. No other user can read what a run writes.
 
 ## Other rules
-- A message starts at a line that begins with `From `, if the rest has a time and a year, is just an
-  address, is empty or starts with a dash. Any other, such as `From root`, is part of a body.
+- The sender is the first address in From, and the reply goes there, whatever Reply-To says.
+- Mail that doesn't name me in To or Cc is answered like any other.
 - List mail has a `List-…`, Mailing-List, X-Mailing-List or X-BeenThere field or `Precedence: list`,
   or is sent by `owner-…`, `…-owner`, `…-request`, `…-bounces`, listserv or majordomo.
 - Bulk mail has a Precedence or X-Precedence of `bulk` or `junk`.
@@ -56,6 +36,7 @@
   of an address before its `@`, without any `+tag`, in any letter case. MAILER-DAEMON on a `From `
   line doesn't count, since some programs write it for every message.
 - Mail is my own if one of my addresses is in From, Sender, Return-Path or the `From ` line.
+  `me+tag@` is mine only if I give it with `--address`.
 - Addresses are compared without regard to case or quoting, and an international domain equals its
   ASCII form. A domain's full-width letters and dots count as plain ones, and its invisible
   characters are ignored. `ann+news@` and `ann@` are different addresses.
@@ -77,6 +58,9 @@
   to be longer than zero, and a day is 24 hours.
 - A reply's subject is `Auto: ` and the message's subject. Its Date is written in UTC, and its
   X-Original-Message-Number is the message's position in the mbox, counting from 1.
+- A message with no usable Message-ID is answered, and referred to only by its position. That
+  includes a valid ID that isn't ASCII or has `=?` in it.
+- A umask can only narrow the permissions of the replies and the log, even for their owner.
 - The same input always gives the same output, including the replies' Message-IDs.
 - The log is saved first, and removed again if the mbox can't be saved. A run that's killed between
   the two leaves just the log. If a disk fails just after a file is written, that file may stay,

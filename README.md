@@ -30,9 +30,9 @@ The log is a table with tabs between its columns, and has rows such as these:
 | `--interval` | The least time between replies to one sender, such as `12h`. It's `7d` by default. |
 | `--out`, `--log` | The files for the replies and the log. Neither may exist yet, so remove them to run again. |
 
-Both files can be read and written only by their owner, from the moment that they exist. That takes a
-disk that keeps permissions: on FAT and many SMB mounts they get the mount's, and the command warns
-if others can read them. If you redirect what it prints to a file, your shell sets that file's
+Both files can be read and written only by their owner, from the moment that they exist. That takes
+a disk that keeps permissions: on FAT and many SMB mounts they get the mount's, and the command
+warns if others can read them. If you redirect what it prints to a file, your shell sets that file's
 permissions.
 
 It exits with 2 for a wrong option or input that can't be read, and with 3 if it can't write its
@@ -48,6 +48,14 @@ field of its own, the download counts as receipt.
 
 A Received time may have a fraction of a second, which is dropped, or be followed by a final
 semicolon.
+
+A message starts at a line that begins with `From `, if the rest has a time and a year, is just an
+address, is empty or starts with a dash. Content-Length is ignored, since a sender could use it to
+hide the messages after theirs. That leaves two limits:
+- A separator such as `From root`, or one with a two-digit year, hides its message. It's read as
+  more of the body before it, and is neither answered nor logged.
+- An unquoted separator that's pasted into a body makes an extra message, which is answered or
+  logged by its own header. Mutt and Dovecot leave such lines unquoted.
 
 ## What's proved
 
@@ -68,9 +76,9 @@ the bytes that are saved. They rely on those libraries' own claims.
 - Only mail that was received in the range is answered, and the range covers all of its first and
   last days.
 - If a time in the years 1900 to 9999 was read from the Received field, it's the receipt time, and
-  the time that was read from the `From ` line changes nothing. Otherwise that one is, if it's in
-  those years, and there's no other. Finding the topmost Received field, and reading either time,
-  are only tested.
+  the time that was read from the `From ` line changes nothing. Otherwise the receipt time is the
+  `From ` line's, if that's in those years, or else there's none. Finding the topmost Received
+  field, and reading either time, are only tested.
 - A message is only skipped for a reason that's true of what was read from it. So "already answered"
   means that its sender did get a reply less than the interval before.
 

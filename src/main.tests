@@ -111,7 +111,7 @@ test "a sender's Content-Length can't hide the messages that follow" with scenar
   })
 }
 
-// This is the price of ignoring Content-Length, which NOTES.md asks the owner about.
+// This is the price of ignoring Content-Length, which README.md gives as a limit.
 test "only an unquoted line that looks like a separator splits a body" with scenarios {
   (body, totals) = each(
     ("From Monday on, I'm free.\n", "1 message: 1 answered, 0 skipped\n"),
