@@ -192,6 +192,19 @@ test "an envelope sender says the same on the separator line as in Return-Path" 
   if address != "" { expect kind_with_envelope(address) == kind }
 }
 
+// Reads a message whose separator line ends with this text.
+fn message_after(separator: Str) -> messages.Message {
+  text = "From {separator}\nReceived: by mx; 5 Jan 2027 09:30 +0100\nFrom: bob@x.org\n\n"
+  found = mbox.parse(text) catch e { panic("{e}") }
+  [only] = found else panic("it's one message")
+  messages.read(1, only)
+}
+
+test "a robot on the separator line is known behind a route, or before a tab" {
+  start = each("<@relay.org:postmaster@x.org> ", "postmaster\t")
+  expect message_after("{start}Mon Jan  4 10:00:00 2027").flag?.kind == :automatic
+}
+
 // Some programs write these for every message.
 test "a placeholder on the separator line says nothing" {
   expect kind_with_envelope(each("", "-", "MAILER-DAEMON", "mailer-daemon@x.org", "123@xxx"))
