@@ -205,6 +205,24 @@ test "a robot on the separator line is known behind a route, or before a tab" {
   expect message_after("{start}Mon Jan  4 10:00:00 2027").flag?.kind == :automatic
 }
 
+test "however a separator is written, its sender counts as in Return-Path, whatever its time" {
+  address = each("", "ann@x.org", "postmaster", "no_reply+7@x.org", "listserv@x.org")
+  path = if address == "" {
+    "<>"
+  } else {
+    each("{address}", "<{address}>", "<@a.org:{address}>", "<@a.org,@b.org:{address}>")
+  }
+
+  start = "{each("", " ", "\t")}{path}{each(" ", "  ", "\t", "\t ", " \t")}"
+  message = message_after("{start}Mon Jan  4 10:00:00 2027")
+  expect message.flag?.kind == kind_of("Return-Path: <{address}>")
+  expect message.origins.has(addresses.key(address))
+  for time in ["Thu Jan  1 00:00:00 1970", "Tue Jan 19 09:00 PST 2027"] {
+    other = message_after("{start}{time}")
+    expect other.flag == message.flag and other.origins == message.origins
+  }
+}
+
 // Some programs write these for every message.
 test "a placeholder on the separator line says nothing" {
   expect kind_with_envelope(each("", "-", "MAILER-DAEMON", "mailer-daemon@x.org", "123@xxx"))
