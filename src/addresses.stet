@@ -14,7 +14,14 @@ pub fn key(address: Str) -> Key {
 
 pub fn unquoted(local_part: Str) -> Text { local_part.replace("\"", "").replace("\\", "") }
 
-pub fn without_brackets(address: Str) -> Str { address.trim_prefix("<").trim_suffix(">") }
+// Returns a separator line's sender. If a tab follows it, the mbox reader runs on into the time.
+pub fn envelope_path(sender: Str) -> Str { sender.trim().cut('\t').0 }
+
+// Returns just that sender's address: ann@x.org for <ann@x.org>, or for <@relay.org:ann@x.org>.
+pub fn envelope_address(sender: Str) -> Str {
+  path = envelope_path(sender).trim_prefix("<").trim_suffix(">")
+  if path.starts_with("@") { path.cut(':').1 else path } else { path }
+}
 
 // Returns xn--mller-kva.de for müller.de. The placeholder x is there because smtp only converts the
 // domain of an address whose local part is ASCII.

@@ -38,7 +38,7 @@ pub fn read(number: Size, stored: mbox.Message) -> Message {
   claim result.flag == screening.screen(stored, mime.Headers.parse(stored.bytes))
 
   // The separator line's address is an origin, and so is each in From, Sender and Return-Path.
-  claim result.origins.has(addresses.key(addresses.without_brackets(stored.sender)))
+  claim result.origins.has(addresses.key(addresses.envelope_address(stored.sender)))
   claim every name in ["from", "sender", "return-path"] {
     every value in mime.Headers.parse(stored.bytes).get_all(name) {
       every mailbox in mime.parse_mailboxes_lossy(value) {
@@ -166,7 +166,7 @@ fn sender(headers: mime.Headers) -> Sender? {
 }
 
 fn origins(stored: mbox.Message, headers: mime.Headers) -> List<addresses.Key> {
-  [addresses.key(addresses.without_brackets(stored.sender))]
+  [addresses.key(addresses.envelope_address(stored.sender))]
     + keys_in(headers, "from")
     + keys_in(headers, "sender")
     + keys_in(headers, "return-path")

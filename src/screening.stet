@@ -54,7 +54,7 @@ pub fn screen(stored: mbox.Message, headers: mime.Headers) -> Flag? {
 
   var flags = field_flags(headers) + sender_flags(headers)
   if envelope_kind(stored.sender) is some(kind) {
-    flags.push(Flag { kind, evidence: "envelope sender {stored.sender}" })
+    flags.push(Flag { kind, evidence: "envelope sender {addresses.envelope_path(stored.sender)}" })
   }
 
   if is_cut_short(stored, headers) {
@@ -217,8 +217,8 @@ fn is_garbled(address: Str) -> Bool {
 fn envelope_kind(sender: Str) -> Kind? {
   claim if sender == "<>" { result == :automatic }
 
-  if sender == "<>" { return :automatic }
-  name = mailbox_name(addresses.without_brackets(sender))
+  if addresses.envelope_path(sender) == "<>" { return :automatic }
+  name = mailbox_name(addresses.envelope_address(sender))
   if name == "mailer-daemon" { none } else { name_kind(name) }
 }
 
