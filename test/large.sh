@@ -1,5 +1,5 @@
 #!/bin/sh
-# Replays 200,000 messages, newest first, and then messages with a huge body and a huge header.
+# Replays 200,000 messages, newest first, and then messages with a huge body and huge headers.
 set -e
 
 simulate() {
@@ -32,3 +32,14 @@ totals=$(awk 'BEGIN {
   printf ", me@example.org\n\n"
 }' | simulate wide)
 test "$totals" = '1 message: 0 answered, 1 skipped'
+
+# The Received time has a million digits, and the robot's name a million words.
+totals=$(awk 'BEGIN {
+  printf "From -\nFrom: ann@example.com\nReceived: by mx; 4 Jan 2027 10:00:00."
+  for (digit = 0; digit < 1000000; digit++) printf "9"
+  printf " +0000;\nSender: "
+  for (word = 0; word < 1000000; word++) printf "reply."
+  printf "no.reply@example.com\n\n"
+}' | simulate long)
+test "$totals" = '1 message: 0 answered, 1 skipped'
+grep -q '2027-01-04T10:00:00Z.ann@example.com.automatic mail' long.tsv
