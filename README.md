@@ -36,7 +36,8 @@ warns if others can read them. If you redirect what it prints to a file, your sh
 permissions.
 
 It exits with 2 for a wrong option or input that can't be read, and with 3 if it can't write its
-output. A million messages take about 6 seconds and 700 MB of memory.
+output. A million messages take 6 to 17 seconds and 700 MB to 1 GB of memory, depending on their
+headers and on how many are answered.
 
 ## How it reads the mailbox
 
