@@ -1,9 +1,7 @@
 # Notes
 
 ## Open questions
-- **Should a run refuse to write to a disk that ignores permissions?** On FAT and many SMB mounts,
-  every file has the mount's permissions, so rule 10 is up to whoever mounted it. The files are
-  saved there, with a warning if others can read them. Refusing would rule out most USB sticks.
+None.
 
 ## Rules that must always hold
 1. Mail from a list, bulk mail and auto-submitted mail are never answered.
@@ -17,11 +15,30 @@
    nothing.
 9. No robot or list that's named below is ever answered, and its mail never uses up anyone's
    interval.
-10. No other user can read what a run writes.
+10. No other user can read what a run writes, on a disk that keeps permissions. On one that doesn't,
+    the files are saved with a warning.
+11. Nothing of the inside text ever reaches an outsider. Their replies are the same, byte for byte,
+    whatever it says.
+12. No reply ever goes to an excluded address.
+13. No option makes a message answerable that the rules on lists, robots, my own mail or dates
+    forbid, and mail that an option skips never uses up anyone's interval.
+14. `--inside`, the outside text, `--exclude`, `--only-to-me` and `--skip-spam` change nothing that's
+    printed or saved unless they're given.
 
 ## Other rules
 - The sender is the first address in From, and the reply goes there, whatever Reply-To says.
-- Mail that doesn't name me in To or Cc is answered like any other.
+- Without `--only-to-me`, mail that doesn't name me is answered like any other.
+- With it, one of my addresses has to be in a To, Cc, Bcc, Resent-To, Resent-Cc or Resent-Bcc field.
+  A member of a group counts, and a display name, a comment or Delivered-To doesn't. An unreadable
+  address there is passed over: it doesn't make the header damaged, or hide the addresses after it.
+- With `--skip-spam`, mail is skipped if any X-Spam-Flag, X-Spam-Status or X-Spam field has `yes` as
+  its first word, in any letter case. Comments don't count, and `yes-man` and `yes_no` are other
+  words.
+- A pattern is an address, or `@` and a domain, which covers the domains under it too. It's matched
+  only against the address that the reply would go to. Any other form is refused, as is a `*`, or an
+  address or a domain that no reply could go to. A final dot is ignored.
+- Only those who match an `--inside` pattern get the text, if there's such a pattern. The others get
+  the outside text, or are skipped if there's none. `--exclude` outranks `--inside`.
 - List mail has a `List-…`, Mailing-List, X-Mailing-List or X-BeenThere field or `Precedence: list`,
   or is sent by `owner-…`, `…-owner`, `…-request`, `…-bounces`, listserv or majordomo.
 - Bulk mail has a Precedence or X-Precedence of `bulk` or `junk`.
@@ -51,7 +68,9 @@
 - A message is skipped if it has no receipt time from 1900 to 9999, or no address in From that's
   safe to write.
 - The log gives the first reason that applies: no receipt time, the date range, own address, list,
-  bulk, automatic, damaged header, no address, already answered.
+  bulk, automatic, damaged header, no address, spam, excluded sender, not addressed to me, outside
+  sender, already answered. An excluded sender is logged with the first pattern that matches, as I
+  typed it.
 - The entry in which Dovecot or Alpine keeps a folder's own data counts as a message, and is logged.
 - Messages received in the same second keep the mbox's order. Those with no receipt time go last.
 - A message that comes exactly one interval after the previous reply is answered. The interval has
