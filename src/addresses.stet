@@ -12,6 +12,16 @@ pub fn key(address: Str) -> Key {
   Key(unicode.name_key("{unquoted(local_part)}@{ascii_domain(domain).trim_suffix(".")}"))
 }
 
+// Returns a key for each label of an address's domain. Whether one domain is under another can't be
+// told from `key`, which has müller.de in its ASCII form, but a_b.müller.de in Unicode.
+pub fn domain_labels(address: Str) -> List<Key> {
+  domain = plain_domain(address.cut_last('@').1 else "")
+  domain.split('.').map(label => Key(unicode.name_key(ascii_domain(label))))
+}
+
+// Returns the domain with plain letters and dots, and without a final dot.
+pub fn plain_domain(domain: Str) -> Text { plain_letters(domain).trim_suffix(".") }
+
 pub fn unquoted(local_part: Str) -> Text { local_part.replace("\"", "").replace("\\", "") }
 
 // Returns a separator line's sender. If a tab follows it, the mbox reader runs on into the time.

@@ -1,0 +1,44 @@
+// Patterns that name senders: an address, or @ and a domain.
+import ./addresses
+
+pub type Pattern {
+  pub readonly typed: Text,  // as the person wrote it, for the log
+  scope: Scope,
+}
+
+type Scope = address(addresses.Key) | domain(labels: List<addresses.Key>)
+
+pub Pattern is Shown {
+  fn text(self) -> Text { @typed }
+}
+
+pub Pattern is FromText {
+  misfit = "has to be an address, or @ and a domain, such as @example.org, with no *"
+  fn read(text: Str) -> Pattern? { parse(text) }
+}
+
+pub fn parse(text: Str) -> Pattern? {
+  // An address may have a *, but the person may have meant it as a wildcard.
+  if text.has('*') { return none }
+  (local_part, some(domain)) = text.cut_last('@') else return none
+
+  // The placeholder x lets a domain be checked as an address's is.
+  name = if local_part.is_empty() { "x" } else { local_part }
+  if addresses.parse("{name}@{addresses.plain_domain(domain)}") is none { return none }
+  if local_part.is_empty() {
+    Pattern { typed: text, scope: :domain(addresses.domain_labels(text)) }
+  } else {
+    Pattern { typed: text, scope: :address(addresses.key(text)) }
+  }
+}
+
+// Returns the first of the patterns that covers the address.
+pub fn first_match(patterns: [Pattern], address: Str) -> Pattern? {
+  if patterns.is_empty() { return none }  // This spares a run with no patterns the work below.
+  key = addresses.key(address)
+  labels = addresses.domain_labels(address)
+  patterns.first_where(pattern => match pattern.scope {
+    :address(named) => key == named
+    :domain(last_labels) => labels.ends_with(last_labels)
+  })
+}
