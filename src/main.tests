@@ -137,6 +137,8 @@ test "wrong input is refused, and nothing is written" with scenarios {
     ("in {away} --from 2027-02-30 --until 2027-03-01", "--from has to be a day"),
     ("in {away} --from 2027-01-05 --until 2027-01-04", "--from is after --until"),
     ("in {away} {january} --interval 0s", "--interval: has to be longer than zero"),
+    ("in {away} {january} --exclude '*@vendor.example'", "--exclude has to be an address"),
+    ("in {away} {january} --exclude @x.org --exclude x.org", "--exclude has to be an address"),
   )
   with_tool(() => {
     write_file("notes", "This isn't an mbox.\n")
@@ -370,12 +372,80 @@ test "a robot that writes in someone's name doesn't use up their interval" with 
   )
 }
 
+// ## Choosing whom to answer
+const inside_text = "Back on the 18th. My mobile is 555-0100."
+const at_work = "in --address me@corp.example --text \"{inside_text}\" {january} {outputs}"
+
+// Returns an mbox's entry that's received in January, at a day and an hour such as "5 09".
+fn memo(hour: Str, from: Str, subject: Str, fields: Str = "To: me@corp.example") -> Text {
+  moment = helpers.at("2027-01-0{hour.replace(" ", "T")}:00:00Z")
+  "{separator_at(moment)}From: {from}\n{fields}\nSubject: {subject}\n\nHello.\n\n"
+}
+
+// Checks what a run with these options prints, its replies, and the whole reasons in its log.
+fn check_choices(options: Str, entries: [Text], printed: [Str], reasons: [Str]) {
+  with_tool(() => {
+    write_file("in", entries.join(""))
+    expect run_command("{at_work} {options}") == CommandResult { stdout: "{printed.join("\n")}\n" }
+
+    rows = printed[..printed.size - 1]
+    expect saved_replies().map(reply => recipient_of(reply)) == rows.map(row => copy column(row, 2))
+    expect saved_replies().all(reply => body_of(reply) == inside_text)
+
+    log = read_file("log") else panic("no log was saved")
+    expect log.lines()[1..].map(row => column(row, 3)) == reasons
+  })
+}
+
+fn recipient_of(reply: mbox.Message) -> Text {
+  field = mime.Headers.parse(reply.bytes).get("to") else []
+  mime.parse_mailboxes_lossy(field).map(mailbox => mailbox.address).join(", ")
+}
+
+fn body_of(reply: mbox.Message) -> Text {
+  mime.parse(reply.bytes, mime.Limits {}).0.text_lossy().trim()
+}
+
+test "an excluded address or domain isn't answered" with scenarios {
+  check_choices(
+    "--exclude ann@x.org --exclude @Vendor.example",
+    [
+      memo("5 09", "Ann <ANN@X.org>", "One"),
+      memo("5 10", "ann+news@x.org", "Two"),
+      memo("5 11", "sales@mail.vendor.example", "Three"),
+      memo("5 12", "kim@myvendor.example", "Four"),
+      memo("5 13", `"ann@x.org" <bob@x.org>`, "Five"),
+    ],
+    printed: [
+      "2\t2027-01-05T10:00:00Z\tann+news@x.org\tTwo",
+      "4\t2027-01-05T12:00:00Z\tkim@myvendor.example\tFour",
+      "5\t2027-01-05T13:00:00Z\tbob@x.org\tFive",
+      "5 messages: 3 answered, 2 skipped",
+    ],
+    reasons: ["excluded sender (ann@x.org)", "excluded sender (@Vendor.example)"],
+  )
+}
+
+test "only the address that the reply would go to can be excluded" with scenarios {
+  check_choices(
+    "--exclude ann@x.org",
+    [
+      memo("5 09", "bob@x.org, ann@x.org", "One", "Sender: ann@x.org\nReply-To: ann@x.org"),
+      memo("5 10", "ann@x.org, cho@x.org", "Two", "Reply-To: cho@x.org"),
+    ],
+    printed: ["1\t2027-01-05T09:00:00Z\tbob@x.org\tOne", "2 messages: 1 answered, 1 skipped"],
+    reasons: ["excluded sender (ann@x.org)"],
+  )
+}
+
 // ## A slow model of the spec
 // There are few authors and times, so that repeats, ties and exact intervals are common.
 table Author   | field: Str            | address: Str {
   ann          | "ann@x.org"           | "ann@x.org"
   ann_capitals | "Ann <ANN@X.org>"     | "ann@x.org"
   bob          | "Bob <bob@x.org>"     | "bob@x.org"
+  eva          | "eva@eu.x.org"        | "eva@eu.x.org"
+  sam          | "sam@notx.org"        | "sam@notx.org"
   me           | "Me <Me@example.org>" | "me@example.org"
   nobody       | "root"                | "root"
 }
@@ -436,10 +506,31 @@ fn mbox_of(letters: [Letter]) -> Text {
   text
 }
 
+// The patterns that a run may be given.
+table Group | typed: Str {
+  ann       | "Ann@X.org"
+  company   | "@x.org"
+  branch    | "@EU.x.org"
+  home      | "@example.org"
+}
+
+fn Group.has(self, author: Author) -> Bool {
+  match self {
+    :ann => author is :ann | :ann_capitals
+    :company => author is :ann | :ann_capitals | :bob | :eva
+    :branch => author is :eva
+    :home => author is :me
+  }
+}
+
+data Choices { excluded: List<Group> = [] }
+
+fn Choices.options(self) -> Text { @excluded.map(group => " --exclude {group.typed}").join("") }
+
 data Skip { index: Int, reason: Text }
 
 // Returns the indexes of the letters that are answered, and the others, for January 2 to 8.
-fn model(letters: [Letter], interval: Days) -> (List<Int>, List<Skip>) {
+fn model(letters: [Letter], interval: Days, choices: Choices) -> (List<Int>, List<Skip>) {
   var answered = List<Int>(), skipped = List<Skip>()
   for day in 1..=9 {
     for index, letter in letters {
@@ -459,6 +550,8 @@ fn model(letters: [Letter], interval: Days) -> (List<Int>, List<Skip>) {
         label_reason
       } else if letter.author == :nobody {
         "no address to reply to"
+      } else if choices.excluded.first_where(group => group.has(letter.author)) is some(group) {
+        "excluded sender ({group.typed})"
       } else if previous is some(earlier) {
         "already answered at 2027-01-0{letters[earlier].day}T00:00:00Z"
       } else {
@@ -473,13 +566,12 @@ fn model(letters: [Letter], interval: Days) -> (List<Int>, List<Skip>) {
   (answered, skipped)
 }
 
-test "the replies and the log match the model" (letters: List<Letter>, interval: Days)
-    with scenarios {
-  (answered, skipped) = model(letters, interval)
+fn check_against_model(letters: [Letter], interval: Days, choices: Choices) {
+  (answered, skipped) = model(letters, interval, choices)
   with_tool(() => {
     write_file("in", mbox_of(letters))
     options = "--from 2027-01-02 --until 2027-01-08 --interval {interval}d --address alias@x.org"
-    expect run_command("in {away} {options} {outputs}").exit_code == 0
+    expect run_command("in {away} {options} {outputs}{choices.options()}").exit_code == 0
 
     saved = saved_replies()
     expect saved.size == answered.size
@@ -502,9 +594,25 @@ test "the replies and the log match the model" (letters: List<Letter>, interval:
     for position, skip in skipped {
       cells = log.lines()[position + 1].split('\t').list()
       expect cells[1] == "2027-01-0{letters[skip.index].day}T00:00:00Z"
-      expect cells[3].cut_text(" (").0 == skip.reason
+
+      // The model gives the pattern that excludes a sender, but not a flag's evidence.
+      is_whole = skip.reason.starts_with("excluded")
+      expect skip.reason == if is_whole { cells[3] } else { cells[3].cut_text(" (").0 }
     }
   })
+}
+
+test "the replies and the log match the model" (letters: List<Letter>, interval: Days)
+    with scenarios {
+  check_against_model(letters, interval, Choices {})
+}
+
+test "they match it whatever the choices are" (
+  letters: List<Letter>,
+  interval: Days,
+  choices: Choices,
+) with scenarios {
+  check_against_model(letters, interval, choices)
 }
 
 // Changes some bytes of the example, and runs all that the command does between reading and saving.

@@ -3,6 +3,7 @@ import cli
 import smtp
 import time
 import ./addresses
+import ./patterns { Pattern }
 import ./replay
 
 // Shows whom an away message would answer, by replaying an mbox. It sends nothing.
@@ -14,6 +15,7 @@ pub data Options {
   from: Bound,                       // the first day away, in UTC, or an exact time
   until: Bound,                      // the last day away, in UTC, or an exact time
   interval: replay.Interval = 168h,  // the least time between replies to one sender, as 7d or 12h
+  exclude: List<Pattern>,            // an address or @domain that's never answered
   out: cli.File,                     // a new mbox, for the replies
   log: cli.File,                     // a new file, for the log of skipped messages
 }
@@ -21,7 +23,11 @@ pub data Options {
     from.first() <= until.last(), "--from is after --until"
 
 pub Options is cli.Cli {
-  mailbox as "MBOX", address as "--address ADDRESS", from as "--from DATE", until as "--until DATE"
+  mailbox as "MBOX",
+  address as "--address ADDRESS",
+  from as "--from DATE",
+  until as "--until DATE",
+  exclude as "--exclude PATTERN"
 }
 
 pub fn Options.settings(self) -> replay.Settings {
@@ -45,13 +51,14 @@ pub fn Options.settings(self) -> replay.Settings {
     }
   }
 
-  claim result.interval == @interval
+  claim result.interval == @interval and result.excluded == @exclude
 
   replay.Settings {
     own_keys: @address.map(own => addresses.key(own.address.as_str())),
     first: @from.first(),
     last: @until.last(),
     interval: @interval,
+    excluded: @exclude,
   }
 }
 

@@ -34,6 +34,9 @@ pub fn parse(text: Str) -> Pattern? {
 
 // Returns the first of the patterns that covers the address.
 pub fn first_match(patterns: [Pattern], address: Str) -> Pattern? {
+  claim result == first_cover(patterns, address)
+  claim (result is not none) == any_covers(patterns, address)
+
   if patterns.is_empty() { return none }  // This spares a run with no patterns the work below.
   key = addresses.key(address)
   labels = addresses.domain_labels(address)
@@ -41,4 +44,21 @@ pub fn first_match(patterns: [Pattern], address: Str) -> Pattern? {
     :address(named) => key == named
     :domain(last_labels) => labels.ends_with(last_labels)
   })
+}
+
+// ## The terms that the claims use
+// Whether the pattern is that address, or a domain whose labels are the last of the address's.
+spec fn covers(pattern: Pattern, address: Str) -> Bool {
+  match pattern.scope {
+    :address(key) => key == addresses.key(address)
+    :domain(labels) => addresses.domain_labels(address).last_items(labels.size) == labels
+  }
+}
+
+pub spec fn any_covers(patterns: [Pattern], address: Str) -> Bool {
+  any pattern in patterns { covers(pattern, address) }
+}
+
+pub spec fn first_cover(patterns: [Pattern], address: Str) -> Pattern? {
+  patterns.first_where(pattern => covers(pattern, address))
 }

@@ -1,12 +1,19 @@
 // Replays the messages in order of receipt, and decides which of them are answered.
 import ./addresses
 import ./messages { Message, Sender }
+import ./patterns { Pattern }
 import ./screening
 
 pub type Interval = Duration where it > 0s, "has to be longer than zero"
 
 // The date range includes both `first` and `last`.
-pub data Settings { own_keys: List<addresses.Key>, first: Moment, last: Moment, interval: Interval }
+pub data Settings {
+  own_keys: List<addresses.Key>,
+  first: Moment,
+  last: Moment,
+  interval: Interval,
+  excluded: List<Pattern> = [],
+}
 
 pub data Answer { to: Sender, at: Moment }
 
@@ -17,6 +24,7 @@ pub type SkipReason =
   | own_address
   | flagged(screening.Flag)
   | no_sender
+  | excluded(pattern: Text)
   | already_answered(at: Moment)
 
 pub type Verdict = answer(Answer) | skip(SkipReason)
@@ -104,6 +112,10 @@ fn decide(settings: Settings, history: History, message: Message) -> Verdict {
   if message.origins.any(origin => settings.own_keys.has(origin)) { return :skip(:own_address) }
   if message.flag is some(flag) { return :skip(:flagged(flag)) }
   sender = message.sender else return :skip(:no_sender)
+  if patterns.first_match(settings.excluded, sender.address.as_str()) is some(pattern) {
+    return :skip(:excluded(pattern.typed))
+  }
+
   if history.get(sender.key) is some(previous) and now - previous < settings.interval {
     return :skip(:already_answered(previous))
   }
@@ -120,12 +132,15 @@ spec fn is_justified(settings: Settings, earlier: [Outcome], outcome: Outcome) -
       and settings.first <= answer.at <= settings.last
       and message.flag is none
       and not is_own(settings, message)
+      and not patterns.any_covers(settings.excluded, answer.to.address.as_str())
     :skip(:no_receipt_time) => message.received_at is none
     :skip(:before_range) => message.received_at is some(moment) and moment < settings.first
     :skip(:after_range) => message.received_at is some(moment) and moment > settings.last
     :skip(:own_address) => is_own(settings, message)
     :skip(:flagged(flag)) => message.flag == flag
     :skip(:no_sender) => message.sender is none
+    :skip(:excluded(typed)) => message.sender is some(sender)
+      and patterns.first_cover(settings.excluded, sender.address.as_str())?.typed == typed
     :skip(:already_answered(previous)) => message.sender is some(sender)
       and message.received_at is some(moment)
       and moment - previous < settings.interval
