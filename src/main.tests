@@ -438,6 +438,25 @@ test "only the address that the reply would go to can be excluded" with scenario
   )
 }
 
+test "spam is skipped on request, and doesn't use up its sender's interval" with scenarios {
+  check_choices(
+    "--skip-spam",
+    [
+      memo("5 09", "ann@x.org", "You won", "X-Spam-Flag: YES"),
+      memo("5 10", "ann@x.org", "Lunch", "X-Spam-Status: No, score=-1.9 tests=BAYES_00"),
+      memo("5 11", "bob@x.org", "Pills", "X-Spam-Status: Yes, score=9"),
+      memo("5 12", "cho@x.org", "Loans", "X-Spam-Flag: NO\nx-spam: yes"),
+      memo("5 13", "dev@x.org", "Plans", "X-Spam-Flag: NO"),
+    ],
+    printed: [
+      "2\t2027-01-05T10:00:00Z\tann@x.org\tLunch",
+      "5\t2027-01-05T13:00:00Z\tdev@x.org\tPlans",
+      "5 messages: 2 answered, 3 skipped",
+    ],
+    reasons: List.filled(3, "marked as spam"),
+  )
+}
+
 // ## A slow model of the spec
 // There are few authors and times, so that repeats, ties and exact intervals are common.
 table Author   | field: Str            | address: Str {
@@ -475,7 +494,7 @@ type Storage =
 
 type Day = Int where 1 <= it <= 9  // in January 2027
 type Days = Int where 1 <= it <= 4
-data Letter { author: Author, label: Label, day: Day, storage: Storage }
+data Letter { author: Author, label: Label, is_spam: Bool, day: Day, storage: Storage }
 
 fn midnight(day: Int) -> Moment { helpers.at("2027-01-0{day}T00:00:00Z") }
 
@@ -489,6 +508,7 @@ fn mbox_of(letters: [Letter]) -> Text {
     relay = received("Fri, 1 Jan 2027 12:00:00 +0000")
     trace = received(zone.format("%e %b %Y 01:00 +0100", moment)) + relay
     fields = "From: {letter.author.field}\n{letter.label.field}\nMessage-ID: <{index}@x.org>\n"
+      + "X-Spam-Flag: {if letter.is_spam { "YES" } else { "NO" }}\n"
     body = ">From here on, it's the body.\nList-Id: <body.x.org>\n"
     entry = match letter.storage {
       :plain => "{start}{fields}\n{body}\n"
@@ -523,9 +543,13 @@ fn Group.has(self, author: Author) -> Bool {
   }
 }
 
-data Choices { excluded: List<Group> = [] }
+data Choices { excluded: List<Group> = [], skips_spam: Bool = false }
 
-fn Choices.options(self) -> Text { @excluded.map(group => " --exclude {group.typed}").join("") }
+fn Choices.options(self) -> Text {
+  var options = @excluded.map(group => " --exclude {group.typed}").join("")
+  if @skips_spam { options.add(" --skip-spam") }
+  options
+}
 
 data Skip { index: Int, reason: Text }
 
@@ -550,6 +574,8 @@ fn model(letters: [Letter], interval: Days, choices: Choices) -> (List<Int>, Lis
         label_reason
       } else if letter.author == :nobody {
         "no address to reply to"
+      } else if choices.skips_spam and letter.is_spam {
+        "marked as spam"
       } else if choices.excluded.first_where(group => group.has(letter.author)) is some(group) {
         "excluded sender ({group.typed})"
       } else if previous is some(earlier) {

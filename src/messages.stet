@@ -8,12 +8,17 @@ import ./addresses
 import ./screening
 import ./syntax
 
+// The kinds of mail that the person chose to skip. Looking for them takes time, so it's only done
+// on request.
+pub data Filters { skips_spam: Bool = false }
+
 pub type Message {
   pub readonly number: Size,  // its position in the mbox, counting from 1
   pub readonly received_at: Moment?,
   pub readonly sender: Sender?,               // none if it names nobody who can be written to
   pub readonly origins: List<addresses.Key>,  // every address that it says it was sent from
   pub readonly flag: screening.Flag?,
+  pub readonly is_spam: Bool,  // false unless the filters ask
   pub readonly subject: Text,
   pub readonly id: Text?,                // without its angle brackets
   pub readonly earlier_ids: List<Text>,  // of the messages before it in its thread
@@ -29,13 +34,15 @@ pub type Sender {
   // The rules go by the key, and the reply goes to the address.
   claim @key == addresses.key(@address.as_str())
 
-pub fn read(number: Size, stored: mbox.Message) -> Message {
+pub fn read(number: Size, stored: mbox.Message, filters: Filters = Filters {}) -> Message {
   // List, bulk and auto-submitted mail gets a flag, wherever in its header the field is.
   claim every field in mime.Headers.parse(stored.bytes).fields() {
     if screening.forbids_reply(field.name, field.unfolded_value()) { result.flag is not none }
   }
 
   claim result.flag == screening.screen(stored, mime.Headers.parse(stored.bytes))
+  claim result.is_spam
+    == (filters.skips_spam and screening.is_spam(mime.Headers.parse(stored.bytes)))
 
   // The separator line's address is an origin, and so is each in From, Sender and Return-Path.
   claim result.origins.has(addresses.key(addresses.envelope_address(stored.sender)))
@@ -72,6 +79,7 @@ pub fn read(number: Size, stored: mbox.Message) -> Message {
     sender: author,
     origins: origin_keys,
     flag: screening.screen(stored, headers),
+    is_spam: filters.skips_spam and screening.is_spam(headers),
     subject: one_line(headers.get_text("subject") else ""),
     id: message_id(headers),
     earlier_ids: earlier_ids(headers),
@@ -79,10 +87,15 @@ pub fn read(number: Size, stored: mbox.Message) -> Message {
 }
 
 // A separator's time may be a download's or a placeholder, so it mustn't outweigh the server's.
-pub proof fn separator_time_changes_nothing(number: Size, stored: mbox.Message, other: Moment?) {
+pub proof fn separator_time_changes_nothing(
+  number: Size,
+  stored: mbox.Message,
+  filters: Filters,
+  other: Moment?,
+) {
   require is_dated_by_server(stored)
-  claim if read(number, stored) returns message
-      and read(number, mbox.Message { ..stored, received_at: other }) returns redated {
+  claim if read(number, stored, filters) returns message
+      and read(number, mbox.Message { ..stored, received_at: other }, filters) returns redated {
     redated == message
   }
 }

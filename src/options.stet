@@ -3,6 +3,7 @@ import cli
 import smtp
 import time
 import ./addresses
+import ./messages
 import ./patterns { Pattern }
 import ./replay
 
@@ -16,6 +17,7 @@ pub data Options {
   until: Bound,                      // the last day away, in UTC, or an exact time
   interval: replay.Interval = 168h,  // the least time between replies to one sender, as 7d or 12h
   exclude: List<Pattern>,            // an address or @domain that's never answered
+  skip_spam: Bool,                   // skip mail that a filter has marked as spam
   out: cli.File,                     // a new mbox, for the replies
   log: cli.File,                     // a new file, for the log of skipped messages
 }
@@ -60,6 +62,12 @@ pub fn Options.settings(self) -> replay.Settings {
     interval: @interval,
     excluded: @exclude,
   }
+}
+
+pub fn Options.filters(self) -> messages.Filters {
+  claim result.skips_spam == @skip_spam
+
+  messages.Filters { skips_spam: @skip_spam }
 }
 
 // Replies are sent from the first address.

@@ -24,6 +24,7 @@ pub type SkipReason =
   | own_address
   | flagged(screening.Flag)
   | no_sender
+  | spam
   | excluded(pattern: Text)
   | already_answered(at: Moment)
 
@@ -112,6 +113,7 @@ fn decide(settings: Settings, history: History, message: Message) -> Verdict {
   if message.origins.any(origin => settings.own_keys.has(origin)) { return :skip(:own_address) }
   if message.flag is some(flag) { return :skip(:flagged(flag)) }
   sender = message.sender else return :skip(:no_sender)
+  if message.is_spam { return :skip(:spam) }
   if patterns.first_match(settings.excluded, sender.address.as_str()) is some(pattern) {
     return :skip(:excluded(pattern.typed))
   }
@@ -132,6 +134,7 @@ spec fn is_justified(settings: Settings, earlier: [Outcome], outcome: Outcome) -
       and settings.first <= answer.at <= settings.last
       and message.flag is none
       and not is_own(settings, message)
+      and not message.is_spam
       and not patterns.any_covers(settings.excluded, answer.to.address.as_str())
     :skip(:no_receipt_time) => message.received_at is none
     :skip(:before_range) => message.received_at is some(moment) and moment < settings.first
@@ -139,6 +142,7 @@ spec fn is_justified(settings: Settings, earlier: [Outcome], outcome: Outcome) -
     :skip(:own_address) => is_own(settings, message)
     :skip(:flagged(flag)) => message.flag == flag
     :skip(:no_sender) => message.sender is none
+    :skip(:spam) => message.is_spam
     :skip(:excluded(typed)) => message.sender is some(sender)
       and patterns.first_cover(settings.excluded, sender.address.as_str())?.typed == typed
     :skip(:already_answered(previous)) => message.sender is some(sender)

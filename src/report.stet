@@ -61,6 +61,7 @@ fn describe(reason: SkipReason) -> Text {
     :own_address => "sent from your own address"
     :flagged(flag) => "{flag.kind.description} ({flag.evidence})"
     :no_sender => "no address to reply to"
+    :spam => "marked as spam"
     :excluded(pattern) => "excluded sender ({pattern})"
     :already_answered(previous) => "already answered at {time.Timestamp.of(previous)}"
   }

@@ -1,4 +1,5 @@
 // Recognizes the mail that no away message may answer, whoever it's from and whenever it came.
+// It also recognizes spam, which is only skipped on request.
 import extra/mbox
 import extra/mime
 import ./addresses
@@ -257,6 +258,21 @@ fn says_no_reply(name: Str) -> Bool {
   }
 
   false
+}
+
+const spam_fields: List<Text> = ["x-spam-flag", "x-spam-status", "x-spam"]
+
+// One yes is enough, since a sender can write a no of their own.
+pub fn is_spam(headers: mime.Headers) -> Bool {
+  spam_fields.any(name => headers.get_all(name).any(value => says_yes(value)))
+}
+
+// Punctuation may follow the word, as in "Yes: 9.1", unless it joins it to another.
+fn says_yes(value: [u8]) -> Bool {
+  [first, ..] = keywords(value) else return false
+  rest = first.strip_prefix("yes") else return false
+  next = rest.get(0) else return true
+  not (next >= 128 or next.is_letter() or next.is_digit() or next is '-' | '_')
 }
 
 const keyword_separators = ascii_set(" \t,\"")
