@@ -457,6 +457,32 @@ test "spam is skipped on request, and doesn't use up its sender's interval" with
   )
 }
 
+test "mail to others is skipped on request, and doesn't use up its sender's interval"
+    with scenarios {
+  circular = "To: all-staff@corp.example\nDelivered-To: me@corp.example"
+  check_choices(
+    "--address alias@corp.example --only-to-me",
+    [
+      memo("5 09", "hr@corp.example", "Car park closed", circular),
+      memo("6 09", "hr@corp.example", "Your contract", "To: Me <ME@corp.example>"),
+      memo("6 10", "ann@x.org", "Copy", "To: bob@x.org\nCc: cho@x.org,\n alias@corp.example"),
+      memo("6 11", "bob@x.org", "Group", "To: Team: ann@x.org, me@corp.example;"),
+      memo("6 12", "cho@x.org", "Name only", `To: "me@corp.example" <other@x.org>`),
+      memo("6 13", "dev@x.org", "Tagged", "To: me+shop@corp.example"),
+      memo("6 14", "eli@x.org", "Passed on", "To: other@x.org\nResent-To: me@corp.example"),
+      memo("6 15", "fay@x.org", "Hidden", "To: undisclosed-recipients:;"),
+    ],
+    printed: [
+      "2\t2027-01-06T09:00:00Z\thr@corp.example\tYour contract",
+      "3\t2027-01-06T10:00:00Z\tann@x.org\tCopy",
+      "4\t2027-01-06T11:00:00Z\tbob@x.org\tGroup",
+      "7\t2027-01-06T14:00:00Z\teli@x.org\tPassed on",
+      "8 messages: 4 answered, 4 skipped",
+    ],
+    reasons: List.filled(4, "not addressed to you"),
+  )
+}
+
 // ## A slow model of the spec
 // There are few authors and times, so that repeats, ties and exact intervals are common.
 table Author   | field: Str            | address: Str {
@@ -482,6 +508,13 @@ table Label | field: Str                      | reason: Str? {
   damaged   | "Sender: <eve@x.org"            | "damaged header"
 }
 
+table Addressee | field: Str                          | is_me: Bool {
+  me            | "To: me@example.org"                | true
+  alias         | "Cc: Team: bob@x.org, Alias@x.org;" | true
+  staff         | "To: staff@x.org"                   | false
+  unreadable    | "To: <staff@x.org"                  | false
+}
+
 // How the mbox holds a letter, which changes nothing about its reply.
 type Storage =
   | plain
@@ -494,7 +527,15 @@ type Storage =
 
 type Day = Int where 1 <= it <= 9  // in January 2027
 type Days = Int where 1 <= it <= 4
-data Letter { author: Author, label: Label, is_spam: Bool, day: Day, storage: Storage }
+
+data Letter {
+  author: Author,
+  to: Addressee,
+  label: Label,
+  is_spam: Bool,
+  day: Day,
+  storage: Storage,
+}
 
 fn midnight(day: Int) -> Moment { helpers.at("2027-01-0{day}T00:00:00Z") }
 
@@ -508,7 +549,7 @@ fn mbox_of(letters: [Letter]) -> Text {
     relay = received("Fri, 1 Jan 2027 12:00:00 +0000")
     trace = received(zone.format("%e %b %Y 01:00 +0100", moment)) + relay
     fields = "From: {letter.author.field}\n{letter.label.field}\nMessage-ID: <{index}@x.org>\n"
-      + "X-Spam-Flag: {if letter.is_spam { "YES" } else { "NO" }}\n"
+      + "{letter.to.field}\nX-Spam-Flag: {if letter.is_spam { "YES" } else { "NO" }}\n"
     body = ">From here on, it's the body.\nList-Id: <body.x.org>\n"
     entry = match letter.storage {
       :plain => "{start}{fields}\n{body}\n"
@@ -543,11 +584,12 @@ fn Group.has(self, author: Author) -> Bool {
   }
 }
 
-data Choices { excluded: List<Group> = [], skips_spam: Bool = false }
+data Choices { excluded: List<Group> = [], skips_spam: Bool = false, only_to_me: Bool = false }
 
 fn Choices.options(self) -> Text {
   var options = @excluded.map(group => " --exclude {group.typed}").join("")
   if @skips_spam { options.add(" --skip-spam") }
+  if @only_to_me { options.add(" --only-to-me") }
   options
 }
 
@@ -578,6 +620,8 @@ fn model(letters: [Letter], interval: Days, choices: Choices) -> (List<Int>, Lis
         "marked as spam"
       } else if choices.excluded.first_where(group => group.has(letter.author)) is some(group) {
         "excluded sender ({group.typed})"
+      } else if choices.only_to_me and not letter.to.is_me {
+        "not addressed to you"
       } else if previous is some(earlier) {
         "already answered at 2027-01-0{letters[earlier].day}T00:00:00Z"
       } else {

@@ -10,7 +10,10 @@ import ./syntax
 
 // The kinds of mail that the person chose to skip. Looking for them takes time, so it's only done
 // on request.
-pub data Filters { skips_spam: Bool = false }
+pub data Filters {
+  skips_spam: Bool = false,
+  only_to: List<addresses.Key>? = none,  // mail has to be addressed to one of these
+}
 
 pub type Message {
   pub readonly number: Size,  // its position in the mbox, counting from 1
@@ -18,7 +21,8 @@ pub type Message {
   pub readonly sender: Sender?,               // none if it names nobody who can be written to
   pub readonly origins: List<addresses.Key>,  // every address that it says it was sent from
   pub readonly flag: screening.Flag?,
-  pub readonly is_spam: Bool,  // false unless the filters ask
+  pub readonly is_spam: Bool,        // false unless the filters ask
+  pub readonly is_for_others: Bool,  // false unless the filters ask
   pub readonly subject: Text,
   pub readonly id: Text?,                // without its angle brackets
   pub readonly earlier_ids: List<Text>,  // of the messages before it in its thread
@@ -43,6 +47,9 @@ pub fn read(number: Size, stored: mbox.Message, filters: Filters = Filters {}) -
   claim result.flag == screening.screen(stored, mime.Headers.parse(stored.bytes))
   claim result.is_spam
     == (filters.skips_spam and screening.is_spam(mime.Headers.parse(stored.bytes)))
+  claim result.is_for_others
+    == (filters.only_to is some(keys)
+      and not is_addressed_to(keys, mime.Headers.parse(stored.bytes)))
 
   // The separator line's address is an origin, and so is each in From, Sender and Return-Path.
   claim result.origins.has(addresses.key(addresses.envelope_address(stored.sender)))
@@ -80,6 +87,7 @@ pub fn read(number: Size, stored: mbox.Message, filters: Filters = Filters {}) -
     origins: origin_keys,
     flag: screening.screen(stored, headers),
     is_spam: filters.skips_spam and screening.is_spam(headers),
+    is_for_others: filters.only_to is some(keys) and not is_addressed_to(keys, headers),
     subject: one_line(headers.get_text("subject") else ""),
     id: message_id(headers),
     earlier_ids: earlier_ids(headers),
@@ -198,6 +206,19 @@ fn keys_in(headers: mime.Headers, field_name: Str) -> List<addresses.Key> {
   }
 
   keys
+}
+
+const recipient_fields: List<Text> = ["to", "cc", "bcc", "resent-to", "resent-cc", "resent-bcc"]
+
+fn is_addressed_to(keys: [addresses.Key], headers: mime.Headers) -> Bool {
+  recipient_fields.any(name => headers.get_all(name).any(value => names_any(keys, value)))
+}
+
+// Each entry is parsed by itself, so that one that's unreadable can't hide the others.
+fn names_any(keys: [addresses.Key], value: [u8]) -> Bool {
+  syntax.list_entries(value).any(entry => {
+    mime.parse_mailboxes_lossy(entry).any(mailbox => keys.has(addresses.key(mailbox.address)))
+  })
 }
 
 fn message_id(headers: mime.Headers) -> Text? {

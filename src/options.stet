@@ -17,6 +17,7 @@ pub data Options {
   until: Bound,                      // the last day away, in UTC, or an exact time
   interval: replay.Interval = 168h,  // the least time between replies to one sender, as 7d or 12h
   exclude: List<Pattern>,            // an address or @domain that's never answered
+  only_to_me: Bool,                  // answer only mail that has your address in To, Cc or Bcc
   skip_spam: Bool,                   // skip mail that a filter has marked as spam
   out: cli.File,                     // a new mbox, for the replies
   log: cli.File,                     // a new file, for the log of skipped messages
@@ -56,7 +57,7 @@ pub fn Options.settings(self) -> replay.Settings {
   claim result.interval == @interval and result.excluded == @exclude
 
   replay.Settings {
-    own_keys: @address.map(own => addresses.key(own.address.as_str())),
+    own_keys: @own_keys(),
     first: @from.first(),
     last: @until.last(),
     interval: @interval,
@@ -66,8 +67,13 @@ pub fn Options.settings(self) -> replay.Settings {
 
 pub fn Options.filters(self) -> messages.Filters {
   claim result.skips_spam == @skip_spam
+  claim if @only_to_me { result.only_to == @settings().own_keys } else { result.only_to is none }
 
-  messages.Filters { skips_spam: @skip_spam }
+  messages.Filters { skips_spam: @skip_spam, only_to: if @only_to_me { @own_keys() } else { none } }
+}
+
+fn Options.own_keys(self) -> List<addresses.Key> {
+  @address.map(own => addresses.key(own.address.as_str()))
 }
 
 // Replies are sent from the first address.

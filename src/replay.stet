@@ -26,6 +26,7 @@ pub type SkipReason =
   | no_sender
   | spam
   | excluded(pattern: Text)
+  | for_others
   | already_answered(at: Moment)
 
 pub type Verdict = answer(Answer) | skip(SkipReason)
@@ -118,6 +119,7 @@ fn decide(settings: Settings, history: History, message: Message) -> Verdict {
     return :skip(:excluded(pattern.typed))
   }
 
+  if message.is_for_others { return :skip(:for_others) }
   if history.get(sender.key) is some(previous) and now - previous < settings.interval {
     return :skip(:already_answered(previous))
   }
@@ -135,6 +137,7 @@ spec fn is_justified(settings: Settings, earlier: [Outcome], outcome: Outcome) -
       and message.flag is none
       and not is_own(settings, message)
       and not message.is_spam
+      and not message.is_for_others
       and not patterns.any_covers(settings.excluded, answer.to.address.as_str())
     :skip(:no_receipt_time) => message.received_at is none
     :skip(:before_range) => message.received_at is some(moment) and moment < settings.first
@@ -145,6 +148,7 @@ spec fn is_justified(settings: Settings, earlier: [Outcome], outcome: Outcome) -
     :skip(:spam) => message.is_spam
     :skip(:excluded(typed)) => message.sender is some(sender)
       and patterns.first_cover(settings.excluded, sender.address.as_str())?.typed == typed
+    :skip(:for_others) => message.is_for_others
     :skip(:already_answered(previous)) => message.sender is some(sender)
       and message.received_at is some(moment)
       and moment - previous < settings.interval

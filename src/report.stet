@@ -63,6 +63,7 @@ fn describe(reason: SkipReason) -> Text {
     :no_sender => "no address to reply to"
     :spam => "marked as spam"
     :excluded(pattern) => "excluded sender ({pattern})"
+    :for_others => "not addressed to you"
     :already_answered(previous) => "already answered at {time.Timestamp.of(previous)}"
   }
 }

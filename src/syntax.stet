@@ -5,6 +5,33 @@
 pub fn masked(value: [u8]) -> List<u8>? {
   claim if result is some(bytes) { bytes.size == value.size }
 
+  (bytes, is_closed) = mask(value)
+  if is_closed { bytes } else { none }
+}
+
+// Cuts a list of addresses at the commas and semicolons between them. Unlike in the mail library's
+// parser, a < that's never closed doesn't take the rest of the list with it.
+pub fn list_entries(value: [u8]) -> List<[u8]> {
+  (bytes, _) = mask(value)
+  var entries = List<[u8]>(), start = 0
+  for at, byte in bytes {
+    // The comma in a route, as in <@a.org,@b.org:ann@x.org>, is part of its address.
+    if byte == ';' or (byte == ',' and bytes.get(bytes.skip(at + 1, blanks)) != '@') {
+      entries.push(value[start..at])
+      start = at + 1
+    }
+  }
+
+  entries.push(value[start..])
+  entries
+}
+
+const blanks = ascii_set(" \t")
+
+// Also returns whether the last comment or quoted string is closed. If not, it runs to the end.
+fn mask(value: [u8]) -> (List<u8>, Bool) {
+  claim result.0.size == value.size
+
   var bytes = List<u8>(), comment_depth = 0, is_quoted = false, is_escaped = false
   for byte in value {
     was_inside = is_quoted or comment_depth > 0
@@ -23,5 +50,5 @@ pub fn masked(value: [u8]) -> List<u8>? {
     bytes.push(if was_inside or is_quoted or comment_depth > 0 { '_' } else { byte })
   }
 
-  if is_quoted or comment_depth > 0 { none } else { bytes }
+  (bytes, not is_quoted and comment_depth == 0)
 }
