@@ -121,7 +121,7 @@ fn run(options: Options) {
     fail Failure.write_failed("{e}")
   }
 
-  io.write_stdout(report.summary(outcomes)) catch e {
+  io.write_stdout(report.summary(outcomes, shows_sides: not options.inside.is_empty())) catch e {
     fail Failure.write_failed("both files were saved, but the summary is incomplete: {e}")
   }
 }

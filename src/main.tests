@@ -139,6 +139,8 @@ test "wrong input is refused, and nothing is written" with scenarios {
     ("in {away} {january} --interval 0s", "--interval: has to be longer than zero"),
     ("in {away} {january} --exclude '*@vendor.example'", "--exclude has to be an address"),
     ("in {away} {january} --exclude @x.org --exclude x.org", "--exclude has to be an address"),
+    ("in {away} {january} --inside corp.example", "--inside has to be an address"),
+    ("in {away} {january} --inside @", "--inside has to be an address"),
   )
   with_tool(() => {
     write_file("notes", "This isn't an mbox.\n")
@@ -483,6 +485,22 @@ test "mail to others is skipped on request, and doesn't use up its sender's inte
   )
 }
 
+test "outsiders are skipped if they have no text" with scenarios {
+  check_choices(
+    "--inside @müller.example",
+    [
+      memo("5 09", "pat@big.example", "Order"),
+      memo("5 10", "uwe@xn--mller-kva.example", "Termin"),
+      memo("5 11", "pat@big.example", "Order again"),
+    ],
+    printed: [
+      "2\t2027-01-05T10:00:00Z\tuwe@xn--mller-kva.example\tTermin\tinside",
+      "3 messages: 1 answered (1 inside, 0 outside), 2 skipped",
+    ],
+    reasons: ["outside sender", "outside sender"],
+  )
+}
+
 // ## A slow model of the spec
 // There are few authors and times, so that repeats, ties and exact intervals are common.
 table Author   | field: Str            | address: Str {
@@ -584,13 +602,23 @@ fn Group.has(self, author: Author) -> Bool {
   }
 }
 
-data Choices { excluded: List<Group> = [], skips_spam: Bool = false, only_to_me: Bool = false }
+data Choices {
+  insiders: List<Group> = [],
+  excluded: List<Group> = [],
+  skips_spam: Bool = false,
+  only_to_me: Bool = false,
+}
 
 fn Choices.options(self) -> Text {
   var options = @excluded.map(group => " --exclude {group.typed}").join("")
+  for group in @insiders { options.add(" --inside {group.typed}") }
   if @skips_spam { options.add(" --skip-spam") }
   if @only_to_me { options.add(" --only-to-me") }
   options
+}
+
+fn Choices.is_outsider(self, author: Author) -> Bool {
+  not @insiders.is_empty() and @insiders.all(group => not group.has(author))
 }
 
 data Skip { index: Int, reason: Text }
@@ -622,6 +650,8 @@ fn model(letters: [Letter], interval: Days, choices: Choices) -> (List<Int>, Lis
         "excluded sender ({group.typed})"
       } else if choices.only_to_me and not letter.to.is_me {
         "not addressed to you"
+      } else if choices.is_outsider(letter.author) {
+        "outside sender"
       } else if previous is some(earlier) {
         "already answered at 2027-01-0{letters[earlier].day}T00:00:00Z"
       } else {

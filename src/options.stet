@@ -10,17 +10,18 @@ import ./replay
 // Shows whom an away message would answer, by replaying an mbox. It sends nothing.
 pub data Options {
   mailbox: cli.File,
-  address: OwnAddresses,             // your address, and then any aliases
-  text: Text?,                       // the away message
-  text_file: cli.File?,              // a UTF-8 file that holds the away message
-  from: Bound,                       // the first day away, in UTC, or an exact time
-  until: Bound,                      // the last day away, in UTC, or an exact time
+  address: OwnAddresses,  // your address, and then any aliases
+  text: Text?,  // the away message
+  text_file: cli.File?,  // a UTF-8 file that holds the away message
+  from: Bound,  // the first day away, in UTC, or an exact time
+  until: Bound,  // the last day away, in UTC, or an exact time
   interval: replay.Interval = 168h,  // the least time between replies to one sender, as 7d or 12h
-  exclude: List<Pattern>,            // an address or @domain that's never answered
-  only_to_me: Bool,                  // answer only mail that has your address in To, Cc or Bcc
-  skip_spam: Bool,                   // skip mail that a filter has marked as spam
-  out: cli.File,                     // a new mbox, for the replies
-  log: cli.File,                     // a new file, for the log of skipped messages
+  inside: List<Pattern>,  // an address or @domain that gets the away message, as no other then does
+  exclude: List<Pattern>,  // an address or @domain that's never answered
+  only_to_me: Bool,  // answer only mail that has your address in To, Cc or Bcc
+  skip_spam: Bool,  // skip mail that a filter has marked as spam
+  out: cli.File,  // a new mbox, for the replies
+  log: cli.File,  // a new file, for the log of skipped messages
 }
   where (text is none) != (text_file is none), "give either --text or --text-file",
     from.first() <= until.last(), "--from is after --until"
@@ -30,6 +31,7 @@ pub Options is cli.Cli {
   address as "--address ADDRESS",
   from as "--from DATE",
   until as "--until DATE",
+  inside as "--inside PATTERN",
   exclude as "--exclude PATTERN"
 }
 
@@ -54,7 +56,8 @@ pub fn Options.settings(self) -> replay.Settings {
     }
   }
 
-  claim result.interval == @interval and result.excluded == @exclude
+  claim result.interval == @interval
+  claim result.excluded == @exclude and result.insiders == @inside
 
   replay.Settings {
     own_keys: @own_keys(),
@@ -62,6 +65,7 @@ pub fn Options.settings(self) -> replay.Settings {
     last: @until.last(),
     interval: @interval,
     excluded: @exclude,
+    insiders: @inside,
   }
 }
 

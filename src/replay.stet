@@ -13,9 +13,11 @@ pub data Settings {
   last: Moment,
   interval: Interval,
   excluded: List<Pattern> = [],
+  insiders: List<Pattern> = [],  // with no patterns, everyone is an insider
 }
 
-pub data Answer { to: Sender, at: Moment }
+pub type Side = inside | outside
+pub data Answer { to: Sender, at: Moment, side: Side }
 
 pub type SkipReason =
   | no_receipt_time
@@ -27,6 +29,7 @@ pub type SkipReason =
   | spam
   | excluded(pattern: Text)
   | for_others
+  | outsider
   | already_answered(at: Moment)
 
 pub type Verdict = answer(Answer) | skip(SkipReason)
@@ -120,11 +123,18 @@ fn decide(settings: Settings, history: History, message: Message) -> Verdict {
   }
 
   if message.is_for_others { return :skip(:for_others) }
+  side = side_of(settings, sender)
+  if side == :outside { return :skip(:outsider) }
   if history.get(sender.key) is some(previous) and now - previous < settings.interval {
     return :skip(:already_answered(previous))
   }
 
-  :answer(Answer { to: sender, at: now })
+  :answer(Answer { to: sender, at: now, side })
+}
+
+fn side_of(settings: Settings, sender: Sender) -> Side {
+  is_named = patterns.first_match(settings.insiders, sender.address.as_str()) is not none
+  if is_named or settings.insiders.is_empty() { :inside } else { :outside }
 }
 
 // ## The terms that the claims use
@@ -139,6 +149,8 @@ spec fn is_justified(settings: Settings, earlier: [Outcome], outcome: Outcome) -
       and not message.is_spam
       and not message.is_for_others
       and not patterns.any_covers(settings.excluded, answer.to.address.as_str())
+      and (answer.side == :outside) == is_outsider(settings, answer.to)
+      and answer.side == :inside
     :skip(:no_receipt_time) => message.received_at is none
     :skip(:before_range) => message.received_at is some(moment) and moment < settings.first
     :skip(:after_range) => message.received_at is some(moment) and moment > settings.last
@@ -149,6 +161,7 @@ spec fn is_justified(settings: Settings, earlier: [Outcome], outcome: Outcome) -
     :skip(:excluded(typed)) => message.sender is some(sender)
       and patterns.first_cover(settings.excluded, sender.address.as_str())?.typed == typed
     :skip(:for_others) => message.is_for_others
+    :skip(:outsider) => message.sender is some(sender) and is_outsider(settings, sender)
     :skip(:already_answered(previous)) => message.sender is some(sender)
       and message.received_at is some(moment)
       and moment - previous < settings.interval
@@ -158,6 +171,10 @@ spec fn is_justified(settings: Settings, earlier: [Outcome], outcome: Outcome) -
 
 spec fn is_own(settings: Settings, message: Message) -> Bool {
   any origin in message.origins { settings.own_keys.has(origin) }
+}
+
+spec fn is_outsider(settings: Settings, sender: Sender) -> Bool {
+  settings.insiders.size > 0 and not patterns.any_covers(settings.insiders, sender.address.as_str())
 }
 
 spec fn was_answered(outcomes: [Outcome], key: addresses.Key, moment: Moment) -> Bool {

@@ -35,16 +35,27 @@ fn skip_row(message: Message, reason: SkipReason) -> Text {
 }
 
 // Returns a line for each message that's answered, and then the totals.
-pub fn summary(outcomes: [Outcome]) -> Text {
-  var text = ""
-  answered = outcomes.filter(outcome => outcome.verdict is :answer(_))
-  for outcome in answered {
-    text.add("{identity(outcome.message)}\t{cell(outcome.message.subject)}\n")
+pub fn summary(outcomes: [Outcome], shows_sides: Bool = false) -> Text {
+  var text = "", inside_count = 0, outside_count = 0
+  for outcome in outcomes {
+    :answer(answer) = outcome.verdict else continue
+    text.add("{identity(outcome.message)}\t{cell(outcome.message.subject)}")
+    if shows_sides { text.add("\t{answer.side.name}") }
+    text.add("\n")
+    match answer.side {
+      :inside => inside_count += 1
+      :outside => outside_count += 1
+    }
   }
 
-  skipped_count = outcomes.size - answered.size
+  answered_count = inside_count + outside_count
   total = outcomes.size.with_noun("message", "messages")
-  text + "{total}: {answered.size.with_commas()} answered, {skipped_count.with_commas()} skipped\n"
+  text.add("{total}: {answered_count.with_commas()} answered")
+  if shows_sides {
+    text.add(" ({inside_count.with_commas()} inside, {outside_count.with_commas()} outside)")
+  }
+
+  text + ", {(outcomes.size - answered_count).with_commas()} skipped\n"
 }
 
 // Returns three cells: the message's number, receipt time and sender.
@@ -64,6 +75,7 @@ fn describe(reason: SkipReason) -> Text {
     :spam => "marked as spam"
     :excluded(pattern) => "excluded sender ({pattern})"
     :for_others => "not addressed to you"
+    :outsider => "outside sender"
     :already_answered(previous) => "already answered at {time.Timestamp.of(previous)}"
   }
 }

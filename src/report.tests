@@ -1,15 +1,15 @@
 import ./helpers { at, message_with }
-import ./replay { Answer }
+import ./replay { Answer, Side }
 import ./screening
 
 fn skipped(fields: Str, reason: SkipReason) -> Outcome {
   Outcome { message: message_with(fields), verdict: :skip(reason) }
 }
 
-fn answered(fields: Str) -> Outcome {
+fn answered(fields: Str, side: Side = :inside) -> Outcome {
   message = message_with(fields)
   to = message.sender else panic("it has no sender")
-  Outcome { message, verdict: :answer(Answer { to, at: at("2027-01-04T10:00:00Z") }) }
+  Outcome { message, verdict: :answer(Answer { to, at: at("2027-01-04T10:00:00Z"), side }) }
 }
 
 test "the log has the skipped messages, and the summary has the others" {
@@ -32,6 +32,14 @@ test describe {
 test "with no messages there are only the headings and the totals" {
   expect skip_log([]) == "message\treceived\tsender\treason\tsubject\n"
   expect summary([]) == "0 messages: 0 answered, 0 skipped\n"
+}
+
+test "with sides, each row ends in its own, and the totals have both even if they're 0" {
+  expect summary([], shows_sides: true)
+    == "0 messages: 0 answered (0 inside, 0 outside), 0 skipped\n"
+  text = summary(List.filled(1000, answered("From: ann@x.org", :outside)), shows_sides: true)
+  expect text.starts_with("1\t2027-01-04T10:00:00Z\tann@x.org\t\toutside\n")
+  expect text.ends_with("\n1,000 messages: 1,000 answered (0 inside, 1,000 outside), 0 skipped\n")
 }
 
 test "a sender can't add a row or a column, or control the terminal" {
