@@ -48,15 +48,33 @@ fn read_mailbox(path: Path, filters: messages.Filters) -> List<Message> {
 
 const byte_order_mark = "\u{feff}"
 
+fn read_text(path: Path) -> Text {
+  contents = io.read_text(path) catch e { fail Failure.bad_input("{e}") }
+  contents.trim_prefix(byte_order_mark)
+}
+
 fn read_notice(options: Options) -> replies.Notice {
   text = if options.text_file is some(file) {
-    contents = io.read_text(file.path()) catch e { fail Failure.bad_input("{e}") }
-    Text(contents.trim_prefix(byte_order_mark))
+    read_text(file.path())
   } else {
     options.text else panic("the options have either a text or a file")
   }
 
   if text.is_blank() { fail Failure.bad_input("the away message is empty") }
+  replies.Notice { from: options.reply_address(), text }
+}
+
+fn read_outside_notice(options: Options) -> replies.Notice? {
+  (option, text) = if options.outside_text_file is some(file) {
+    ("--outside-text-file", read_text(file.path()))
+  } else {
+    ("--outside-text", try options.outside_text)
+  }
+
+  if text.is_blank() {
+    fail Failure.bad_input("{option}: the away message is empty")
+  }
+
   replies.Notice { from: options.reply_address(), text }
 }
 
@@ -93,7 +111,12 @@ fn run(options: Options) {
       is_log = path == options.log.path() and contents == report.skip_log(outcomes).bytes
       is_mbox = path == options.out.path()
         and io.save_new_private(path: options.log.path()) returned _
-        and any read_notice(_) returned notice { contents == replies.to_mbox(notice, outcomes) }
+        and any read_notice(_) returned inside {
+          any read_outside_notice(_) returned outside {
+            contents == replies.to_mbox(replies.Notices { inside, outside }, outcomes)
+          }
+        }
+
       source == options.mailbox.path() and filters == options.filters() and (is_log or is_mbox)
     }
   }
@@ -107,7 +130,7 @@ fn run(options: Options) {
 
   check_is_new(options.out.path())
   check_is_new(options.log.path())
-  notice = read_notice(options)
+  notices = replies.Notices { inside: read_notice(options), outside: read_outside_notice(options) }
   mailbox = read_mailbox(options.mailbox.path(), options.filters()) catch e {
     fail Failure.bad_input(match e {
       io.Error(error) => "{error}"
@@ -117,7 +140,7 @@ fn run(options: Options) {
 
   outcomes = replay.run(options.settings(), mailbox)
   log = report.skip_log(outcomes)
-  save(options.log.path(), log, options.out.path(), replies.to_mbox(notice, outcomes)) catch e {
+  save(options.log.path(), log, options.out.path(), replies.to_mbox(notices, outcomes)) catch e {
     fail Failure.write_failed("{e}")
   }
 

@@ -125,6 +125,7 @@ test "only an unquoted line that looks like a separator splits a body" with scen
 }
 
 test "wrong input is refused, and nothing is written" with scenarios {
+  inside = "in {away} {january} --inside @example.com"
   (arguments, message) = each(
     ("missing {away} {january}", `"missing": no such file or folder`),
     ("notes {away} {january}", `"notes": `),
@@ -141,9 +142,21 @@ test "wrong input is refused, and nothing is written" with scenarios {
     ("in {away} {january} --exclude @x.org --exclude x.org", "--exclude has to be an address"),
     ("in {away} {january} --inside corp.example", "--inside has to be an address"),
     ("in {away} {january} --inside @", "--inside has to be an address"),
+    ("in {away} {january} --outside-text Away.", "--outside-text needs --inside"),
+    ("in {away} {january} --outside-text-file notes", "--outside-text-file needs --inside"),
+    (
+      "{inside} --outside-text Away. --outside-text-file notes",
+      "--outside-text or --outside-text-file",
+    ),
+    ("{inside} --outside-text ' '", "--outside-text: the away message is empty"),
+    ("{inside} --outside-text-file blank", "--outside-text-file: the away message is empty"),
+    ("{inside} --outside-text-file missing", `"missing": no such file`),
+    ("{inside} --outside-text-file latin1", `"latin1": `),
   )
   with_tool(() => {
     write_file("notes", "This isn't an mbox.\n")
+    write_file("blank", "\u{feff}\r\n")
+    write_file("latin1", [u8(0xe9)])
     result = run_command("{arguments} {outputs}")
     expect result.exit_code == 2 and result.stdout == "" and result.stderr.contains(message)
     expect read_file("out") is none and read_file("log") is none
@@ -376,6 +389,7 @@ test "a robot that writes in someone's name doesn't use up their interval" with 
 
 // ## Choosing whom to answer
 const inside_text = "Back on the 18th. My mobile is 555-0100."
+const outside_text = "I'm away."
 const at_work = "in --address me@corp.example --text \"{inside_text}\" {january} {outputs}"
 
 // Returns an mbox's entry that's received in January, at a day and an hour such as "5 09".
@@ -388,11 +402,15 @@ fn memo(hour: Str, from: Str, subject: Str, fields: Str = "To: me@corp.example")
 fn check_choices(options: Str, entries: [Text], printed: [Str], reasons: [Str]) {
   with_tool(() => {
     write_file("in", entries.join(""))
+    write_file("outside.txt", "\u{feff}{outside_text}\n")
     expect run_command("{at_work} {options}") == CommandResult { stdout: "{printed.join("\n")}\n" }
 
     rows = printed[..printed.size - 1]
     expect saved_replies().map(reply => recipient_of(reply)) == rows.map(row => copy column(row, 2))
-    expect saved_replies().all(reply => body_of(reply) == inside_text)
+    for index, reply in saved_replies() {
+      is_outside = rows[index].ends_with("\toutside")
+      expect body_of(reply) == if is_outside { outside_text } else { inside_text }
+    }
 
     log = read_file("log") else panic("no log was saved")
     expect log.lines()[1..].map(row => column(row, 3)) == reasons
@@ -501,6 +519,86 @@ test "outsiders are skipped if they have no text" with scenarios {
   )
 }
 
+test "insiders get the text, and everyone else the outside text" with scenarios {
+  check_choices(
+    "--inside @corp.example --inside mum@home.example --outside-text \"{outside_text}\"",
+    [
+      memo("5 09", "Boss <Boss@CORP.example>", "Budget"),
+      memo("5 10", "eva@eu.corp.example", "Figures"),
+      memo("5 11", "sam@notcorp.example", "Offer"),
+      memo("5 12", "it@corp.example.evil.org", "Password"),
+      memo("5 13", `"boss@corp.example" <ceo@evil.org>`, "Gift cards"),
+      memo("5 14", "mum@home.example", "Dinner"),
+      memo("5 15", "dad@home.example", "Car"),
+      memo("5 16", "pat@big.example", "Order", "To: me@corp.example\nSender: boss@corp.example"),
+    ],
+    printed: [
+      "1\t2027-01-05T09:00:00Z\tBoss@CORP.example\tBudget\tinside",
+      "2\t2027-01-05T10:00:00Z\teva@eu.corp.example\tFigures\tinside",
+      "3\t2027-01-05T11:00:00Z\tsam@notcorp.example\tOffer\toutside",
+      "4\t2027-01-05T12:00:00Z\tit@corp.example.evil.org\tPassword\toutside",
+      "5\t2027-01-05T13:00:00Z\tceo@evil.org\tGift cards\toutside",
+      "6\t2027-01-05T14:00:00Z\tmum@home.example\tDinner\tinside",
+      "7\t2027-01-05T15:00:00Z\tdad@home.example\tCar\toutside",
+      "8\t2027-01-05T16:00:00Z\tpat@big.example\tOrder\toutside",
+      "8 messages: 8 answered (3 inside, 5 outside), 0 skipped",
+    ],
+    reasons: [],
+  )
+}
+
+test "the choices combine, and the log gives the first reason that applies" with scenarios {
+  check_choices(
+    "--inside @corp.example --inside @vendor.example --outside-text-file outside.txt"
+      + " --exclude @vendor.example --exclude sales@vendor.example --only-to-me --skip-spam"
+      + " --interval 2d",
+    [
+      memo(
+        "5 09",
+        "boss@corp.example",
+        "News",
+        "To: me@corp.example\nList-Id: <team.corp.example>",
+      ),
+      memo("5 10", "me@corp.example", "Note to self"),
+      memo("5 11", "sales@vendor.example", "Deal", "To: other@x.org\nX-Spam-Flag: YES"),
+      memo("5 12", "sales@vendor.example", "Call?", "To: other@x.org"),
+      memo("5 13", "pat@big.example", "To all", "To: other@x.org"),
+      memo("5 14", "pat@big.example", "Order"),
+      memo("6 09", "boss@corp.example", "Budget"),
+      memo("7 13", "pat@big.example", "Any news?"),
+      memo("7 14", "pat@big.example", "Still waiting"),
+    ],
+    printed: [
+      "6\t2027-01-05T14:00:00Z\tpat@big.example\tOrder\toutside",
+      "7\t2027-01-06T09:00:00Z\tboss@corp.example\tBudget\tinside",
+      "9\t2027-01-07T14:00:00Z\tpat@big.example\tStill waiting\toutside",
+      "9 messages: 3 answered (1 inside, 2 outside), 6 skipped",
+    ],
+    reasons: [
+      "mailing list (List-Id: <team.corp.example>)",
+      "sent from your own address",
+      "marked as spam",
+      "excluded sender (@vendor.example)",
+      "not addressed to you",
+      "already answered at 2027-01-05T14:00:00Z",
+    ],
+  )
+}
+
+// A Message-ID that was a hash of the inside text would let an outsider test guesses at it.
+test "an outsider's reply is the same whatever the inside text says" (text: Text) with scenarios {
+  with_tool(() => {
+    write_file("in", memo("5 09", "boss@corp.example", "One") + memo("5 10", "pat@x.org", "Two"))
+    expect run_command("in {away} {january} --out plain --log plain.log").exit_code == 0
+    plain = mbox.parse(read_file_bytes("plain") else [])
+
+    write_file("text", "Call {text}")
+    texts = "--text-file text --inside @corp.example --outside-text Away."
+    expect run_command("in --address me@example.org {texts} {january} {outputs}").exit_code == 0
+    expect saved_replies()[0] != plain[0] and saved_replies()[1..] == plain[1..]
+  })
+}
+
 // ## A slow model of the spec
 // There are few authors and times, so that repeats, ties and exact intervals are common.
 table Author   | field: Str            | address: Str {
@@ -604,6 +702,7 @@ fn Group.has(self, author: Author) -> Bool {
 
 data Choices {
   insiders: List<Group> = [],
+  has_outside_text: Bool = false,  // which is left out if there are no insiders
   excluded: List<Group> = [],
   skips_spam: Bool = false,
   only_to_me: Bool = false,
@@ -612,6 +711,7 @@ data Choices {
 fn Choices.options(self) -> Text {
   var options = @excluded.map(group => " --exclude {group.typed}").join("")
   for group in @insiders { options.add(" --inside {group.typed}") }
+  if @has_outside_text and not @insiders.is_empty() { options.add(" --outside-text Out.") }
   if @skips_spam { options.add(" --skip-spam") }
   if @only_to_me { options.add(" --only-to-me") }
   options
@@ -650,7 +750,7 @@ fn model(letters: [Letter], interval: Days, choices: Choices) -> (List<Int>, Lis
         "excluded sender ({group.typed})"
       } else if choices.only_to_me and not letter.to.is_me {
         "not addressed to you"
-      } else if choices.is_outsider(letter.author) {
+      } else if choices.is_outsider(letter.author) and not choices.has_outside_text {
         "outside sender"
       } else if previous is some(earlier) {
         "already answered at 2027-01-0{letters[earlier].day}T00:00:00Z"
@@ -686,6 +786,7 @@ fn check_against_model(letters: [Letter], interval: Days, choices: Choices) {
       expect header.get_text("from") == "me@example.org"
       expect date_of(reply) == midnight(letter.day)
       expect reply.received_at == midnight(letter.day)
+      expect body_of(reply) == if choices.is_outsider(letter.author) { "Out." } else { "Away." }
     }
 
     log = read_file("log") else panic("no log was saved")
@@ -715,6 +816,30 @@ test "they match it whatever the choices are" (
   check_against_model(letters, interval, choices)
 }
 
+// Few drawn letters get past every choice, so this tries each kind of letter with each of them.
+test "they match it for every combination of choices" with scenarios {
+  var letters = List<Letter>()
+  for author in Author.all {
+    for to in [Addressee.staff, Addressee.alias] {
+      for label in [Label.bulk, Label.plain] {
+        for is_spam in [true, false] {
+          letters.push(Letter { author, to, label, is_spam, day: 5, storage: :plain })
+        }
+      }
+    }
+  }
+
+  choices = Choices {
+    insiders: if each(false, true) { [:ann, :branch, :home] } else { [] },
+    has_outside_text: each(false, true),
+    excluded: if each(false, true) { [:branch, :company] } else { [] },
+    skips_spam: each(false, true),
+    only_to_me: each(false, true),
+  }
+
+  check_against_model(letters + letters, 1, choices)
+}
+
 // Changes some bytes of the example, and runs all that the command does between reading and saving.
 test "a damaged mbox is refused or replayed, and never causes a panic" (changes: List<(u16, u8)>) {
   var input = copy inbox
@@ -726,7 +851,8 @@ test "a damaged mbox is refused or replayed, and never causes a panic" (changes:
   settings = replay.Settings { own_keys: [], first: midnight(1), last: midnight(9), interval: 1s }
   outcomes = replay.run(settings, mailbox)
   from = addresses.parse("me@example.org") else panic("it's an address")
-  reply_count = mbox.parse(replies.to_mbox(replies.Notice { from, text: "Away." }, outcomes)).size
+  notices = replies.Notices { inside: replies.Notice { from, text: "Away." } }
+  reply_count = mbox.parse(replies.to_mbox(notices, outcomes)).size
   logged_count = report.skip_log(outcomes).lines().size - 1
   expect reply_count + logged_count == stored.size
 }

@@ -10,20 +10,26 @@ import ./replay
 // Shows whom an away message would answer, by replaying an mbox. It sends nothing.
 pub data Options {
   mailbox: cli.File,
-  address: OwnAddresses,  // your address, and then any aliases
-  text: Text?,  // the away message
-  text_file: cli.File?,  // a UTF-8 file that holds the away message
-  from: Bound,  // the first day away, in UTC, or an exact time
-  until: Bound,  // the last day away, in UTC, or an exact time
+  address: OwnAddresses,             // your address, and then any aliases
+  text: Text?,                       // the away message
+  text_file: cli.File?,              // a UTF-8 file that holds the away message
+  from: Bound,                       // the first day away, in UTC, or an exact time
+  until: Bound,                      // the last day away, in UTC, or an exact time
   interval: replay.Interval = 168h,  // the least time between replies to one sender, as 7d or 12h
-  inside: List<Pattern>,  // an address or @domain that gets the away message, as no other then does
-  exclude: List<Pattern>,  // an address or @domain that's never answered
-  only_to_me: Bool,  // answer only mail that has your address in To, Cc or Bcc
-  skip_spam: Bool,  // skip mail that a filter has marked as spam
-  out: cli.File,  // a new mbox, for the replies
-  log: cli.File,  // a new file, for the log of skipped messages
+  inside: List<Pattern>,             // an insider's address or @domain: only they get --text
+  outside_text: Text?,               // the away message for outsiders, or else they're skipped
+  outside_text_file: cli.File?,      // a UTF-8 file that holds that message
+  exclude: List<Pattern>,            // an address or @domain that's never answered
+  only_to_me: Bool,                  // answer only mail that has your address in To, Cc or Bcc
+  skip_spam: Bool,                   // skip mail that a filter has marked as spam
+  out: cli.File,                     // a new mbox, for the replies
+  log: cli.File,                     // a new file, for the log of skipped messages
 }
   where (text is none) != (text_file is none), "give either --text or --text-file",
+    outside_text is none or outside_text_file is none,
+    "give --outside-text or --outside-text-file, but not both",
+    outside_text is none or inside.size > 0, "--outside-text needs --inside",
+    outside_text_file is none or inside.size > 0, "--outside-text-file needs --inside",
     from.first() <= until.last(), "--from is after --until"
 
 pub Options is cli.Cli {
@@ -58,6 +64,7 @@ pub fn Options.settings(self) -> replay.Settings {
 
   claim result.interval == @interval
   claim result.excluded == @exclude and result.insiders == @inside
+  claim result.answers_outsiders == (@outside_text is not none or @outside_text_file is not none)
 
   replay.Settings {
     own_keys: @own_keys(),
@@ -66,6 +73,7 @@ pub fn Options.settings(self) -> replay.Settings {
     interval: @interval,
     excluded: @exclude,
     insiders: @inside,
+    answers_outsiders: @outside_text is not none or @outside_text_file is not none,
   }
 }
 

@@ -14,6 +14,7 @@ pub data Settings {
   interval: Interval,
   excluded: List<Pattern> = [],
   insiders: List<Pattern> = [],  // with no patterns, everyone is an insider
+  answers_outsiders: Bool = false,
 }
 
 pub type Side = inside | outside
@@ -124,7 +125,7 @@ fn decide(settings: Settings, history: History, message: Message) -> Verdict {
 
   if message.is_for_others { return :skip(:for_others) }
   side = side_of(settings, sender)
-  if side == :outside { return :skip(:outsider) }
+  if side == :outside and not settings.answers_outsiders { return :skip(:outsider) }
   if history.get(sender.key) is some(previous) and now - previous < settings.interval {
     return :skip(:already_answered(previous))
   }
@@ -150,7 +151,7 @@ spec fn is_justified(settings: Settings, earlier: [Outcome], outcome: Outcome) -
       and not message.is_for_others
       and not patterns.any_covers(settings.excluded, answer.to.address.as_str())
       and (answer.side == :outside) == is_outsider(settings, answer.to)
-      and answer.side == :inside
+      and (answer.side == :inside or settings.answers_outsiders)
     :skip(:no_receipt_time) => message.received_at is none
     :skip(:before_range) => message.received_at is some(moment) and moment < settings.first
     :skip(:after_range) => message.received_at is some(moment) and moment > settings.last
@@ -161,7 +162,9 @@ spec fn is_justified(settings: Settings, earlier: [Outcome], outcome: Outcome) -
     :skip(:excluded(typed)) => message.sender is some(sender)
       and patterns.first_cover(settings.excluded, sender.address.as_str())?.typed == typed
     :skip(:for_others) => message.is_for_others
-    :skip(:outsider) => message.sender is some(sender) and is_outsider(settings, sender)
+    :skip(:outsider) => message.sender is some(sender)
+      and is_outsider(settings, sender)
+      and not settings.answers_outsiders
     :skip(:already_answered(previous)) => message.sender is some(sender)
       and message.received_at is some(moment)
       and moment - previous < settings.interval

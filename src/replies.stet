@@ -6,27 +6,47 @@ import extra/mbox
 import ./messages { Message }
 import ./replay { Answer, Outcome }
 
-// The away message.
+// An away message.
 pub data Notice { from: smtp.Address, text: Text }
 
+// A reply is made from just one of these, since even its Message-ID depends on the text.
+pub data Notices { inside: Notice, outside: Notice? = none }
+
 // Returns an mbox with a reply for each message that's answered.
-pub fn to_mbox(notice: Notice, outcomes: [Outcome]) -> List<u8> {
+pub fn to_mbox(notices: Notices, outcomes: [Outcome]) -> List<u8> {
   proved require every outcome in outcomes {
     if outcome.verdict is :answer(answer) { is_answer_to(outcome.message, answer) }
   }
 
   // It's one entry for each answer, in order, and nothing else.
   claim result == outcomes.flat_map(outcome => match outcome.verdict {
-    :answer(answer) => entry(render(notice, outcome.message, answer))
+    :answer(answer) => reply(notices, outcome.message, answer)
     :skip(_) => List<u8>()
   })
 
   var file = List<u8>()
   for outcome in outcomes {
-    if outcome.verdict is :answer(answer) { file += entry(render(notice, outcome.message, answer)) }
+    if outcome.verdict is :answer(answer) { file += reply(notices, outcome.message, answer) }
   }
 
   file
+}
+
+fn reply(notices: Notices, cause: Message, answer: Answer) -> List<u8> {
+  proved require is_answer_to(cause, answer)
+
+  // It's made from the notice for its recipient's side.
+  claim match answer.side {
+    :inside => result == entry(render(notices.inside, cause, answer))
+    :outside => notices.outside is some(notice) and result == entry(render(notice, cause, answer))
+  }
+
+  notice = match answer.side {
+    :inside => notices.inside
+    :outside => notices.outside else panic("outsiders are only answered if they have a text")
+  }
+
+  entry(render(notice, cause, answer))
 }
 
 // Returns the message as an mbox holds it, after a separator line.

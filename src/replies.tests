@@ -16,7 +16,7 @@ fn replies_to(headers: [Text], from: Str = "me@home.org", text: Str = away) -> L
 
   settings = replay.Settings { own_keys: [], first, last: first + 24h, interval: 1h }
   notice = Notice { from: addresses.parse(from) else panic("not an address"), text }
-  to_mbox(notice, replay.run(settings, mailbox))
+  to_mbox(Notices { inside: notice }, replay.run(settings, mailbox))
 }
 
 fn only_header(file: [u8]) -> mime.Headers {
@@ -115,7 +115,7 @@ test "a reply's Date and separator line read back as the receipt time" (seconds:
   settings = replay.Settings { own_keys: [], first: received, last: received, interval: 1h }
   message = messages.read(1, stored("From: ann@x.org\nDate: 1 Jan 2001 00:00 +0000", received))
   notice = Notice { from: addresses.parse("me@home.org") else panic("not an address"), text: away }
-  file = to_mbox(notice, replay.run(settings, [message]))
+  file = to_mbox(Notices { inside: notice }, replay.run(settings, [message]))
   expect zone.parse_email_date(only_header(file).get_text("date") else "")?.moment() == received
   expect mbox.parse(file)[0].received_at == received
 }
