@@ -65,6 +65,18 @@ fn read_notice(options: Options) -> replies.Notice {
 }
 
 fn read_outside_notice(options: Options) -> replies.Notice? {
+  // It comes from the outside options alone, so nothing of the inside text is in it.
+  claim if succeeds {
+    if options.outside_text_file is some(file) {
+      any read_text(path) returned text { path == file.path() and result?.text == text }
+    } else {
+      result?.text == options.outside_text
+    }
+  }
+
+  claim if succeeds { (result is not none) == options.has_outside_text() }
+  claim if succeeds and result is some(notice) { notice.from == options.reply_address() }
+
   (option, text) = if options.outside_text_file is some(file) {
     ("--outside-text-file", read_text(file.path()))
   } else {

@@ -73,7 +73,7 @@ pub fn Options.settings(self) -> replay.Settings {
     interval: @interval,
     excluded: @exclude,
     insiders: @inside,
-    answers_outsiders: @outside_text is not none or @outside_text_file is not none,
+    answers_outsiders: @has_outside_text(),
   }
 }
 
@@ -82,6 +82,10 @@ pub fn Options.filters(self) -> messages.Filters {
   claim if @only_to_me { result.only_to == @settings().own_keys } else { result.only_to is none }
 
   messages.Filters { skips_spam: @skip_spam, only_to: if @only_to_me { @own_keys() } else { none } }
+}
+
+pub fn Options.has_outside_text(self) -> Bool {
+  @outside_text is not none or @outside_text_file is not none
 }
 
 fn Options.own_keys(self) -> List<addresses.Key> {

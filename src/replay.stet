@@ -78,6 +78,17 @@ pub fn run(settings: Settings, take mailbox: List<Message>) -> List<Outcome> {
     }
   }
 
+  // No reply goes to an excluded address, and the inside text only goes to an insider's.
+  claim every outcome in result {
+    if outcome.verdict is :answer(answer) {
+      recipient = answer.to.address.as_str()
+      not patterns.any_covers(settings.excluded, recipient)
+        and (answer.side == :outside
+          or settings.insiders.is_empty()
+          or patterns.any_covers(settings.insiders, recipient))
+    }
+  }
+
   mailbox.sort_by(message => replay_position(message))
   decide_each(settings, mailbox)
 }

@@ -15,7 +15,9 @@ pub data Notices { inside: Notice, outside: Notice? = none }
 // Returns an mbox with a reply for each message that's answered.
 pub fn to_mbox(notices: Notices, outcomes: [Outcome]) -> List<u8> {
   proved require every outcome in outcomes {
-    if outcome.verdict is :answer(answer) { is_answer_to(outcome.message, answer) }
+    if outcome.verdict is :answer(answer) {
+      is_answer_to(outcome.message, answer) and has_notice_for(notices, answer)
+    }
   }
 
   // It's one entry for each answer, in order, and nothing else.
@@ -33,7 +35,7 @@ pub fn to_mbox(notices: Notices, outcomes: [Outcome]) -> List<u8> {
 }
 
 fn reply(notices: Notices, cause: Message, answer: Answer) -> List<u8> {
-  proved require is_answer_to(cause, answer)
+  proved require is_answer_to(cause, answer) and has_notice_for(notices, answer)
 
   // It's made from the notice for its recipient's side.
   claim match answer.side {
@@ -47,6 +49,17 @@ fn reply(notices: Notices, cause: Message, answer: Answer) -> List<u8> {
   }
 
   entry(render(notice, cause, answer))
+}
+
+// An outsider's reply is the same, byte for byte, whatever the inside text says.
+pub proof fn inside_text_stays_inside(
+  notices: Notices,
+  other: Notice,
+  cause: Message,
+  answer: Answer,
+) {
+  require is_answer_to(cause, answer), answer.side == :outside, notices.outside is not none
+  claim reply(notices, cause, answer) == reply(Notices { ..notices, inside: other }, cause, answer)
 }
 
 // Returns the message as an mbox holds it, after a separator line.
@@ -112,6 +125,10 @@ fn compose(notice: Notice, cause: Message, answer: Answer) -> smtp.Mail {
 
 spec fn is_answer_to(cause: Message, answer: Answer) -> Bool {
   cause.received_at == answer.at and cause.sender == answer.to
+}
+
+spec fn has_notice_for(notices: Notices, answer: Answer) -> Bool {
+  answer.side == :inside or notices.outside is not none
 }
 
 spec fn has_field(mail: smtp.Mail, name: Str, value: Str) -> Bool {

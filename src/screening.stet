@@ -264,6 +264,12 @@ const spam_fields: List<Text> = ["x-spam-flag", "x-spam-status", "x-spam"]
 
 // One yes is enough, since a sender can write a no of their own.
 pub fn is_spam(headers: mime.Headers) -> Bool {
+  claim every name in ["x-spam-flag", "x-spam-status", "x-spam"] {
+    every value in headers.get_all(name) {
+      if leading_word(value).lower_ascii() == "yes" { result }
+    }
+  }
+
   spam_fields.any(name => headers.get_all(name).any(value => says_yes(value)))
 }
 
