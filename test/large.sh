@@ -3,8 +3,10 @@
 set -e
 
 simulate() {
+  name=$1
+  shift
   "$PROGRAM" /dev/stdin --address me@example.org --text Away. --from 2027-01-01 --until 2027-01-31 \
-    --out "$1.mbox" --log "$1.tsv" | tail -n 1
+    --out "$name.mbox" --log "$name.tsv" "$@" | tail -n 1
 }
 
 # Each sender writes on January 13, 9, 5 and 1, and so is answered on January 1 and 9.
@@ -43,3 +45,23 @@ totals=$(awk 'BEGIN {
 }' | simulate long)
 test "$totals" = '1 message: 0 answered, 1 skipped'
 grep -q '2027-01-04T10:00:00Z.ann@example.com.automatic mail' long.tsv
+
+# All the choices are on, with 1,000 patterns. The first message has half a million unreadable
+# recipients before me, and the second a spam field of a million words.
+excluded=$(awk 'BEGIN { for (n = 0; n < 1000; n++) printf "--exclude @d%d.example ", n }')
+echo 'Out.' > outside.txt
+totals=$(awk 'BEGIN {
+  start = "From - Mon Jan  4 10:00:00 2027\nFrom:"
+  printf "%s ann@example.com\nTo: ", start
+  for (other = 0; other < 500000; other++) printf "<user%d@example.com,\n ", other
+  printf "me@example.org\n\n%s bob@example.com\nX-Spam: Yes", start
+  for (word = 0; word < 1000000; word++) printf ", no"
+  printf "\n\n"
+  for (sender = 0; sender < 100000; sender++) {
+    printf "%s user%d@mail.d%d.example\nTo: me@example.org\n\n", start, sender, sender % 2000
+  }
+}' | simulate chosen $excluded --inside @d1999.example --outside-text-file outside.txt \
+  --only-to-me --skip-spam)
+test "$totals" = '100,002 messages: 50,001 answered (50 inside, 49,951 outside), 50,001 skipped'
+test "$(grep -c '^Away\.$' chosen.mbox)" = 50
+test "$(grep -c 'excluded sender' chosen.tsv)" = 50000
