@@ -1,7 +1,11 @@
 # Notes
 
 ## Open questions
-None.
+- **Should `--inside` tell apart two domains that differ only in invisible characters?** Patterns
+  compare spellings as addresses are compared, as the ticket asks. So a Persian domain with a joiner
+  and the same one without it are one domain, though they can have different owners, and naming
+  either gives both the inside text. An `xn--` name that decodes to your domain with such a
+  character added counts as yours too, though registries shouldn't issue one for a Latin name.
 
 ## Rules that must always hold
 1. Mail from a list, bulk mail and auto-submitted mail are never answered.
@@ -31,6 +35,8 @@ None.
 - With it, one of my addresses has to be in a To, Cc, Bcc, Resent-To, Resent-Cc or Resent-Bcc field.
   A member of a group counts, and a display name, a comment or Delivered-To doesn't. An unreadable
   address there is passed over: it doesn't make the header damaged, or hide the addresses after it.
+  But from a quote or a comment that's never closed, the rest of the field is read as if it had
+  neither, so a display name there can be taken for an address, or a comment can hide one.
 - With `--skip-spam`, mail is skipped if any X-Spam-Flag, X-Spam-Status or X-Spam field has `yes` as
   its first word, in any letter case. Comments don't count, and `yes-man` and `yes_no` are other
   words.

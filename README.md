@@ -28,6 +28,11 @@ The log is a table with tabs between its columns, and has rows such as these:
 | `--text` or `--text-file` | The away message, or a UTF-8 file that holds it. |
 | `--from`, `--until` | The date range, including both ends. Each is a day in UTC, or an exact time such as `2027-01-15T17:00:00+01:00`. |
 | `--interval` | The least time between replies to one sender, such as `12h`. It's `7d` by default. |
+| `--inside` | A pattern for your insiders, which can be repeated. Only they get the away message, and everyone else is an outsider. |
+| `--outside-text` or `--outside-text-file` | The message for outsiders, or a UTF-8 file that holds it. It needs `--inside`. Without it, outsiders are skipped. |
+| `--exclude` | A pattern for senders who are never answered, even if they're insiders. It can be repeated. |
+| `--only-to-me` | Answer only mail that has one of your addresses in To, Cc, Bcc or their Resent- forms. |
+| `--skip-spam` | Skip mail that has an X-Spam-Flag, X-Spam-Status or X-Spam field whose first word is `yes`. |
 | `--out`, `--log` | The files for the replies and the log. Neither may exist yet, so remove them to run again. |
 
 Both files can be read and written only by their owner, from the moment that they exist. That takes
@@ -36,8 +41,33 @@ warns if others can read them. If you redirect what it prints to a file, your sh
 permissions.
 
 It exits with 2 for a wrong option or input that can't be read, and with 3 if it can't write its
-output. A million messages take 6 to 17 seconds and 700 MB to 1 GB of memory, depending on their
-headers and on how many are answered.
+output. A million messages take 6 to 17 seconds and 700 MB to 1.1 GB of memory, depending on their
+headers, the options and how many are answered.
+
+## Choosing whom to answer
+
+This run gives colleagues a phone number, and tells everyone else less:
+
+    tmp/vacation examples/work.mbox --address me@corp.example --from 2027-01-04 --until 2027-01-15 \
+      --inside @corp.example --text "Back on the 18th. My mobile is 555-0100." \
+      --outside-text "I'm away." --exclude @vendor.example --only-to-me --skip-spam \
+      --out tmp/work-replies.mbox --log tmp/work-skipped.tsv
+
+With `--inside`, each row says which text was used:
+
+    2	2027-01-05T14:00:00Z	pat@big.example	Order	outside
+    3	2027-01-06T09:00:00Z	hr@corp.example	Your contract	inside
+    5 messages: 2 answered (1 inside, 1 outside), 3 skipped
+
+The log gives the other three as `not addressed to you`, `excluded sender (@vendor.example)` and
+`marked as spam`. Skipped mail doesn't use up its sender's interval, so HR's letter is answered the
+day after their circular.
+
+A pattern is an address, or `@` and a domain. `@corp.example` covers that domain and those under it,
+such as `eu.corp.example`, but not `notcorp.example`. `ann@x.org` covers `ANN@X.org`, but not
+`ann+news@x.org`. There are no wildcards, and a `*` is refused. A pattern is matched only against
+the address that the reply would go to, so someone who forges a colleague's address doesn't get the
+reply.
 
 ## How it reads the mailbox
 
@@ -80,8 +110,18 @@ the bytes that are saved. They rely on those libraries' own claims.
   the time that was read from the `From ` line changes nothing. Otherwise the receipt time is the
   `From ` line's, if that's in those years, or else there's none. Finding the topmost Received
   field, and reading either time, are only tested.
+- No reply goes to an address that an `--exclude` pattern covers. With `--inside`, a sender is an
+  insider exactly if one of its patterns covers their address, and an outsider is only answered if
+  there's an outside text. Reading a pattern, and cutting a domain into labels, are only tested.
+- With `--skip-spam`, a message is never answered if one of the three spam fields begins with the
+  word `yes`, in any letter case, and then ends or has a space, a comma or a semicolon. Other ways
+  to write the word, and that nothing else counts as spam, are only tested.
+- With `--only-to-me`, a message is only answered if one of your addresses was found among its
+  recipients. Finding them is only tested.
+- The other rules here hold whichever of these options are given.
 - A message is only skipped for a reason that's true of what was read from it. So "already answered"
-  means that its sender did get a reply less than the interval before.
+  means that its sender did get a reply less than the interval before, and an excluded sender's
+  pattern is the first that covers them.
 
 **What's saved**
 - The mailbox is read to its end, with Content-Length ignored. Each message that's found is numbered
@@ -91,16 +131,19 @@ the bytes that are saved. They rely on those libraries' own claims.
   and the log is its headings and one line for each skip, both in the order of the decisions. A line
   starts with its message's number and has five columns, whatever the sender wrote. The words in the
   other four are only tested.
-- Each reply is composed with your text, `Auto-Submitted: auto-replied`, its message's position in
-  the mbox and its message's ID, if a usable one was found, and with that message's sender as its
-  only recipient. The libraries that write its Date and its `From ` line are given that message's
-  receipt time. That a mail reader gets the same replies, fields and times back is only tested.
+- Each reply is composed with the text for its recipient's side, `Auto-Submitted: auto-replied`, its
+  message's position in the mbox and its message's ID, if a usable one was found, and with that
+  message's sender as its only recipient. The libraries that write its Date and its `From ` line are
+  given that message's receipt time. That a mail reader gets the same replies, fields and times back
+  is only tested.
+- An outsider's reply is the same, byte for byte, whatever the inside text says. Its text comes from
+  the outside options alone.
 - The command only makes new files, and only removes one that it made in the same run. It makes each
   one by Stet's call for a private file. The permissions that this gives are only tested.
 
 ## What else is only tested
 
-- Reading the options and the text file, and finding a message's sender, subject and IDs.
+- Reading the options and the text files, and finding a message's sender, subject and IDs.
 - Recognizing a damaged header, and that mail is only called your own if it has your address.
 - Which reason the log gives when several apply, and the summary that's printed.
 - Whole runs, whose replies and logged reasons are compared with a slow model of the spec.

@@ -585,6 +585,22 @@ test "the choices combine, and the log gives the first reason that applies" with
   )
 }
 
+const work_inbox: Str = embed "../examples/work.mbox"
+
+test "the example with both texts" with scenarios {
+  check_choices(
+    "--inside @corp.example --outside-text \"{outside_text}\" --exclude @vendor.example"
+      + " --only-to-me --skip-spam",
+    [Text(work_inbox)],
+    printed: [
+      "2\t2027-01-05T14:00:00Z\tpat@big.example\tOrder\toutside",
+      "3\t2027-01-06T09:00:00Z\thr@corp.example\tYour contract\tinside",
+      "5 messages: 2 answered (1 inside, 1 outside), 3 skipped",
+    ],
+    reasons: ["not addressed to you", "excluded sender (@vendor.example)", "marked as spam"],
+  )
+}
+
 // A Message-ID that was a hash of the inside text would let an outsider test guesses at it.
 test "an outsider's reply is the same whatever the inside text says" (text: Text) with scenarios {
   with_tool(() => {
