@@ -1,15 +1,19 @@
 # Notes
 
 ## Open questions
-- **Should `--inside` tell apart two domains that differ only in invisible characters?** Patterns
-  compare spellings as addresses are compared, as the ticket asks. So a Persian domain with a joiner
-  and the same one without it are one domain, though they can have different owners, and naming
-  either gives both the inside text. An `xn--` name that decodes to your domain with such a
-  character added counts as yours too, though registries shouldn't issue one for a Latin name.
+- **With `--use-reply-to`, should mail be skipped if its Reply-To is mine, a robot's or a list's?**
+  Rules 2 and 9 keep a reply from going there. For now such an address counts as unusable, so the
+  reply goes to From, as it would without the option.
+- **Should `--exclude` look at From too, when the reply goes to Reply-To?** For now it doesn't,
+  since a pattern is matched only against the address that the reply would go to. So excluding a web
+  form doesn't exclude its customers, but an excluded sender can be answered at another address.
+- **May a From address that can't be printed be skipped?** One with a private-use character from
+  U+10FE80 to U+10FEFF is answered, and its row shows U+FFFD in that place. Rules 14 and 15 clash
+  there, and it's left as it was. Such an address in Reply-To is unusable.
 
 ## Rules that must always hold
 1. Mail from a list, bulk mail and auto-submitted mail are never answered.
-2. Mail from my own address is never answered.
+2. Mail from my own address is never answered, and no reply goes to my own address.
 3. Nobody gets two replies within the repeat interval, counted from their previous reply.
 4. Only mail that I received in the date range is answered.
 5. Every message is either answered or in the log with a true reason, in order of receipt.
@@ -26,11 +30,21 @@
 12. No reply ever goes to an excluded address.
 13. No option makes a message answerable that the rules on lists, robots, my own mail or dates
     forbid, and mail that an option skips never uses up anyone's interval.
-14. `--inside`, the outside text, `--exclude`, `--only-to-me` and `--skip-spam` change nothing that's
-    printed or saved unless they're given.
+14. `--inside`, the outside text, `--exclude`, `--only-to-me`, `--skip-spam` and `--use-reply-to`
+    change nothing that's printed or saved unless they're given.
+15. Each reply goes to exactly one address, the one that its printed row shows.
 
 ## Other rules
-- The sender is the first address in From, and the reply goes there, whatever Reply-To says.
+- The sender is the first address in From, and the log's sender column shows it. The reply goes
+  there, unless `--use-reply-to` is given and the first address in the first Reply-To field is
+  usable. Then it goes to that address, with its own display name, even if there's no From.
+- A member of a group counts as that first address, and a word with no `@` doesn't. It's unusable if
+  it can't be read, runs into the next with no comma between them, isn't safe to write or to print,
+  is mine, or has a robot's or a list's name. A later address never stands in for it.
+- Reply-To never makes a header damaged, or mail my own, a list's or automatic. Nor does it undo any
+  of those, so a form that sends from `noreply@` or from my address still gets nobody a reply.
+- The interval, `--inside` and `--exclude` go by the address that the reply would go to. So the
+  log's "already answered", "outside sender" and "excluded sender" may be about the Reply-To address.
 - Without `--only-to-me`, mail that doesn't name me is answered like any other.
 - With it, one of my addresses has to be in a To, Cc, Bcc, Resent-To, Resent-Cc or Resent-Bcc field.
   A member of a group counts, and a display name, a comment or Delivered-To doesn't. An unreadable
@@ -71,8 +85,8 @@
   ISO's or a Date field's form.
 - A time with no zone, or with a zone's name that's unknown or ambiguous, such as IST, is read as
   UTC. A Received field with a date alone means midnight.
-- A message is skipped if it has no receipt time from 1900 to 9999, or no address in From that's
-  safe to write.
+- A message is skipped if it has no receipt time from 1900 to 9999, or if it has no address in From
+  that's safe to write and no Reply-To is used.
 - The log gives the first reason that applies: no receipt time, the date range, own address, list,
   bulk, automatic, damaged header, no address, spam, excluded sender, not addressed to me, outside
   sender, already answered. An excluded sender is logged with the first pattern that matches, as I
