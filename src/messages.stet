@@ -18,7 +18,7 @@ pub data Filters {
 pub type Message {
   pub readonly number: Size,  // its position in the mbox, counting from 1
   pub readonly received_at: Moment?,
-  pub readonly sender: Sender?,               // none if it names nobody who can be written to
+  pub readonly sender: Contact?,              // none if it names nobody who can be written to
   pub readonly origins: List<addresses.Key>,  // every address that it says it was sent from
   pub readonly flag: screening.Flag?,
   pub readonly is_spam: Bool,        // false unless the filters ask
@@ -30,7 +30,7 @@ pub type Message {
   // A reply can't go to an address that the test for the person's own mail didn't see.
   claim if @sender is some(author) { @origins.has(author.key) }
 
-pub type Sender {
+pub type Contact {
   pub readonly name: Text,
   pub readonly address: smtp.Address,
   pub readonly key: addresses.Key,
@@ -176,10 +176,10 @@ fn as_mail_time(recorded: Moment?) -> Moment? {
   moment.round_down(1s)
 }
 
-fn sender(headers: mime.Headers) -> Sender? {
+fn sender(headers: mime.Headers) -> Contact? {
   authors = mime.parse_mailboxes_strict(try headers.get("from")) catch _ { return none }
   author = try authors.first()
-  Sender {
+  Contact {
     name: one_line(author.name),
     address: try addresses.parse(author.address),
     key: addresses.key(author.address),

@@ -1,6 +1,6 @@
 // Replays the messages in order of receipt, and decides which of them are answered.
 import ./addresses
-import ./messages { Message, Sender }
+import ./messages { Message, Contact }
 import ./patterns { Pattern }
 import ./screening
 
@@ -18,7 +18,7 @@ pub data Settings {
 }
 
 pub type Side = inside | outside
-pub data Answer { to: Sender, at: Moment, side: Side }
+pub data Answer { to: Contact, at: Moment, side: Side }
 
 pub type SkipReason =
   | no_receipt_time
@@ -144,7 +144,7 @@ fn decide(settings: Settings, history: History, message: Message) -> Verdict {
   :answer(Answer { to: sender, at: now, side })
 }
 
-fn side_of(settings: Settings, sender: Sender) -> Side {
+fn side_of(settings: Settings, sender: Contact) -> Side {
   is_named = patterns.first_match(settings.insiders, sender.address.as_str()) is not none
   if is_named or settings.insiders.is_empty() { :inside } else { :outside }
 }
@@ -187,7 +187,7 @@ spec fn is_own(settings: Settings, message: Message) -> Bool {
   any origin in message.origins { settings.own_keys.has(origin) }
 }
 
-spec fn is_outsider(settings: Settings, sender: Sender) -> Bool {
+spec fn is_outsider(settings: Settings, sender: Contact) -> Bool {
   settings.insiders.size > 0 and not patterns.any_covers(settings.insiders, sender.address.as_str())
 }
 
