@@ -8,11 +8,12 @@ import ./addresses
 import ./screening
 import ./syntax
 
-// The kinds of mail that the person chose to skip. Looking for them takes time, so it's only done
-// on request.
+// The kinds of mail that the person chose to skip, and whether they chose to answer Reply-To.
+// Looking for these takes time, so it's only done on request.
 pub data Filters {
   skips_spam: Bool = false,
   only_to: List<addresses.Key>? = none,  // mail has to be addressed to one of these
+  uses_reply_to: Bool = false,
 }
 
 pub type Message {
@@ -20,6 +21,7 @@ pub type Message {
   pub readonly received_at: Moment?,
   pub readonly sender: Contact?,              // none if it names nobody who can be written to
   pub readonly origins: List<addresses.Key>,  // every address that it says it was sent from
+  pub readonly reply_to: Contact?,            // none unless the filters ask
   pub readonly flag: screening.Flag?,
   pub readonly is_spam: Bool,        // false unless the filters ask
   pub readonly is_for_others: Bool,  // false unless the filters ask
@@ -85,6 +87,7 @@ pub fn read(number: Size, stored: mbox.Message, filters: Filters = Filters {}) -
     received_at: receipt_time(stored, headers),
     sender: author,
     origins: origin_keys,
+    reply_to: if filters.uses_reply_to { reply_to(headers) } else { none },
     flag: screening.screen(stored, headers),
     is_spam: filters.skips_spam and screening.is_spam(headers),
     is_for_others: filters.only_to is some(keys) and not is_addressed_to(keys, headers),
@@ -178,11 +181,27 @@ fn as_mail_time(recorded: Moment?) -> Moment? {
 
 fn sender(headers: mime.Headers) -> Contact? {
   authors = mime.parse_mailboxes_strict(try headers.get("from")) catch _ { return none }
-  author = try authors.first()
+  contact(try authors.first())
+}
+
+// Returns the first address in Reply-To, unless it's one that no reply may go to. Whatever follows
+// it needn't be readable.
+fn reply_to(headers: mime.Headers) -> Contact? {
+  value = try headers.get("reply-to")
+  if screening.is_first_address_joined(value) { return none }
+  first = try mime.parse_mailboxes_lossy(value).first_where(mailbox => mailbox.address.has('@'))
+  if screening.address_kind(first.address) is not none { return none }
+
+  // The reply's printed row couldn't show such an address as it is.
+  if first.address.chars.any(char => char.is_unsafe_to_print()) { return none }
+  contact(first)
+}
+
+fn contact(mailbox: mime.Mailbox) -> Contact? {
   Contact {
-    name: one_line(author.name),
-    address: try addresses.parse(author.address),
-    key: addresses.key(author.address),
+    name: one_line(mailbox.name),
+    address: try addresses.parse(mailbox.address),
+    key: addresses.key(mailbox.address),
   }
 }
 

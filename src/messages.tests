@@ -243,3 +243,56 @@ test "a stray quote or parenthesis doesn't hide my address after it" {
   me = each("alias@x.org", `"Me" <alias@x.org>`)
   expect is_to_me("To: Bob {each("6\"", ":-(")} <bob@x.org>, {me}")
 }
+
+// Whatever Reply-To says, it mustn't flag the message or count as an origin.
+fn reply_to_of(fields: Str) -> Contact? {
+  message = read(1, stored("From: Form <form@x.org>\n{fields}"), Filters { uses_reply_to: true })
+  expect message.flag is none and message.origins == message_with("From: form@x.org").origins
+  message.reply_to
+}
+
+test "Reply-To is only read on request" {
+  expect message_with("From: form@x.org\nReply-To: ann@y.org").reply_to is none
+}
+
+test "Reply-To gives its first address, with that address's own name" {
+  (value, name) = each(
+    ("ann@y.org", ""),
+    ("Lee, Ann <ann@y.org>, Bob <bob@y.org>", "Lee, Ann"),
+    ("\n \"bob@y.org, <cho@y.org>\" <ann@y.org> (at home)", "bob@y.org, <cho@y.org>"),
+    ("=?utf-8?Q?Ann=0ABcc:_Zo=C3=AB?= <ann@y.org>", "Ann Bcc: Zoë"),
+    ("Team: ann@y.org, Bob <bob@y.org>;", ""),
+    ("Nobody:;, Team: Ann <ann@y.org>;", "Ann"),
+    ("nobody, <>, ann@y.org", ""),
+    ("ann@y.org\nReply-To: Bob <bob@y.org>", ""),
+  )
+  expect reply_to_of("reply-TO: {value}") is some(ann)
+    and ann.name == name
+    and ann.address.as_str() == "ann@y.org"
+}
+
+test "a later address or field doesn't stand in for one that's unusable" {
+  value = each(
+    "Ann <ann@y.org",
+    "ann@y.org>",
+    "Ann Lee ann@y.org",
+    "<ann@y.org> <bob@y.org>",
+    "nobody, <ann@y.org> bob@y.org",
+    "ann@",
+    "ann\u{10fe80}@y.org",
+    "No-Reply+7@y.org",
+    "MAILER-DAEMON@y.org",
+    "Dev <dev-request@y.org>",
+  )
+  expect reply_to_of("Reply-To: {value}{each("", ", cho@y.org", "\nReply-To: cho@y.org")}") is none
+  expect reply_to_of("Reply-To: {each("", "nobody", "<>", "Team:;")}\nReply-To: cho@y.org") is none
+}
+
+test "nothing after the first address's comma changes what Reply-To gives" (after: List<Litter>) {
+  rest = after.map(litter => litter.text).join("")
+  for first in ["ann@y.org", "Ann <ann@y.org>", "Team: ann@y.org"] {
+    expect reply_to_of("Reply-To: {first},{rest}") is some(ann)
+      and ann.address.as_str() == "ann@y.org"
+      and reply_to_of("Reply-To: {first}")?.name == ann.name
+  }
+}

@@ -1,6 +1,6 @@
 // Replays the messages in order of receipt, and decides which of them are answered.
 import ./addresses
-import ./messages { Message, Contact }
+import ./messages { Contact, Message }
 import ./patterns { Pattern }
 import ./screening
 

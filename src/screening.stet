@@ -184,22 +184,33 @@ fn as_parsed(value: [u8]) -> List<u8> { syntax.masked(value) else copy value }
 
 const address_separators = ascii_set(",;")
 
+fn has_joined_addresses(value: [u8]) -> Bool {
+  as_parsed(value).split_where(byte => address_separators.has(byte)).any(entry => is_joined(entry))
+}
+
+pub fn is_first_address_joined(value: [u8]) -> Bool {
+  as_parsed(value)
+        .split_where(byte => address_separators.has(byte))
+        .first_where(entry => entry.has('@'))
+      is some(first)
+    and is_joined(first)
+}
+
 // Whether an address in angle brackets is followed by another with no comma between them. The
 // parser keeps only one of the two.
-fn has_joined_addresses(value: [u8]) -> Bool {
-  as_parsed(value).split_where(byte => address_separators.has(byte)).any(entry => {
-    (_, some(address)) = entry.cut('<') else return false
-    (_, some(domain)) = address.cut('@') else return false
-    (_, some(rest)) = domain.cut('>') else return false
-    rest.has('<') or rest.has('@')
-  })
+fn is_joined(entry: [u8]) -> Bool {
+  (_, some(address)) = entry.cut('<') else return false
+  (_, some(domain)) = address.cut('@') else return false
+  (_, some(rest)) = domain.cut('>') else return false
+  rest.has('<') or rest.has('@')
 }
 
 fn mailboxes_kind(mailboxes: [mime.Mailbox]) -> Kind? {
   first_kind(mailboxes.filter_map(mailbox => address_kind(mailbox.address)))
 }
 
-fn address_kind(address: Str) -> Kind? {
+// Returns none for an address that seems to be a person's.
+pub fn address_kind(address: Str) -> Kind? {
   name_kind(mailbox_name(address)) else if is_garbled(address) { :damaged } else { none }
 }
 

@@ -297,6 +297,10 @@ test "a name's words say what kind of mail it is, wherever a sender is named" (
     }
 
     expect kind_of("To: {address}\nReply-To: {address}") is none
+
+    redirected = stored("From: ann@x.org\nReply-To: {address}")
+    message = messages.read(1, redirected, messages.Filters { uses_reply_to: true })
+    expect message.flag is none and (message.reply_to is none) == (kind is not none)
   }
 }
 
