@@ -615,6 +615,231 @@ test "an outsider's reply is the same whatever the inside text says" (text: Text
   })
 }
 
+// ## Answering Reply-To
+// Returns an mbox's entry for the shop, at a day and an hour in January such as "05 09".
+fn enquiry(hour: Str, fields: Str, subject: Str) -> Text {
+  moment = helpers.at("2027-01-{hour.replace(" ", "T")}:00:00Z")
+  "{separator_at(moment)}{fields}\nTo: me@shop.example\nSubject: {subject}\n\nHello.\n\n"
+}
+
+// Checks what a run prints, each reply's whole To, and the log's number, sender and reason.
+fn check_shop(options: Str, entries: [Text], printed: [Str], to: [Text], logged: [Text]) {
+  with_tool(() => {
+    write_file("in", entries.join(""))
+    command = "in --address me@shop.example --text Away. {january} {outputs} {options}"
+    expect run_command(command) == CommandResult { stdout: "{printed.join("\n")}\n" }
+    expect saved_replies().map(reply => mime.Headers.parse(reply.bytes).get_text("to") else "")
+      == to
+
+    rows = printed[..printed.size - 1]
+    expect saved_replies().map(reply => recipient_of(reply)) == rows.map(row => copy column(row, 2))
+    for index, reply in saved_replies() {
+      expect body_of(reply) == if rows[index].ends_with("\toutside") { "Out." } else { "Away." }
+    }
+
+    log = read_file("log") else panic("no log was saved")
+    expect log.lines()[1..].map(row => "{column(row, 0)} {column(row, 2)} {column(row, 3)}")
+      == logged
+  })
+}
+
+test "a reply goes to the address in Reply-To, with its own name" with scenarios {
+  check_shop(
+    "--use-reply-to",
+    [
+      enquiry(
+        "05 09",
+        "From: Ann Lee <ann@work.example>\nReply-To: Ann at home <ann@home.example>",
+        "Dinner",
+      ),
+      enquiry("05 10", "From: Bob <bob@y.example>", "Order"),
+      enquiry("05 11", "From: cho@z.example\nReply-To: cho@z.example", "Invoice"),
+    ],
+    printed: [
+      "1\t2027-01-05T09:00:00Z\tann@home.example\tDinner",
+      "2\t2027-01-05T10:00:00Z\tbob@y.example\tOrder",
+      "3\t2027-01-05T11:00:00Z\tcho@z.example\tInvoice",
+      "3 messages: 3 answered, 0 skipped",
+    ],
+    to: ["Ann at home <ann@home.example>", "Bob <bob@y.example>", "cho@z.example"],
+    logged: [],
+  )
+}
+
+const form = "From: Web form <forms@shop.example>"
+
+fn form_enquiries() -> List<Text> {
+  [
+    enquiry("05 09", "{form}\nReply-To: Cho <cho@z.example>", "Enquiry 1"),
+    enquiry("05 10", "{form}\nReply-To: dan@w.example", "Enquiry 2"),
+    enquiry("06 09", "{form}\nReply-To: CHO@Z.example", "Enquiry 3"),
+    enquiry("12 09", "{form}\nReply-To: cho@z.example", "Enquiry 4"),
+    enquiry("16 09", "{form}\nReply-To: eva@v.example", "Enquiry 5"),
+  ]
+}
+
+test "without the option, a form is answered and its customers aren't" with scenarios {
+  check_shop(
+    "",
+    form_enquiries(),
+    printed: [
+      "1\t2027-01-05T09:00:00Z\tforms@shop.example\tEnquiry 1",
+      "4\t2027-01-12T09:00:00Z\tforms@shop.example\tEnquiry 4",
+      "5 messages: 2 answered, 3 skipped",
+    ],
+    to: ["Web form <forms@shop.example>", "Web form <forms@shop.example>"],
+    logged: [
+      "2 forms@shop.example already answered at 2027-01-05T09:00:00Z",
+      "3 forms@shop.example already answered at 2027-01-05T09:00:00Z",
+      "5 forms@shop.example after the date range",
+    ],
+  )
+}
+
+test "each customer of a form has their own interval, and the log shows the form" with scenarios {
+  check_shop(
+    "--use-reply-to",
+    form_enquiries(),
+    printed: [
+      "1\t2027-01-05T09:00:00Z\tcho@z.example\tEnquiry 1",
+      "2\t2027-01-05T10:00:00Z\tdan@w.example\tEnquiry 2",
+      "4\t2027-01-12T09:00:00Z\tcho@z.example\tEnquiry 4",
+      "5 messages: 3 answered, 2 skipped",
+    ],
+    to: ["Cho <cho@z.example>", "dan@w.example", "cho@z.example"],
+    logged: [
+      "3 forms@shop.example already answered at 2027-01-05T09:00:00Z",
+      "5 forms@shop.example after the date range",
+    ],
+  )
+}
+
+test "only the first address in the first Reply-To field is answered" with scenarios {
+  lookalikes = "In-Reply-To: <earlier@y.example>\nX-Reply-To: not@y.example"
+  check_shop(
+    "--use-reply-to",
+    [
+      ("09", "a", "Reply-To: first@y.example, second@y.example", "Two addresses"),
+      ("10", "b", "Reply-To: Team: member@y.example, other@y.example;", "A group"),
+      ("11", "c", "reply-to:\n \"Lee, Eva\" <eva@y.example> (at home)", "Folded"),
+      ("12", "d", "Reply-To: upper@y.example\nReply-To: lower@y.example", "Two fields"),
+      ("13", "e", lookalikes, "Other fields"),
+    ].map(((hour, name, fields, subject)) => {
+      enquiry("05 {hour}", "From: {name}@x.example\n{fields}", subject)
+    }),
+    printed: [
+      "1\t2027-01-05T09:00:00Z\tfirst@y.example\tTwo addresses",
+      "2\t2027-01-05T10:00:00Z\tmember@y.example\tA group",
+      "3\t2027-01-05T11:00:00Z\teva@y.example\tFolded",
+      "4\t2027-01-05T12:00:00Z\tupper@y.example\tTwo fields",
+      "5\t2027-01-05T13:00:00Z\te@x.example\tOther fields",
+      "5 messages: 5 answered, 0 skipped",
+    ],
+    to: [
+      "first@y.example",
+      "member@y.example",
+      `"Lee, Eva" <eva@y.example>`,
+      "upper@y.example",
+      "e@x.example",
+    ],
+    logged: [],
+  )
+}
+
+test "From stands in for an unusable Reply-To, and Reply-To for a missing From" with scenarios {
+  check_shop(
+    "--use-reply-to",
+    [
+      enquiry("05 09", "From: a@x.example\nReply-To:", "Empty"),
+      enquiry("05 10", "From: b@x.example\nReply-To: nobody", "No domain"),
+      enquiry("05 11", "From: c@x.example\nReply-To: Broken <broken@y.example", "Unreadable"),
+      enquiry("05 12", "From: d@x.example\nReply-To: undisclosed-recipients:;", "Empty group"),
+      enquiry("05 13", "Reply-To: eva@y.example", "No From"),
+      enquiry("05 14", "Reply-To: nobody", "Neither"),
+    ],
+    printed: [
+      "1\t2027-01-05T09:00:00Z\ta@x.example\tEmpty",
+      "2\t2027-01-05T10:00:00Z\tb@x.example\tNo domain",
+      "3\t2027-01-05T11:00:00Z\tc@x.example\tUnreadable",
+      "4\t2027-01-05T12:00:00Z\td@x.example\tEmpty group",
+      "5\t2027-01-05T13:00:00Z\teva@y.example\tNo From",
+      "6 messages: 5 answered, 1 skipped",
+    ],
+    to: ["a@x.example", "b@x.example", "c@x.example", "d@x.example", "eva@y.example"],
+    logged: ["6 - no address to reply to"],
+  )
+}
+
+test "a reply's text is the one for the address that it goes to" with scenarios {
+  check_shop(
+    "--use-reply-to --inside @shop.example --outside-text Out.",
+    [
+      enquiry("05 09", "From: boss@shop.example\nReply-To: assistant@shop.example", "Budget"),
+      enquiry("05 10", "From: pat@big.example\nReply-To: buying@big.example", "Order"),
+      enquiry("05 11", "{form}\nReply-To: cho@z.example", "Enquiry"),
+      enquiry("05 12", "From: boss@home.example\nReply-To: boss@shop.example", "From home"),
+    ],
+    printed: [
+      "1\t2027-01-05T09:00:00Z\tassistant@shop.example\tBudget\tinside",
+      "2\t2027-01-05T10:00:00Z\tbuying@big.example\tOrder\toutside",
+      "3\t2027-01-05T11:00:00Z\tcho@z.example\tEnquiry\toutside",
+      "4\t2027-01-05T12:00:00Z\tboss@shop.example\tFrom home\tinside",
+      "4 messages: 4 answered (2 inside, 2 outside), 0 skipped",
+    ],
+    to: ["assistant@shop.example", "buying@big.example", "cho@z.example", "boss@shop.example"],
+    logged: [],
+  )
+}
+
+test "Reply-To can't send a reply to me, a robot, a list or an excluded address" with scenarios {
+  check_shop(
+    "--use-reply-to --address alias@shop.example --exclude @vendor.example",
+    [
+      enquiry("05 09", "From: Ann <ann@x.example>\nReply-To: Me <ALIAS@shop.example>", "Me"),
+      enquiry("05 10", "From: bob@x.example\nReply-To: no-reply@y.example", "Robot"),
+      enquiry("05 11", "From: cho@x.example\nReply-To: dev-request@y.example", "List"),
+      enquiry("05 12", "{form}\nReply-To: sales@vendor.example", "Excluded"),
+      enquiry("05 13", "Reply-To: me@shop.example", "Only me"),
+    ],
+    printed: [
+      "1\t2027-01-05T09:00:00Z\tann@x.example\tMe",
+      "2\t2027-01-05T10:00:00Z\tbob@x.example\tRobot",
+      "3\t2027-01-05T11:00:00Z\tcho@x.example\tList",
+      "5 messages: 3 answered, 2 skipped",
+    ],
+    to: ["Ann <ann@x.example>", "bob@x.example", "cho@x.example"],
+    logged: [
+      "4 forms@shop.example excluded sender (@vendor.example)",
+      "5 - no address to reply to",
+    ],
+  )
+}
+
+test "Reply-To doesn't make forbidden mail answerable, or use up an interval for it"
+    with scenarios {
+  check_shop(
+    "--use-reply-to",
+    [
+      enquiry("05 09", "From: me@shop.example\nReply-To: cho@z.example", "Mine"),
+      enquiry("05 10", "From: noreply@shop.example\nReply-To: cho@z.example", "Robot"),
+      enquiry("05 11", "From: <me@shop.example\nReply-To: cho@z.example", "Damaged"),
+      enquiry("05 12", "{form}\nReply-To: cho@z.example", "Enquiry"),
+      enquiry("05 13", "From: cho@z.example", "Direct"),
+    ],
+    printed: [
+      "4\t2027-01-05T12:00:00Z\tcho@z.example\tEnquiry",
+      "5 messages: 1 answered, 4 skipped",
+    ],
+    to: ["cho@z.example"],
+    logged: [
+      "1 me@shop.example sent from your own address",
+      "2 noreply@shop.example automatic mail (From: noreply@shop.example)",
+      "3 - damaged header (From: <me@shop.example)",
+      "5 cho@z.example already answered at 2027-01-05T12:00:00Z",
+    ],
+  )
+}
+
 // ## A slow model of the spec
 // There are few authors and times, so that repeats, ties and exact intervals are common.
 table Author   | field: Str            | address: Str {

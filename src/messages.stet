@@ -29,7 +29,7 @@ pub type Message {
   pub readonly id: Text?,                // without its angle brackets
   pub readonly earlier_ids: List<Text>,  // of the messages before it in its thread
 }
-  // A reply can't go to an address that the test for the person's own mail didn't see.
+  // A reply can't go to a sender that the test for the person's own mail didn't see.
   claim if @sender is some(author) { @origins.has(author.key) }
 
 pub type Contact {

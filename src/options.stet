@@ -22,6 +22,7 @@ pub data Options {
   exclude: List<Pattern>,            // an address or @domain that's never answered
   only_to_me: Bool,                  // answer only mail that has your address in To, Cc or Bcc
   skip_spam: Bool,                   // skip mail that a filter has marked as spam
+  use_reply_to: Bool,                // answer the address in Reply-To, in place of From
   out: cli.File,                     // a new mbox, for the replies
   log: cli.File,                     // a new file, for the log of skipped messages
 }
@@ -78,10 +79,14 @@ pub fn Options.settings(self) -> replay.Settings {
 }
 
 pub fn Options.filters(self) -> messages.Filters {
-  claim result.skips_spam == @skip_spam
+  claim result.skips_spam == @skip_spam and result.uses_reply_to == @use_reply_to
   claim if @only_to_me { result.only_to == @settings().own_keys } else { result.only_to is none }
 
-  messages.Filters { skips_spam: @skip_spam, only_to: if @only_to_me { @own_keys() } else { none } }
+  messages.Filters {
+    skips_spam: @skip_spam,
+    only_to: if @only_to_me { @own_keys() } else { none },
+    uses_reply_to: @use_reply_to,
+  }
 }
 
 pub fn Options.has_outside_text(self) -> Bool {

@@ -36,7 +36,7 @@ pub type SkipReason =
 pub type Verdict = answer(Answer) | skip(SkipReason)
 pub data Outcome { message: Message, verdict: Verdict }
 
-// When each sender was last answered.
+// When each address was last answered.
 type History = Map<addresses.Key, Moment>
 
 pub fn run(settings: Settings, take mailbox: List<Message>) -> List<Outcome> {
@@ -100,7 +100,7 @@ fn decide_each(settings: Settings, take mailbox: List<Message>) -> List<Outcome>
 
   var outcomes = List<Outcome>(), history = History()
   for message in take mailbox {
-    // The history holds the time of the latest reply to each sender, and nothing else.
+    // The history holds the time of the latest reply to each address, and nothing else.
     invariant every outcome in outcomes {
       if outcome.verdict is :answer(answer) {
         history.get(answer.to.key) is some(latest) and answer.at <= latest
@@ -128,33 +128,40 @@ fn decide(settings: Settings, history: History, message: Message) -> Verdict {
   if now > settings.last { return :skip(:after_range) }
   if message.origins.any(origin => settings.own_keys.has(origin)) { return :skip(:own_address) }
   if message.flag is some(flag) { return :skip(:flagged(flag)) }
-  sender = message.sender else return :skip(:no_sender)
+  recipient = recipient_of(settings, message) else return :skip(:no_sender)
   if message.is_spam { return :skip(:spam) }
-  if patterns.first_match(settings.excluded, sender.address.as_str()) is some(pattern) {
+  if patterns.first_match(settings.excluded, recipient.address.as_str()) is some(pattern) {
     return :skip(:excluded(pattern.typed))
   }
 
   if message.is_for_others { return :skip(:for_others) }
-  side = side_of(settings, sender)
+  side = side_of(settings, recipient)
   if side == :outside and not settings.answers_outsiders { return :skip(:outsider) }
-  if history.get(sender.key) is some(previous) and now - previous < settings.interval {
+  if history.get(recipient.key) is some(previous) and now - previous < settings.interval {
     return :skip(:already_answered(previous))
   }
 
-  :answer(Answer { to: sender, at: now, side })
+  :answer(Answer { to: recipient, at: now, side })
 }
 
-fn side_of(settings: Settings, sender: Contact) -> Side {
-  is_named = patterns.first_match(settings.insiders, sender.address.as_str()) is not none
+// Anyone can write the person's own address in Reply-To, and a reply must never go there.
+fn recipient_of(settings: Settings, message: Message) -> read Contact? {
+  if message.reply_to is some(asked) and not settings.own_keys.has(asked.key) { return asked }
+  message.sender
+}
+
+fn side_of(settings: Settings, recipient: Contact) -> Side {
+  is_named = patterns.first_match(settings.insiders, recipient.address.as_str()) is not none
   if is_named or settings.insiders.is_empty() { :inside } else { :outside }
 }
 
 // ## The terms that the claims use
 spec fn is_justified(settings: Settings, earlier: [Outcome], outcome: Outcome) -> Bool {
   message = outcome.message
+  addressee = if has_usable_reply_to(settings, message) { message.reply_to } else { message.sender }
   match outcome.verdict {
     :answer(answer) => message.received_at == answer.at
-      and message.sender == answer.to
+      and addressee == answer.to
       and settings.first <= answer.at <= settings.last
       and message.flag is none
       and not is_own(settings, message)
@@ -168,18 +175,18 @@ spec fn is_justified(settings: Settings, earlier: [Outcome], outcome: Outcome) -
     :skip(:after_range) => message.received_at is some(moment) and moment > settings.last
     :skip(:own_address) => is_own(settings, message)
     :skip(:flagged(flag)) => message.flag == flag
-    :skip(:no_sender) => message.sender is none
+    :skip(:no_sender) => addressee is none
     :skip(:spam) => message.is_spam
-    :skip(:excluded(typed)) => message.sender is some(sender)
-      and patterns.first_cover(settings.excluded, sender.address.as_str())?.typed == typed
+    :skip(:excluded(typed)) => addressee is some(recipient)
+      and patterns.first_cover(settings.excluded, recipient.address.as_str())?.typed == typed
     :skip(:for_others) => message.is_for_others
-    :skip(:outsider) => message.sender is some(sender)
-      and is_outsider(settings, sender)
+    :skip(:outsider) => addressee is some(recipient)
+      and is_outsider(settings, recipient)
       and not settings.answers_outsiders
-    :skip(:already_answered(previous)) => message.sender is some(sender)
+    :skip(:already_answered(previous)) => addressee is some(recipient)
       and message.received_at is some(moment)
       and moment - previous < settings.interval
-      and was_answered(earlier, sender.key, previous)
+      and was_answered(earlier, recipient.key, previous)
   }
 }
 
@@ -187,8 +194,13 @@ spec fn is_own(settings: Settings, message: Message) -> Bool {
   any origin in message.origins { settings.own_keys.has(origin) }
 }
 
-spec fn is_outsider(settings: Settings, sender: Contact) -> Bool {
-  settings.insiders.size > 0 and not patterns.any_covers(settings.insiders, sender.address.as_str())
+spec fn has_usable_reply_to(settings: Settings, message: Message) -> Bool {
+  message.reply_to is some(contact) and every own in settings.own_keys { own != contact.key }
+}
+
+spec fn is_outsider(settings: Settings, recipient: Contact) -> Bool {
+  settings.insiders.size > 0
+    and not patterns.any_covers(settings.insiders, recipient.address.as_str())
 }
 
 spec fn was_answered(outcomes: [Outcome], key: addresses.Key, moment: Moment) -> Bool {

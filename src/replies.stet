@@ -96,7 +96,7 @@ fn render(notice: Notice, cause: Message, answer: Answer) -> mbox.Message {
 }
 
 fn compose(notice: Notice, cause: Message, answer: Answer) -> smtp.Mail {
-  // It's marked as automatic, refers to its cause, and goes to that sender alone.
+  // It's marked as automatic, refers to its cause, and goes to that one recipient alone.
   claim has_field(result, "Auto-Submitted", "auto-replied")
   claim has_field(result, "X-Original-Message-Number", "{cause.number}")
   claim if cause.id is some(id) { has_field(result, "In-Reply-To", "<{id}>") }
@@ -124,7 +124,7 @@ fn compose(notice: Notice, cause: Message, answer: Answer) -> smtp.Mail {
 }
 
 spec fn is_answer_to(cause: Message, answer: Answer) -> Bool {
-  cause.received_at == answer.at and cause.sender == answer.to
+  cause.received_at == answer.at and (cause.sender == answer.to or cause.reply_to == answer.to)
 }
 
 spec fn has_notice_for(notices: Notices, answer: Answer) -> Bool {

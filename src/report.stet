@@ -31,7 +31,8 @@ fn skip_row(message: Message, reason: SkipReason) -> Text {
   claim result.ends_with("\n") and result.bytes.count_of('\n') == 1
   claim result.bytes.count_of('\t') == 4
 
-  "{identity(message)}\t{cell(describe(reason))}\t{cell(message.subject)}\n"
+  sender = message.sender?.address.as_str() else "-"
+  "{identity(message, sender)}\t{cell(describe(reason))}\t{cell(message.subject)}\n"
 }
 
 // Returns a line for each message that's answered, and then the totals.
@@ -39,7 +40,8 @@ pub fn summary(outcomes: [Outcome], shows_sides: Bool = false) -> Text {
   var text = "", inside_count = 0, outside_count = 0
   for outcome in outcomes {
     :answer(answer) = outcome.verdict else continue
-    text.add("{identity(outcome.message)}\t{cell(outcome.message.subject)}")
+    text.add(identity(outcome.message, answer.to.address.as_str()))
+    text.add("\t{cell(outcome.message.subject)}")
     if shows_sides { text.add("\t{answer.side.name}") }
     text.add("\n")
     match answer.side {
@@ -58,10 +60,10 @@ pub fn summary(outcomes: [Outcome], shows_sides: Bool = false) -> Text {
   text + ", {(outcomes.size - answered_count).with_commas()} skipped\n"
 }
 
-// Returns three cells: the message's number, receipt time and sender.
-fn identity(message: Message) -> Text {
+// Returns three cells: the message's number, its receipt time and the address.
+fn identity(message: Message, address: Str) -> Text {
   received = if message.received_at is some(moment) { "{time.Timestamp.of(moment)}" } else { "-" }
-  "{message.number}\t{cell(received)}\t{cell(message.sender?.address.as_str() else "-")}"
+  "{message.number}\t{cell(received)}\t{cell(address)}"
 }
 
 fn describe(reason: SkipReason) -> Text {
