@@ -872,6 +872,17 @@ table Addressee | field: Str                          | is_me: Bool {
   unreadable    | "To: <staff@x.org"                  | false
 }
 
+type ReplyTo = absent | names(Author) | robot | unreadable
+
+fn ReplyTo.line(self) -> Text {
+  match self {
+    :absent => ""
+    :names(author) => "Reply-To: {author.field}\n"
+    :robot => "Reply-To: no-reply@x.org\n"
+    :unreadable => "Reply-To: <eva@eu.x.org\n"
+  }
+}
+
 // How the mbox holds a letter, which changes nothing about its reply.
 type Storage =
   | plain
@@ -887,6 +898,7 @@ type Days = Int where 1 <= it <= 4
 
 data Letter {
   author: Author,
+  reply_to: ReplyTo,
   to: Addressee,
   label: Label,
   is_spam: Bool,
@@ -907,6 +919,7 @@ fn mbox_of(letters: [Letter]) -> Text {
     trace = received(zone.format("%e %b %Y 01:00 +0100", moment)) + relay
     fields = "From: {letter.author.field}\n{letter.label.field}\nMessage-ID: <{index}@x.org>\n"
       + "{letter.to.field}\nX-Spam-Flag: {if letter.is_spam { "YES" } else { "NO" }}\n"
+      + letter.reply_to.line()
     body = ">From here on, it's the body.\nList-Id: <body.x.org>\n"
     entry = match letter.storage {
       :plain => "{start}{fields}\n{body}\n"
@@ -947,6 +960,7 @@ data Choices {
   excluded: List<Group> = [],
   skips_spam: Bool = false,
   only_to_me: Bool = false,
+  uses_reply_to: Bool = false,
 }
 
 fn Choices.options(self) -> Text {
@@ -955,7 +969,15 @@ fn Choices.options(self) -> Text {
   if @has_outside_text and not @insiders.is_empty() { options.add(" --outside-text Out.") }
   if @skips_spam { options.add(" --skip-spam") }
   if @only_to_me { options.add(" --only-to-me") }
+  if @uses_reply_to { options.add(" --use-reply-to") }
   options
+}
+
+fn Choices.recipient(self, letter: Letter) -> Author {
+  match letter.reply_to {
+    :names(other) if @uses_reply_to and other is not :me | :nobody => other
+    else => letter.author
+  }
 }
 
 fn Choices.is_outsider(self, author: Author) -> Bool {
@@ -970,8 +992,9 @@ fn model(letters: [Letter], interval: Days, choices: Choices) -> (List<Int>, Lis
   for day in 1..=9 {
     for index, letter in letters {
       if letter.day != day { continue }
+      recipient = choices.recipient(letter)
       previous = answered.first_where(earlier => {
-        letters[earlier].author.address == letter.author.address
+        choices.recipient(letters[earlier]).address == recipient.address
           and day - letters[earlier].day < interval
       })
 
@@ -983,15 +1006,15 @@ fn model(letters: [Letter], interval: Days, choices: Choices) -> (List<Int>, Lis
         "sent from your own address"
       } else if letter.label.reason is some(label_reason) {
         label_reason
-      } else if letter.author == :nobody {
+      } else if recipient == :nobody {
         "no address to reply to"
       } else if choices.skips_spam and letter.is_spam {
         "marked as spam"
-      } else if choices.excluded.first_where(group => group.has(letter.author)) is some(group) {
+      } else if choices.excluded.first_where(group => group.has(recipient)) is some(group) {
         "excluded sender ({group.typed})"
       } else if choices.only_to_me and not letter.to.is_me {
         "not addressed to you"
-      } else if choices.is_outsider(letter.author) and not choices.has_outside_text {
+      } else if choices.is_outsider(recipient) and not choices.has_outside_text {
         "outside sender"
       } else if previous is some(earlier) {
         "already answered at 2027-01-0{letters[earlier].day}T00:00:00Z"
@@ -1012,22 +1035,27 @@ fn check_against_model(letters: [Letter], interval: Days, choices: Choices) {
   with_tool(() => {
     write_file("in", mbox_of(letters))
     options = "--from 2027-01-02 --until 2027-01-08 --interval {interval}d --address alias@x.org"
-    expect run_command("in {away} {options} {outputs}{choices.options()}").exit_code == 0
+    result = run_command("in {away} {options} {outputs}{choices.options()}")
+    expect result.exit_code == 0
 
     saved = saved_replies()
+    rows = result.stdout.lines()
+    expect rows[..rows.size - 1].map(row => copy column(row, 2))
+      == saved.map(reply => recipient_of(reply))
     expect saved.size == answered.size
     for position, reply in saved {
       index = answered[position]
       letter = letters[index]
+      recipient = choices.recipient(letter)
       header = mime.Headers.parse(reply.bytes)
-      expect header.get_text("to")?.lower_ascii() == letter.author.field.lower_ascii()
+      expect header.get_text("to")?.lower_ascii() == recipient.field.lower_ascii()
       expect header.get_text("auto-submitted") == "auto-replied"
       expect header.get_text("in-reply-to") == "<{index}@x.org>"
       expect header.get_text("x-original-message-number") == "{index + 1}"
       expect header.get_text("from") == "me@example.org"
       expect date_of(reply) == midnight(letter.day)
       expect reply.received_at == midnight(letter.day)
-      expect body_of(reply) == if choices.is_outsider(letter.author) { "Out." } else { "Away." }
+      expect body_of(reply) == if choices.is_outsider(recipient) { "Out." } else { "Away." }
     }
 
     log = read_file("log") else panic("no log was saved")
@@ -1036,6 +1064,8 @@ fn check_against_model(letters: [Letter], interval: Days, choices: Choices) {
     for position, skip in skipped {
       cells = log.lines()[position + 1].split('\t').list()
       expect cells[1] == "2027-01-0{letters[skip.index].day}T00:00:00Z"
+      author = letters[skip.index].author
+      expect cells[2].lower_ascii() == if author == :nobody { "-" } else { author.address }
 
       // The model gives the pattern that excludes a sender, but not a flag's evidence.
       is_whole = skip.reason.starts_with("excluded")
@@ -1064,7 +1094,15 @@ test "they match it for every combination of choices" with scenarios {
     for to in [Addressee.staff, Addressee.alias] {
       for label in [Label.bulk, Label.plain] {
         for is_spam in [true, false] {
-          letters.push(Letter { author, to, label, is_spam, day: 5, storage: :plain })
+          letters.push(Letter {
+            author,
+            reply_to: :absent,
+            to,
+            label,
+            is_spam,
+            day: 5,
+            storage: :plain,
+          })
         }
       }
     }
@@ -1079,6 +1117,34 @@ test "they match it for every combination of choices" with scenarios {
   }
 
   check_against_model(letters + letters, 1, choices)
+}
+
+test "they match it for every pair of From and Reply-To" with scenarios {
+  var letters = List<Letter>()
+  for reply_to in Author.all.map(other => ReplyTo.names(other)) + [:absent, :robot, :unreadable] {
+    for author in Author.all {
+      // The days vary, so that not all of an address's letters fall in its first interval.
+      day: Day = 2 + letters.size % 7
+      letters.push(Letter {
+        author,
+        reply_to,
+        to: :me,
+        label: :plain,
+        is_spam: false,
+        day,
+        storage: :plain,
+      })
+    }
+  }
+
+  choices = Choices {
+    insiders: if each(false, true) { [:ann, :branch, :home] } else { [] },
+    has_outside_text: each(false, true),
+    excluded: if each(false, true) { [:branch, :home] } else { [] },
+    uses_reply_to: each(false, true),
+  }
+
+  check_against_model(letters, each(1, 2), choices)
 }
 
 // Changes some bytes of the example, and runs all that the command does between reading and saving.

@@ -9,9 +9,10 @@ const away = "I'm away.\nFrom Monday I'm back.\n"
 // Returns the mbox of replies to messages with these headers, which arrive an hour apart.
 fn replies_to(headers: [Text], from: Str = "me@home.org", text: Str = away) -> List<u8> {
   first = at("2027-01-04T10:00:00Z")
+  filters = messages.Filters { uses_reply_to: true }
   var mailbox = List<Message>()
   for index, fields in headers {
-    mailbox.push(messages.read(index + 1, stored(fields, first + 1h * index)))
+    mailbox.push(messages.read(index + 1, stored(fields, first + 1h * index), filters))
   }
 
   settings = replay.Settings { own_keys: [], first, last: first + 24h, interval: 1h }
@@ -140,4 +141,16 @@ test "whatever a sender writes, the reply has its marks and no other recipient" 
   expect header.get_text("auto-submitted") == "auto-replied"
   expect zone.parse_email_date(header.get_text("date") else "")?.moment()
     == at("2027-01-04T10:00:00Z")
+}
+
+test "whatever name Reply-To gives, the reply has that one recipient and nothing from From" (
+  name: List<u8>,
+) {
+  for written in [name, concat([name, "\" <eve@x.org>,\r\nBcc: \"eve"])] {
+    file = replies_to(["From: Bob <bob@x.org>\nReply-To: {encoded_word(written)} <ann@x.org>"])
+    header = only_header(file)
+    recipients = mime.parse_mailboxes_strict(header.get("to") else [])
+    expect recipients.map(mailbox => mailbox.address) == ["ann@x.org"] and header.get("bcc") is none
+    expect file == replies_to(["From: {encoded_word(written)} <ann@x.org>"])
+  }
 }
