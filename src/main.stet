@@ -133,6 +133,14 @@ fn run(options: Options) {
     }
   }
 
+  // What's printed is the summary of those same decisions.
+  claim before io.write_stdout(printed) {
+    any read_mailbox(_, _) returned mailbox {
+      outcomes = replay.run(options.settings(), mailbox)
+      printed == report.summary(outcomes, shows_sides: not options.inside.is_empty()).bytes
+    }
+  }
+
   // A run that succeeds has saved both.
   claim if succeeds {
     io.save_new_private(path: options.log.path()) returned _

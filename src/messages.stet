@@ -1,4 +1,5 @@
 // Reads what the simulation needs from one message of the mbox. The body is never kept.
+import printf
 import smtp
 import time
 import zone
@@ -32,6 +33,9 @@ pub type Message {
   // A reply can't go to a sender that the test for the person's own mail didn't see.
   claim if @sender is some(author) { @origins.has(author.key) }
 
+  // Reply-To can't send a reply to a robot or a list, or where its printed row couldn't show.
+  claim if @reply_to is some(asked) { is_safe_target(asked.address.as_str()) }
+
 pub type Contact {
   pub readonly name: Text,
   pub readonly address: smtp.Address,
@@ -52,6 +56,12 @@ pub fn read(number: Size, stored: mbox.Message, filters: Filters = Filters {}) -
   claim result.is_for_others
     == (filters.only_to is some(keys)
       and not is_addressed_to(keys, mime.Headers.parse(stored.bytes)))
+
+  claim if filters.uses_reply_to {
+    result.reply_to == reply_to(mime.Headers.parse(stored.bytes))
+  } else {
+    result.reply_to is none
+  }
 
   // The separator line's address is an origin, and so is each in From, Sender and Return-Path.
   claim result.origins.has(addresses.key(addresses.envelope_address(stored.sender)))
@@ -187,13 +197,25 @@ fn sender(headers: mime.Headers) -> Contact? {
 // Returns the first address in Reply-To, unless it's one that no reply may go to. Whatever follows
 // it needn't be readable.
 fn reply_to(headers: mime.Headers) -> Contact? {
+  claim if headers.get("reply-to") is some(field)
+      and not screening.is_first_address_joined(field)
+      and mime.parse_mailboxes_lossy(field).first_where(one => one.address.has('@')) is some(named)
+      and addresses.parse(named.address) is not none
+      and is_safe_target(named.address) {
+    result is some(asked)
+      and asked.address.as_str() == named.address
+      and asked.name == one_line(named.name)
+  } else {
+    result is none
+  }
+
   value = try headers.get("reply-to")
   if screening.is_first_address_joined(value) { return none }
   first = try mime.parse_mailboxes_lossy(value).first_where(mailbox => mailbox.address.has('@'))
   if screening.address_kind(first.address) is not none { return none }
 
   // The reply's printed row couldn't show such an address as it is.
-  if first.address.chars.any(char => char.is_unsafe_to_print()) { return none }
+  if printf.replace_control_chars(first.address) != first.address { return none }
   contact(first)
 }
 
@@ -287,6 +309,10 @@ spec fn is_mail_time(moment: Moment) -> Bool {
 // Whether there's a time, and it's in the years 1900 to 9999.
 spec fn is_in_mail_years(recorded: Moment?) -> Bool {
   recorded is some(moment) and -2_208_988_800_000_000 <= moment.micros() < 253_402_300_800_000_000
+}
+
+spec fn is_safe_target(address: Str) -> Bool {
+  screening.address_kind(address) is none and printf.replace_control_chars(address) == address
 }
 
 spec fn is_dated_by_server(stored: mbox.Message) -> Bool {

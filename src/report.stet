@@ -2,7 +2,7 @@
 import printf
 import time
 import ./messages { Message }
-import ./replay { Outcome, SkipReason }
+import ./replay { Answer, Outcome, SkipReason }
 
 const headings = "message\treceived\tsender\treason\tsubject\n"
 
@@ -37,13 +37,16 @@ fn skip_row(message: Message, reason: SkipReason) -> Text {
 
 // Returns a line for each message that's answered, and then the totals.
 pub fn summary(outcomes: [Outcome], shows_sides: Bool = false) -> Text {
+  // It begins with one row for each answer, in order.
+  claim result.bytes.starts_with(outcomes.flat_map(outcome => match outcome.verdict {
+    :answer(answer) => answer_row(outcome.message, answer, shows_sides).bytes
+    :skip(_) => []
+  }))
+
   var text = "", inside_count = 0, outside_count = 0
   for outcome in outcomes {
     :answer(answer) = outcome.verdict else continue
-    text.add(identity(outcome.message, answer.to.address.as_str()))
-    text.add("\t{cell(outcome.message.subject)}")
-    if shows_sides { text.add("\t{answer.side.name}") }
-    text.add("\n")
+    text.add(answer_row(outcome.message, answer, shows_sides))
     match answer.side {
       :inside => inside_count += 1
       :outside => outside_count += 1
@@ -60,8 +63,18 @@ pub fn summary(outcomes: [Outcome], shows_sides: Bool = false) -> Text {
   text + ", {(outcomes.size - answered_count).with_commas()} skipped\n"
 }
 
+fn answer_row(message: Message, answer: Answer, shows_sides: Bool) -> Text {
+  // It shows the address that the reply goes to.
+  claim result.starts_with("{identity(message, answer.to.address.as_str())}\t")
+
+  side = if shows_sides { "\t{answer.side.name}" } else { "" }
+  "{identity(message, answer.to.address.as_str())}\t{cell(message.subject)}{side}\n"
+}
+
 // Returns three cells: the message's number, its receipt time and the address.
 fn identity(message: Message, address: Str) -> Text {
+  claim result.ends_with("\t{cell(address)}") and result.bytes.count_of('\t') == 2
+
   received = if message.received_at is some(moment) { "{time.Timestamp.of(moment)}" } else { "-" }
   "{message.number}\t{cell(received)}\t{cell(address)}"
 }

@@ -1,5 +1,5 @@
 import ./helpers { at, message_with }
-import ./replay { Answer, Side }
+import ./replay { Side }
 import ./screening
 
 fn skipped(fields: Str, reason: SkipReason) -> Outcome {
