@@ -65,3 +65,20 @@ totals=$(awk 'BEGIN {
 test "$totals" = '100,002 messages: 50,001 answered (50 inside, 49,951 outside), 50,001 skipped'
 test "$(grep -c '^Away\.$' chosen.mbox)" = 50
 test "$(grep -c 'excluded sender' chosen.tsv)" = 50000
+
+# The first Reply-To has half a million words before its address, and as many addresses after it.
+# Then a form passes on two enquiries from each of 50,000 customers.
+totals=$(awk 'BEGIN {
+  start = "From - Mon Jan  4 10:00:00 2027\nFrom: forms@shop.example\nReply-To:"
+  printf "%s ", start
+  for (word = 0; word < 500000; word++) printf "nobody,\n "
+  printf "ann@example.com"
+  for (other = 0; other < 500000; other++) printf ",\n <user%d@example.com", other
+  printf "\n\n"
+  for (enquiry = 0; enquiry < 100000; enquiry++) {
+    printf "%s user%d@example.com\n\n", start, enquiry % 50000
+  }
+}' | simulate form --use-reply-to)
+test "$totals" = '100,001 messages: 50,001 answered, 50,000 skipped'
+test "$(grep -c '^To: ann@example.com$' form.mbox)" = 1
+test "$(grep -c 'forms@shop.example.already answered' form.tsv)" = 50000
