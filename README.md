@@ -10,7 +10,7 @@ nothing.
     tmp/vacation examples/inbox.mbox --address me@example.org --text "I'm back on January 18." \
       --from 2027-01-04 --until 2027-01-15 --interval 7d --out tmp/replies.mbox --log tmp/skipped.tsv
 
-It prints each message that it answered, with its position in the mbox:
+It prints each message that it answered, with its position in the mbox and the reply's address:
 
     3	2027-01-04T10:00:00Z	ann@example.com	Lunch?
     8	2027-01-11T10:00:00Z	ann@example.com	Next week, then
@@ -27,12 +27,13 @@ The log is a table with tabs between its columns, and has rows such as these:
 | `--address` | Your address. Repeat it for each alias. Replies come from the first. |
 | `--text` or `--text-file` | The away message, or a UTF-8 file that holds it. |
 | `--from`, `--until` | The date range, including both ends. Each is a day in UTC, or an exact time such as `2027-01-15T17:00:00+01:00`. |
-| `--interval` | The least time between replies to one sender, such as `12h`. It's `7d` by default. |
+| `--interval` | The least time between replies to one address, such as `12h`. It's `7d` by default. |
 | `--inside` | A pattern for your insiders, which can be repeated. Only they get the away message, and everyone else is an outsider. |
 | `--outside-text` or `--outside-text-file` | The message for outsiders, or a UTF-8 file that holds it. It needs `--inside`. Without it, outsiders are skipped. |
 | `--exclude` | A pattern for senders who are never answered, even if they're insiders. It can be repeated. |
 | `--only-to-me` | Answer only mail that has one of your addresses in To, Cc, Bcc or their Resent- forms. |
 | `--skip-spam` | Skip mail that has an X-Spam-Flag, X-Spam-Status or X-Spam field whose first word is `yes`. |
+| `--use-reply-to` | Send each reply to the first address in Reply-To, in place of From. |
 | `--out`, `--log` | The files for the replies and the log. Neither may exist yet, so remove them to run again. |
 
 Both files can be read and written only by their owner, from the moment that they exist. That takes
@@ -68,6 +69,32 @@ such as `eu.corp.example`, but not `notcorp.example`. `ann@x.org` covers `ANN@X.
 `ann+news@x.org`. There are no wildcards, and a `*` is refused. A pattern is matched only against
 the address that the reply would go to, so someone who forges a colleague's address doesn't get the
 reply.
+
+Two domains that differ only in invisible characters are one domain, for `--inside` too. So a
+Persian domain with a joiner and the same one without it both get the inside text if you name
+either, though they can have different owners.
+
+## Answering Reply-To
+
+A web form sends every enquiry from one address, with the customer in Reply-To. This run answers the
+customers:
+
+    tmp/vacation examples/shop.mbox --address me@shop.example --text "Back on the 18th." \
+      --from 2027-01-04 --until 2027-01-15 --use-reply-to \
+      --out tmp/shop-replies.mbox --log tmp/shop-skipped.tsv
+
+    1	2027-01-05T09:00:00Z	cho@z.example	Opening hours
+    2	2027-01-05T10:00:00Z	dan@w.example	Delivery
+    3 messages: 2 answered, 1 skipped
+
+A reply goes to the first address in the first Reply-To field, with that address's own display name.
+A member of a group counts. The interval, `--inside` and `--exclude` all go by that address, so a
+customer is an outsider even if the form is in your domain. The log's sender column still shows
+From: it gives Cho's second enquiry as from `forms@shop.example`, and already answered.
+
+If there's no Reply-To, or its first address is unreadable, yours, a robot's or a list's, the reply
+goes to From. A message with no From is answered if its Reply-To is usable. Mail that's from you, a
+robot or a list is still never answered, so the form mustn't send from your address or `noreply@`.
 
 ## How it reads the mailbox
 
@@ -110,7 +137,11 @@ the bytes that are saved. They rely on those libraries' own claims.
   the time that was read from the `From ` line changes nothing. Otherwise the receipt time is the
   `From ` line's, if that's in those years, or else there's none. Finding the topmost Received
   field, and reading either time, are only tested.
-- No reply goes to an address that an `--exclude` pattern covers. With `--inside`, a sender is an
+- Without `--use-reply-to`, a reply goes to the message's sender. With it, the reply goes to the
+  first address that was found in the first Reply-To field, with that address's name, if it's usable
+  and isn't yours, and otherwise to the sender. Recognizing an address that's garbled, runs into the
+  next, or is a robot's or a list's is only tested.
+- No reply goes to an address that an `--exclude` pattern covers. With `--inside`, a recipient is an
   insider exactly if one of its patterns covers their address, and an outsider is only answered if
   there's an outside text. Reading a pattern, and cutting a domain into labels, are only tested.
 - With `--skip-spam`, a message is never answered if one of the three spam fields begins with the
@@ -120,8 +151,8 @@ the bytes that are saved. They rely on those libraries' own claims.
   recipients. Finding them is only tested.
 - The other rules here hold whichever of these options are given.
 - A message is only skipped for a reason that's true of what was read from it. So "already answered"
-  means that its sender did get a reply less than the interval before, and an excluded sender's
-  pattern is the first that covers them.
+  means that the address that its reply would go to did get one less than the interval before, and
+  an excluded sender's pattern is the first that covers that address.
 
 **What's saved**
 - The mailbox is read to its end, with Content-Length ignored. Each message that's found is numbered
@@ -132,10 +163,12 @@ the bytes that are saved. They rely on those libraries' own claims.
   starts with its message's number and has five columns, whatever the sender wrote. The words in the
   other four are only tested.
 - Each reply is composed with the text for its recipient's side, `Auto-Submitted: auto-replied`, its
-  message's position in the mbox and its message's ID, if a usable one was found, and with that
-  message's sender as its only recipient. The libraries that write its Date and its `From ` line are
-  given that message's receipt time. That a mail reader gets the same replies, fields and times back
-  is only tested.
+  message's position in the mbox and its message's ID, if a usable one was found, and with just
+  one recipient. The libraries that write its Date and its `From ` line are given that message's
+  receipt time. That a mail reader gets the same replies, fields and times back is only tested.
+- What's printed begins with one row for each reply, in order, whose third column is made from that
+  reply's recipient. That it reads exactly as the reply's To address is only tested, and NOTES.md
+  gives one exception.
 - An outsider's reply is the same, byte for byte, whatever the inside text says. Its text comes from
   the outside options alone.
 - The command only makes new files, and only removes one that it made in the same run. It makes each
@@ -145,7 +178,7 @@ the bytes that are saved. They rely on those libraries' own claims.
 
 - Reading the options and the text files, and finding a message's sender, subject and IDs.
 - Recognizing a damaged header, and that mail is only called your own if it has your address.
-- Which reason the log gives when several apply, and the summary that's printed.
+- Which reason the log gives when several apply, and the totals and other columns that are printed.
 - Whole runs, whose replies and logged reasons are compared with a slow model of the spec.
 - Failed and simultaneous runs, and damaged and very large mailboxes. A simulation tries kills,
   power cuts and disk errors, and checks that no file is left half written or open to other users,

@@ -714,6 +714,22 @@ test "each customer of a form has their own interval, and the log shows the form
   )
 }
 
+const shop_inbox: Str = embed "../examples/shop.mbox"
+
+test "the example with a web form" with scenarios {
+  check_shop(
+    "--use-reply-to",
+    [Text(shop_inbox)],
+    printed: [
+      "1\t2027-01-05T09:00:00Z\tcho@z.example\tOpening hours",
+      "2\t2027-01-05T10:00:00Z\tdan@w.example\tDelivery",
+      "3 messages: 2 answered, 1 skipped",
+    ],
+    to: ["Cho <cho@z.example>", "dan@w.example"],
+    logged: ["3 forms@shop.example already answered at 2027-01-05T09:00:00Z"],
+  )
+}
+
 test "only the first address in the first Reply-To field is answered" with scenarios {
   lookalikes = "In-Reply-To: <earlier@y.example>\nX-Reply-To: not@y.example"
   check_shop(
