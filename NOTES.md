@@ -44,7 +44,7 @@
 - Reply-To never makes a header damaged, or mail my own, a list's or automatic. Nor does it undo any
   of those, so a form that sends from `noreply@` or from my address still gets nobody a reply.
 - The interval, `--inside` and `--exclude` go by the address that the reply would go to. So the
-  log's "already answered", "outside sender" and "excluded sender" may be about the Reply-To address.
+  log's "already answered", "outside sender" and "excluded sender" may be about Reply-To's address.
 - Without `--only-to-me`, mail that doesn't name me is answered like any other.
 - With it, one of my addresses has to be in a To, Cc, Bcc, Resent-To, Resent-Cc or Resent-Bcc field.
   A member of a group counts, and a display name, a comment or Delivered-To doesn't. An unreadable

@@ -288,6 +288,11 @@ test "a later address or field doesn't stand in for one that's unusable" {
   expect reply_to_of("Reply-To: {each("", "nobody", "<>", "Team:;")}\nReply-To: cho@y.org") is none
 }
 
+test "an address in Reply-To is usable up to SMTP's 254 bytes" {
+  expect reply_to_of("Reply-To: {"a".repeat(248)}@y.org") is not none
+  expect reply_to_of("Reply-To: {"a".repeat(249)}@y.org") is none
+}
+
 test "nothing after the first address's comma changes what Reply-To gives" (after: List<Litter>) {
   rest = after.map(litter => litter.text).join("")
   for first in ["ann@y.org", "Ann <ann@y.org>", "Team: ann@y.org"] {
