@@ -118,65 +118,65 @@ hide the messages after theirs. That leaves two limits:
 ## What's proved
 
 The proofs begin at the messages, fields and addresses that Stet's mail libraries find, and end at
-the bytes that are saved. They rely on those libraries' own claims.
+the bytes that are saved. They rely on those libraries' own claims. Two gaps run through all the
+rules below:
+- Reading the mail is only tested: where each message starts, who sent it, and what times it gives.
+  A malformed header can hide or change an address, and the rules hold only for what was read.
+  REVIEWS.md has such cases, including some in which your own mail is answered.
+- Deciding that two spellings are the same address, or the same domain, is only tested.
 
-**Who is answered**
-- A message is never answered if it has a List-Id, a Precedence that begins with the word `bulk`,
-  `junk` or `list`, or an Auto-Submitted that's empty or begins with a word other than `no`. That
-  holds in any letter case, and wherever in the header the field is.
-- Nor is one with any other field that NOTES.md counts as a mark of list, bulk or automatic mail,
-  and no message is logged as one of those without such a mark. Finding a value's words after its
-  first or after a comment is only tested, and so are reading a Content-Type's type and recognizing
-  a list or a robot by its address.
-- A message is never answered if one of your addresses was found in its From, Sender, Return-Path or
-  `From ` line. No reply goes to one of your addresses, and two replies to one address are always at
-  least the interval apart. Deciding that two spellings are one address is only tested.
+**Who is answered,** whichever options are given
+- List, bulk and automatic mail is never answered. That's proved for a List-Id, a Precedence whose
+  first word is `bulk`, `junk` or `list`, and an Auto-Submitted that's empty or whose first word
+  isn't `no`, in any letter case.
+- The other fields that NOTES.md names stop a reply too, and no message is logged as such mail
+  without a mark of it. It's only tested that the program recognizes a list's or a robot's address,
+  an empty Return-Path, a delivery report, or a word that comes after another word or a comment.
+- A message is never answered if one of your addresses was read from its From, Sender, Return-Path
+  or `From ` line. No reply goes to one of your addresses.
+- Two replies to one address are always at least the interval apart.
 - Only mail that was received in the range is answered, and the range covers all of its first and
   last days.
-- If a time in the years 1900 to 9999 was read from the Received field, it's the receipt time, and
-  the time that was read from the `From ` line changes nothing. Otherwise the receipt time is the
-  `From ` line's, if that's in those years, or else there's none. Finding the topmost Received
-  field, and reading either time, are only tested.
-- Without `--use-reply-to`, a reply goes to the message's sender. With it, the reply goes to the
-  first address that was found in the first Reply-To field, with that address's name, if it's usable
-  and isn't yours, and otherwise to the sender. Recognizing an address that's garbled, runs into the
-  next, or is a robot's or a list's is only tested.
-- No reply goes to an address that an `--exclude` pattern covers. With `--inside`, a recipient is an
-  insider exactly if one of its patterns covers their address, and an outsider is only answered if
-  there's an outside text. Reading a pattern, and cutting a domain into labels, are only tested.
-- With `--skip-spam`, a message is never answered if one of the three spam fields begins with the
-  word `yes`, in any letter case, and then ends or has a space, a comma or a semicolon. Other ways
-  to write the word, and that nothing else counts as spam, are only tested.
-- With `--only-to-me`, a message is only answered if one of your addresses was found among its
-  recipients. Finding them is only tested.
-- The other rules here hold whichever of these options are given.
+- If a time was read from the Received field, it's the receipt time, whatever the `From ` line says.
+  Otherwise the `From ` line's time is used. Only times in the years 1900 to 9999 count.
+- A reply goes to the message's sender. With `--use-reply-to`, it goes instead to the first address
+  that was read from the first Reply-To field, with that address's name, if it's usable and isn't
+  yours. Deciding what's usable is only tested.
+- No reply goes to an address that an `--exclude` pattern covers.
+- With `--inside`, someone is an insider exactly if one of its patterns covers the address that
+  their reply would go to. An outsider is only answered if there's an outside text.
+- With `--skip-spam`, a message is never answered if one of the three spam fields is `yes`, or
+  begins with `yes` and a space, a comma or a semicolon, in any letter case. Other ways to write it,
+  and that nothing else counts as spam, are only tested.
+- With `--only-to-me`, mail that's judged not to be addressed to you is never answered. That
+  judgment is only tested.
 - A message is only skipped for a reason that's true of what was read from it. So "already answered"
-  means that the address that its reply would go to did get one less than the interval before, and
-  an excluded sender's pattern is the first that covers that address.
+  means that a reply did go to the same address less than the interval before. An excluded sender is
+  logged with the first pattern that covers them.
 
-**What's saved**
+**What's saved and printed**
 - The mailbox is read to its end, with Content-Length ignored. Each message that's found is numbered
-  by its position, and gets one decision. They're made in order of receipt, and ties keep the mbox's
-  order. Finding where each message starts is only tested.
-- A run that succeeds has saved the log and then the mbox. The mbox is one reply for each answer,
-  and the log is its headings and one line for each skip, both in the order of the decisions. A line
-  starts with its message's number and has five columns, whatever the sender wrote. The words in the
-  other four are only tested.
-- Each reply is composed with the text for its recipient's side, `Auto-Submitted: auto-replied`, its
-  message's position in the mbox and its message's ID, if a usable one was found, and with just
-  one recipient. The libraries that write its Date and its `From ` line are given that message's
-  receipt time. That a mail reader gets the same replies, fields and times back is only tested.
-- What's printed begins with one row for each reply, in order, whose third column is made from that
-  reply's recipient. That it reads exactly as the reply's To address is only tested, and NOTES.md
-  gives one exception.
+  by its position, and is either answered or skipped. That's decided in order of receipt, and ties
+  keep the mbox's order.
+- A run that succeeds has saved the log and then the mbox. The mbox has one reply for each answered
+  message, and the log has its headings and one line for each skipped one, both in that order.
+- A line of the log starts with its message's number and has five columns, whatever the sender
+  wrote. The words in the other four are only tested.
+- Each reply is composed with just one recipient, and the inside or outside text as fits them. It's
+  given `Auto-Submitted: auto-replied`, and its message's position, receipt time and ID, if there's
+  a usable one. That a mail reader gets the same back from the file is only tested.
 - An outsider's reply is the same, byte for byte, whatever the inside text says. Its text comes from
   the outside options alone.
-- The command only makes new files, and only removes one that it made in the same run. It makes each
-  one by Stet's call for a private file. The permissions that this gives are only tested.
+- The summary has one row for each reply, in order, whose third column is made from that reply's
+  recipient. That it's printed, and shows the same address as the reply's To, is only tested. To may
+  add quotes, as in `"ann..lee"@x.org`, and NOTES.md gives one other exception.
+- The command only makes new files, and only removes one that it made in the same run. It asks for
+  each to be private. The permissions that it gets are only tested.
 
 ## What else is only tested
 
-- Reading the options and the text files, and finding a message's sender, subject and IDs.
+- Reading the options, the patterns and the text files, and finding a message's subject and IDs.
+- Cutting a domain at its dots, to see whether it's under a pattern's.
 - Recognizing a damaged header, and that mail is only called your own if it has your address.
 - Which reason the log gives when several apply, and the totals and other columns that are printed.
 - Whole runs, whose replies and logged reasons are compared with a slow model of the spec.
