@@ -856,6 +856,56 @@ test "Reply-To doesn't make forbidden mail answerable, or use up an interval for
   )
 }
 
+// ## Malformed headers and options
+test "a stray line doesn't get my mail, a robot's or a list's answered at its Reply-To"
+    with scenarios {
+  stray = "X Mailer: Foo"
+  check_shop(
+    "--use-reply-to",
+    [
+      enquiry("05 09", "From: me@shop.example\n{stray}\nReply-To: ann@home.example", "Mine"),
+      enquiry("05 10", "From: noreply@x.example\n{stray}\nReply-To: bob@y.example", "A robot's"),
+      enquiry("05 11", "From: dev-request@x.example\n{stray}\nReply-To: cho@z.example", "A list's"),
+      enquiry("05 12", "{form}\nX-Mailer: Foo\nReply-To: ann@home.example", "A real enquiry"),
+    ],
+    printed: [
+      "4\t2027-01-05T12:00:00Z\tann@home.example\tA real enquiry",
+      "4 messages: 1 answered, 3 skipped",
+    ],
+    to: ["ann@home.example"],
+    logged: [
+      "1 - damaged header (From: me@shop.example X Mailer: Foo)",
+      "2 - automatic mail (From: noreply@x.example X Mailer: Foo)",
+      "3 - mailing list (From: dev-request@x.example X Mailer: Foo)",
+    ],
+  )
+}
+
+test "a stray line doesn't hide a From, a Sender or a Return-Path" with scenarios {
+  stray = "X Mailer: Foo"
+  check_shop(
+    "",
+    [
+      enquiry("05 09", "From: me@shop.example\nX Copy: bob@y.example", "Mine"),
+      enquiry("05 10", "From: ann@x.example\nSender: me@shop.example\n{stray}", "Sent by me"),
+      enquiry("05 11", "From: cho@z.example\nReturn-Path: noreply@z.example\n{stray}", "A robot"),
+      enquiry("05 12", "From: Dan <dan@w.example>\n{stray}", "Nothing is hidden"),
+      enquiry("05 13", "From: bob@y.example", "Bob himself"),
+    ],
+    printed: [
+      "4\t2027-01-05T12:00:00Z\tdan@w.example\tNothing is hidden",
+      "5\t2027-01-05T13:00:00Z\tbob@y.example\tBob himself",
+      "5 messages: 2 answered, 3 skipped",
+    ],
+    to: ["Dan  X Mailer <dan@w.example>", "bob@y.example"],
+    logged: [
+      "1 bob@y.example damaged header (From: me@shop.example X Copy: bob@y.example)",
+      "2 ann@x.example damaged header (Sender: me@shop.example X Mailer: Foo)",
+      "3 cho@z.example automatic mail (Return-Path: noreply@z.example X Mailer: Foo)",
+    ],
+  )
+}
+
 // ## A slow model of the spec
 // There are few authors and times, so that repeats, ties and exact intervals are common.
 table Author   | field: Str            | address: Str {
