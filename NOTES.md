@@ -33,6 +33,7 @@
 14. `--inside`, the outside text, `--exclude`, `--only-to-me`, `--skip-spam` and `--use-reply-to`
     change nothing that's printed or saved unless they're given.
 15. Each reply goes to exactly one address, the one that its printed row shows.
+16. Mail from me, a robot or a list is never answered, whatever stray line or Reply-To follows.
 
 ## Other rules
 - The sender is the first address in From, and the log's sender column shows it. The reply goes
@@ -81,6 +82,11 @@
   or Return-Path lacks its `>`, has stray words or punctuation in it, or runs into another with no
   comma between them. What's unread could forbid a reply. A file that ends just after a whole field
   can't be told from one whose last message has no body.
+- A stray line, which is neither a field nor indented, is read as more of the field before it. If
+  that hides or changes an address in From, Sender or Return-Path, the message is skipped: as a
+  list's or a robot's if the address is one, and otherwise as damaged. If it does so to Reply-To's
+  first address, that's unusable. `Dan <dan@x.org>` is answered before `X Mailer: Foo`, but runs
+  into the address in `X Copy: bob@x.org`.
 - A `From ` line's time isn't read if it has a zone's name such as PST, has no seconds, or is in
   ISO's or a Date field's form.
 - A time with no zone, or with a zone's name that's unknown or ambiguous, such as IST, is read as

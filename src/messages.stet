@@ -199,6 +199,7 @@ fn sender(headers: mime.Headers) -> Contact? {
 fn reply_to(headers: mime.Headers) -> Contact? {
   claim if headers.get("reply-to") is some(field)
       and not screening.is_first_address_joined(field)
+      and not screening.is_first_address_hidden(headers, "reply-to")
       and mime.parse_mailboxes_lossy(field).first_where(one => one.address.has('@')) is some(named)
       and addresses.parse(named.address) is not none
       and is_safe_target(named.address) {
@@ -211,6 +212,7 @@ fn reply_to(headers: mime.Headers) -> Contact? {
 
   value = try headers.get("reply-to")
   if screening.is_first_address_joined(value) { return none }
+  if screening.is_first_address_hidden(headers, "reply-to") { return none }
   first = try mime.parse_mailboxes_lossy(value).first_where(mailbox => mailbox.address.has('@'))
   if screening.address_kind(first.address) is not none { return none }
 

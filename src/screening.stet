@@ -3,6 +3,7 @@
 import extra/mbox
 import extra/mime
 import ./addresses
+import ./stray_lines
 import ./syntax
 
 pub table Kind | description: Str {
@@ -40,6 +41,10 @@ pub fn screen(stored: mbox.Message, headers: mime.Headers) -> Flag? {
     result is some(flag) and Int(flag.kind) <= Int(kind)
   }
 
+  claim every hidden in hidden_sender_flags(headers) {
+    result is some(flag) and Int(flag.kind) <= Int(hidden.kind)
+  }
+
   // The marks that most such mail has, worded without any of this module's code.
   claim every field in headers.fields() {
     if forbids_reply(field.name, field.unfolded_value()) { result is not none }
@@ -51,6 +56,7 @@ pub fn screen(stored: mbox.Message, headers: mime.Headers) -> Flag? {
       or (flag.kind == :damaged and is_cut_short(stored, headers))
       or has_field_mark(headers, flag.kind)
       or has_sender_mark(headers, flag.kind)
+      or hidden_sender_flags(headers).has(flag)
   }
 
   var flags = field_flags(headers) + sender_flags(headers)
@@ -61,6 +67,8 @@ pub fn screen(stored: mbox.Message, headers: mime.Headers) -> Flag? {
   if is_cut_short(stored, headers) {
     flags.push(Flag { kind: :damaged, evidence: "it has a line that isn't a whole field" })
   }
+
+  flags += hidden_sender_flags(headers)
 
   // A list's mail is often marked as bulk too, and the kind that's declared first says the most.
   flags.min_by(flag => Int(flag.kind))
@@ -159,6 +167,37 @@ fn sender_flags(headers: mime.Headers) -> List<Flag> {
 
 fn sender_flag(name: Str, value: [u8]) -> Flag? {
   Flag { kind: try sender_field_kind(name, value), evidence: "{name}: {value.utf8_lossy()}" }
+}
+
+// A stray line can turn the address before it into a name, or into the start of another address.
+fn hidden_sender_flags(headers: mime.Headers) -> List<Flag> {
+  trimmed = stray_lines.cut_off(headers) else return []
+  var flags = List<Flag>()
+  for name in sender_fields {
+    values = headers.get_all(name)
+    for index, own_value in trimmed.get_all(name) {
+      named = named_senders(own_value)
+      if not named_senders(values[index]).starts_with(named) {
+        kind = first_kind(named.filter_map(address => address_kind(address))) else :damaged
+        flags.push(Flag { kind, evidence: "{name}: {values[index].utf8_lossy()}" })
+      }
+    }
+  }
+
+  flags
+}
+
+// Whether a stray line changes the first address in the first field with this name.
+pub fn is_first_address_hidden(headers: mime.Headers, name: Str) -> Bool {
+  own_value = stray_lines.cut_off(headers)?.get(name) else return false
+  not named_senders(headers.get(name) else []).starts_with(named_senders(own_value).first_items(1))
+}
+
+// Returns the addresses that can be read, and any robot's or list's name that has no domain.
+fn named_senders(value: [u8]) -> List<Text> {
+  mime.parse_mailboxes_lossy(value).map(mailbox => mailbox.address).filter(address => {
+    if address_kind(address) is some(kind) { kind != :damaged } else { address.has('@') }
+  })
 }
 
 // What an address gives away is only tested.

@@ -361,3 +361,14 @@ test "no other word or field marks spam" {
   expect not has_spam_mark("{each("X-Spam-Flag", "X-Spam-Status", "X-Spam")}: {value}")
   expect not has_spam_mark("{each("X-Spam-Checked", "X-Not-Spam", "Subject", "\nX-Spam")}: yes")
 }
+
+test "a stray line in Content-Type doesn't keep another from being noticed" {
+  expect kind_of("Content-Type: text/plain\nstray\nSender: me@x.org\n<bob@x.org>") == :damaged
+}
+
+test "the lines before a stray one are read in the message's own charset" {
+  content_type = "Content-Type: text/plain;\ncharset=iso-2022-jp"
+  sender = "Sender: \u{1b}$B<R0w\u{1b}(B"
+  expect kind_of("{content_type}\n{sender} <bob@x.jp>\nX Mailer: Foo") is none
+  expect kind_of("{content_type}\n{sender} <MAILER-DAEMON>\n<bob@x.jp>") == :automatic
+}
