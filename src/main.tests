@@ -906,6 +906,67 @@ test "a stray line doesn't hide a From, a Sender or a Return-Path" with scenario
   )
 }
 
+test "the second of two addresses with no comma between them isn't answered" with scenarios {
+  check_shop(
+    "--use-reply-to",
+    [
+      enquiry("05 09", "From: a@x.example\nReply-To: ann@home.example Bob <bob@y.example>", "Name"),
+      enquiry("05 10", "From: b@x.example\nReply-To: a@z.example Bcc: evil@e.example", "Group"),
+      enquiry("05 11", "From: me@shop.example Ann <ann@x.example>", "Mine first"),
+      enquiry("05 12", "From: cho@z.example Dan <dan@w.example>\nReply-To: eva@y.example", "Two"),
+      enquiry(
+        "05 13",
+        "From: c@x.example\nReply-To: ann@home.example, Bob <bob@y.example>",
+        "Comma",
+      ),
+    ],
+    printed: [
+      "1\t2027-01-05T09:00:00Z\ta@x.example\tName",
+      "2\t2027-01-05T10:00:00Z\tb@x.example\tGroup",
+      "5\t2027-01-05T13:00:00Z\tann@home.example\tComma",
+      "5 messages: 3 answered, 2 skipped",
+    ],
+    to: ["a@x.example", "b@x.example", "ann@home.example"],
+    logged: [
+      "3 ann@x.example damaged header (From: me@shop.example Ann <ann@x.example>)",
+      "4 dan@w.example damaged header (From: cho@z.example Dan <dan@w.example>)",
+    ],
+  )
+}
+
+test "a display name may have an @, or end with an address" with scenarios {
+  check_shop(
+    "--use-reply-to",
+    [
+      enquiry("05 09", "From: me@shop.example <ann@x.example>", "An address"),
+      enquiry("05 10", "From: Ann @ Acme <ann@acme.example>", "A sign"),
+      enquiry("05 11", `From: "bob@y.example via Forms" <forms@y.example>`, "Quoted"),
+      enquiry(
+        "05 12",
+        "From: a@x.example\nReply-To: cho@z.example (Cho) <cho@z.example>",
+        "Comment",
+      ),
+      enquiry("05 13", "From: Dan dan@w.example <dan@w.example>", "Last"),
+    ],
+    printed: [
+      "1\t2027-01-05T09:00:00Z\tann@x.example\tAn address",
+      "2\t2027-01-05T10:00:00Z\tann@acme.example\tA sign",
+      "3\t2027-01-05T11:00:00Z\tforms@y.example\tQuoted",
+      "4\t2027-01-05T12:00:00Z\tcho@z.example\tComment",
+      "5\t2027-01-05T13:00:00Z\tdan@w.example\tLast",
+      "5 messages: 5 answered, 0 skipped",
+    ],
+    to: [
+      `"me@shop.example" <ann@x.example>`,
+      `"Ann @ Acme" <ann@acme.example>`,
+      `"bob@y.example via Forms" <forms@y.example>`,
+      `"cho@z.example" <cho@z.example>`,
+      `"Dan dan@w.example" <dan@w.example>`,
+    ],
+    logged: [],
+  )
+}
+
 // ## A slow model of the spec
 // There are few authors and times, so that repeats, ties and exact intervals are common.
 table Author   | field: Str            | address: Str {
