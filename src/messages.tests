@@ -301,3 +301,64 @@ test "nothing after the first address's comma changes what Reply-To gives" (afte
       and reply_to_of("Reply-To: {first}")?.name == ann.name
   }
 }
+
+// The parts of a display name, or of a group's.
+table NamePart   | text: Str                | is_word: Bool | is_address: Bool {
+  word           | "Ann"                    | true          | false
+  sign           | "@"                      | true          | false
+  handle         | "@acme"                  | true          | false
+  unfinished     | "Ann@"                   | true          | false
+  escaped        | `Lee\,`                  | true          | false
+  quoted         | `"me@x.org via: a, <b>"` | true          | false
+  comment        | "(me@x.org via: a, <b>)" | false         | false
+  address        | "me@x.org"               | true          | true
+  quoted_address | `"m e"@x.org`            | true          | true
+  literal        | "me@[IPv6:::1]"          | true          | true
+}
+
+// Checks that Bob's entry is damaged, or else read as his, wherever it stands.
+fn check_entry(entry: Str, runs_together: Bool) {
+  kind: screening.Kind? = if runs_together { :damaged } else { none }
+  for start in ["", "Nobody:;, ", "Team: ", "Ann @ Acme <nobody>, "] {
+    for field in ["From", "Sender", "Return-Path"] {
+      expect message_with("{field}: {start}{entry}").flag?.kind == kind
+      expect message_with("{field}: cho@y.org, {start}{entry}, dan@y.org").flag?.kind == kind
+    }
+
+    expect reply_to_of("Reply-To: {start}{entry}, dan@y.org")?.address.as_str()
+      == if runs_together { none } else { "bob@y.org" }
+    expect reply_to_of("Reply-To: cho@y.org, {start}{entry}")?.address.as_str() == "cho@y.org"
+  }
+}
+
+test "an address runs into the next exactly if words follow it before a <, or it names a group" (
+  parts: List<NamePart>,
+) {
+  // Most long names have an address among their words, so each beginning is tried too.
+  for size in 0..=min(parts.size, 6) {
+    words = parts[..size].filter(part => part.is_word)
+    last_left_out = words.first_items(max(words.size - 1, 0))
+    for gap in [" ", "\n\t", " (a) "] {
+      name = parts[..size].map(part => part.text).join(gap)
+      check_entry("{name}{gap}<bob@y.org>", last_left_out.any(part => part.is_address))
+      check_entry("{name}: bob@y.org;", words.any(part => part.is_address))
+    }
+  }
+}
+
+test "an address runs into the next whatever divides it from the words after it" {
+  entry = each(
+    "me@x.org(a)Bob <bob@y.org>",
+    `me@x.org"Bob"<bob@y.org>`,
+    `me@x.org "Bob <bob@y.org>`,
+    "me@x.org <Lee, Bob> <bob@y.org>",
+    "<Me> me@x.org Bob <bob@y.org>",
+    "<Me> me@x.org: bob@y.org",
+  )
+  check_entry(entry, runs_together: true)
+}
+
+test "the colons of a route or a domain literal don't make a group" {
+  check_entry("<@a.org,@b.org:bob@y.org>", runs_together: false)
+  expect message_with("From: bob@[IPv6:::1]").flag is none
+}
