@@ -82,6 +82,8 @@
   or Return-Path lacks its `>`, has stray words or punctuation in it, or runs into another with no
   comma between them. What's unread could forbid a reply. A file that ends just after a whole field
   can't be told from one whose last message has no body.
+- README.md says when a bare address runs into the next. For a From that's damaged like that, or by
+  a stray line, the log's sender column may show the later address, and its reason shows the field.
 - A stray line, which is neither a field nor indented, is read as more of the field before it. If
   that hides or changes an address in From, Sender or Return-Path, the message is skipped: as a
   list's or a robot's if the address is one, and otherwise as damaged. If it does so to Reply-To's

@@ -107,6 +107,12 @@ field of its own, the download counts as receipt.
 A Received time may have a fraction of a second, which is dropped, or be followed by a final
 semicolon.
 
+Two addresses need a comma between them. Outside quotes and comments, a word with `@` inside it runs
+into the next address if more words follow it before a `<`, or if it's in a group's name. That
+damages From, Sender or Return-Path, so the message is skipped, and it makes Reply-To's first address
+unusable. So it is with `ann@x.org Bob <bob@y.org>` and `ann@x.org Bcc: bob@y.org`, but
+`ann@x.org <bob@y.org>` and `Ann @ Acme <ann@acme.example>` are each a name and an address.
+
 A message starts at a line that begins with `From `, if the rest has a time and a year, is just an
 address, is empty or starts with a dash. Content-Length is ignored, since a sender could use it to
 hide the messages after theirs. That leaves two limits:

@@ -221,28 +221,52 @@ fn senders_kind(value: [u8]) -> Kind? {
 // If a comment or a quoted string isn't closed, the parser takes it that the value has neither.
 fn as_parsed(value: [u8]) -> List<u8> { syntax.masked(value) else copy value }
 
-const address_separators = ascii_set(",;")
-
 fn has_joined_addresses(value: [u8]) -> Bool {
-  as_parsed(value).split_where(byte => address_separators.has(byte)).any(entry => is_joined(entry))
+  syntax.outlines(value).any(entry => is_joined(entry))
 }
 
 pub fn is_first_address_joined(value: [u8]) -> Bool {
-  as_parsed(value)
-        .split_where(byte => address_separators.has(byte))
-        .first_where(entry => entry.has('@'))
-      is some(first)
-    and is_joined(first)
+  for entry in syntax.outlines(value) {
+    if is_joined(entry) { return true }
+    if mime.parse_mailboxes_lossy(entry).any(mailbox => mailbox.address.has('@')) { return false }
+  }
+
+  false
 }
 
-// Whether an address in angle brackets is followed by another with no comma between them. The
-// parser keeps only one of the two.
+// Whether an address is followed by another with no comma between them. The parser keeps only one
+// of the two, or takes the first for a name.
 fn is_joined(entry: [u8]) -> Bool {
+  runs_on_after_brackets(entry) or runs_into_name(entry) or runs_into_group(entry)
+}
+
+fn runs_on_after_brackets(entry: [u8]) -> Bool {
   (_, some(address)) = entry.cut('<') else return false
   (_, some(domain)) = address.cut('@') else return false
   (_, some(rest)) = domain.cut('>') else return false
   rest.has('<') or rest.has('@')
 }
+
+// A name's last word may be an address, since some programs repeat the address there.
+fn runs_into_name(entry: [u8]) -> Bool {
+  entry.split(':').any(part => {
+    (name, some(_)) = part.cut_last('<') else return false
+    words = name.words().list()
+    words.find_where(word => has_inner_at(word)) is some(at) and at < words.size - 1
+  })
+}
+
+// What comes before a >, as in "ann@x.org <ann@x.org> Team:", is a mailbox and not the group's
+// name.
+fn runs_into_group(entry: [u8]) -> Bool {
+  (names, some(_)) = entry.cut_last(':') else return false
+  names.split(':').any(part => {
+    name = if part.has('<') { part.cut_last('>').1 else part } else { part }
+    name.words().any(word => has_inner_at(word))
+  })
+}
+
+fn has_inner_at(word: [u8]) -> Bool { word.size > 2 and word[1..word.size - 1].has('@') }
 
 fn mailboxes_kind(mailboxes: [mime.Mailbox]) -> Kind? {
   first_kind(mailboxes.filter_map(mailbox => address_kind(mailbox.address)))

@@ -28,12 +28,38 @@ pub fn list_entries(value: [u8]) -> List<[u8]> {
 
 const blanks = ascii_set(" \t")
 
+// Cuts a list of addresses where the mail library's parser does, and keeps just each entry's shape.
+// A comment becomes blanks and a quoted string one word, and any colon that's left ends a group's
+// name.
+pub fn outlines(value: [u8]) -> List<List<u8>> {
+  (marked, is_closed) = mask(value, in_comment: ' ', in_quotes: '"')
+  bytes = if is_closed { marked } else { value.replace("\"", "'") }
+  var entries = List<List<u8>>(), entry = List<u8>()
+  var is_escaped = false, is_in_angles = false, is_in_literal = false
+  for at, byte in bytes {
+    match byte {
+      ',' | ';' | ':' if is_escaped or is_in_angles => entry.push('_')
+      ':' if is_in_literal => entry.push('_')
+      ',' | ';' => entries.push(replace(edit entry, []))
+      '"' => entry.push(if bytes.get(at - 1) == '"' { '_' } else { ' ' })
+      else => entry.push(byte)
+    }
+
+    is_escaped = byte == '\\' and not is_escaped
+    is_in_angles = byte == '<' or (is_in_angles and byte != '>')
+    is_in_literal = byte == '[' or (is_in_literal and byte is not ']' | ',' | ';')
+  }
+
+  entries + [entry]
+}
+
 // Also returns whether the last comment or quoted string is closed. If not, it runs to the end.
-fn mask(value: [u8]) -> (List<u8>, Bool) {
+fn mask(value: [u8], in_comment: u8 = '_', in_quotes: u8 = '_') -> (List<u8>, Bool) {
   claim result.0.size == value.size
 
   var bytes = List<u8>(), comment_depth = 0, is_quoted = false, is_escaped = false
   for byte in value {
+    was_quoted = is_quoted
     was_inside = is_quoted or comment_depth > 0
     if is_escaped {
       is_escaped = false
@@ -47,7 +73,11 @@ fn mask(value: [u8]) -> (List<u8>, Bool) {
       comment_depth -= 1
     }
 
-    bytes.push(if was_inside or is_quoted or comment_depth > 0 { '_' } else { byte })
+    if was_quoted or is_quoted {
+      bytes.push(in_quotes)
+    } else {
+      bytes.push(if was_inside or comment_depth > 0 { in_comment } else { byte })
+    }
   }
 
   (bytes, not is_quoted and comment_depth == 0)
