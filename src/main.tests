@@ -967,6 +967,65 @@ test "a display name may have an @, or end with an address" with scenarios {
   )
 }
 
+test "an address with U+FFFD, or that can't be printed, isn't answered" with scenarios {
+  garbled = "info@m\u{fffd}ller.example"
+  check_shop(
+    "--use-reply-to",
+    [
+      enquiry("05 09", "From: {garbled}", "Garbled From"),
+      enquiry("05 10", "From: {garbled}\nReply-To: ann@home.example", "With Reply-To"),
+      enquiry("05 11", "From: a\u{10fe80}@x.example", "Unprintable From"),
+      enquiry("05 12", "From: forms@shop.example\nReply-To: {garbled}", "Garbled Reply-To"),
+      enquiry("05 13", "From: M\u{fffd}ller <info@x.example>", "Garbled name"),
+      enquiry("05 14", "From: info@müller.example", "Well written"),
+    ],
+    printed: [
+      "4\t2027-01-05T12:00:00Z\tforms@shop.example\tGarbled Reply-To",
+      "5\t2027-01-05T13:00:00Z\tinfo@x.example\tGarbled name",
+      "6\t2027-01-05T14:00:00Z\tinfo@müller.example\tWell written",
+      "6 messages: 3 answered, 3 skipped",
+    ],
+    to: ["forms@shop.example", "M\u{fffd}ller <info@x.example>", "info@müller.example"],
+    logged: [
+      "1 - damaged header (From: {garbled})",
+      "2 - damaged header (From: {garbled})",
+      "3 - damaged header (From: a\u{fffd}@x.example)",
+    ],
+  )
+}
+
+test "two Latin-1 addresses are answered only if their charset is declared" with scenarios {
+  (content_type, recipients) = each(
+    ("text/plain; charset=iso-8859-1", "info@müller.example info@möller.example"),
+    ("text/plain", ""),
+    ("text/plain; charset=utf-8", ""),
+  )
+  start = "{separator}Content-Type: {content_type}\nFrom: info@m"
+  end = "ller.example\n\n"
+  with_tool(() => {
+    write_file("in", concat([start, [0xfc], end, start, [0xf6], end]))
+    expect run_command(usual).exit_code == 0
+    expect saved_replies().map(reply => recipient_of(reply)).join(" ") == recipients
+    expect read_file("log")?.count("damaged header") == 2 - saved_replies().size
+  })
+}
+
+test "a comment inside an address doesn't join two words into a new one" with scenarios {
+  check_shop(
+    "--use-reply-to",
+    [
+      enquiry("05 09", "From: me@shop.example(Me)Ann", "From"),
+      enquiry("05 10", "From: bob@x.example\nReply-To: Cho(at home)cho@z.example", "Reply-To"),
+    ],
+    printed: [
+      "2\t2027-01-05T10:00:00Z\tbob@x.example\tReply-To",
+      "2 messages: 1 answered, 1 skipped",
+    ],
+    to: ["bob@x.example"],
+    logged: ["1 me@shop.exampleAnn damaged header (From: me@shop.example(Me)Ann)"],
+  )
+}
+
 // ## A slow model of the spec
 // There are few authors and times, so that repeats, ties and exact intervals are common.
 table Author   | field: Str            | address: Str {
