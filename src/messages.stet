@@ -44,6 +44,9 @@ pub type Contact {
   // The rules go by the key, and the reply goes to the address.
   claim @key == addresses.key(@address.as_str())
 
+  // No part of it stands in for bytes that couldn't be decoded, and it's printed as it is.
+  claim is_intact(@address.as_str())
+
 pub fn read(number: Size, stored: mbox.Message, filters: Filters = Filters {}) -> Message {
   // List, bulk and auto-submitted mail gets a flag, wherever in its header the field is.
   claim every field in mime.Headers.parse(stored.bytes).fields() {
@@ -311,6 +314,10 @@ spec fn is_mail_time(moment: Moment) -> Bool {
 // Whether there's a time, and it's in the years 1900 to 9999.
 spec fn is_in_mail_years(recorded: Moment?) -> Bool {
   recorded is some(moment) and -2_208_988_800_000_000 <= moment.micros() < 253_402_300_800_000_000
+}
+
+spec fn is_intact(address: Str) -> Bool {
+  not address.contains("\u{fffd}") and printf.replace_control_chars(address) == address
 }
 
 spec fn is_safe_target(address: Str) -> Bool {

@@ -362,3 +362,55 @@ test "the colons of a route or a domain literal don't make a group" {
   check_entry("<@a.org,@b.org:bob@y.org>", runs_together: false)
   expect message_with("From: bob@[IPv6:::1]").flag is none
 }
+
+type HighByte = u8 where it >= 128
+type Insert = byte(HighByte) | letter | accent | replacement | escape(HighByte) | comment
+
+fn Insert.bytes(self) -> List<u8> {
+  match self {
+    :byte(byte) => [byte]
+    :letter => ['a']
+    :accent => copy "ü".bytes
+    :replacement => copy "\u{fffd}".bytes
+    :escape(byte) => copy "{Char.of(0x10fe00 + u32(byte)) else panic("it's a character")}".bytes
+    :comment => copy "(c)".bytes
+  }
+}
+
+fn read_header(header: [u8]) -> Message {
+  read(1, mbox.Message { bytes: concat([header, "\n\n"]) }, Filters { uses_reply_to: true })
+}
+
+test "an address is taken as it's written or not at all, and its name makes no difference" (
+  inserts: List<Insert>,
+) {
+  for size in 0..=inserts.size {
+    middle = inserts[..size].flat_map(insert => insert.bytes())
+    is_damaged = middle.utf8() is none
+      or inserts[..size].any(insert => insert is :replacement | :escape(_) | :comment)
+    for address in [concat(["a", middle, "z@x.org"]), concat(["ann@a", middle, "z.org"])] {
+      for field in ["From", "Sender", "Return-Path"] {
+        message = read_header(concat([field, ": <", address, ">"]))
+        if is_damaged { expect message.flag?.kind == :damaged }
+        if message.flag is none and message.sender is some(author) {
+          expect author.address.as_str().bytes == address
+        }
+      }
+
+      if read_header(concat(["Reply-To: ", address])).reply_to is some(asked) {
+        expect not is_damaged and asked.address.as_str().bytes == address
+      }
+    }
+
+    named =
+      read_header(concat(["From: ", middle, " <zoë@x.org>\nReply-To: ", middle, " <b@x.org>"]))
+    expect named.flag is none and named.sender?.address.as_str() == "zoë@x.org"
+    expect named.reply_to?.address.as_str() == "b@x.org"
+  }
+}
+
+test "a comment beside an address, its @ or a dot changes nothing" {
+  value = each("(a)ann.lee@y.org(b)", "<(a)ann.lee@y.org(b)>", "ann(a).(b)lee(c)@(d)y.org")
+  expect message_with("From: {value}").flag is none
+  expect reply_to_of("Reply-To: {value}")?.address.as_str() == "ann.lee@y.org"
+}
