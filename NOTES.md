@@ -7,9 +7,6 @@
 - **Should `--exclude` look at From too, when the reply goes to Reply-To?** For now it doesn't,
   since a pattern is matched only against the address that the reply would go to. So excluding a web
   form doesn't exclude its customers, but an excluded sender can be answered at another address.
-- **May a From address that can't be printed be skipped?** One with a private-use character from
-  U+10FE80 to U+10FEFF is answered, and its row shows U+FFFD in that place. Rules 14 and 15 clash
-  there, and it's left as it was. Such an address in Reply-To is unusable.
 
 ## Rules that must always hold
 1. Mail from a list, bulk mail and auto-submitted mail are never answered.
@@ -34,6 +31,7 @@
     change nothing that's printed or saved unless they're given.
 15. Each reply goes to exactly one address, the one that its printed row shows.
 16. Mail from me, a robot or a list is never answered, whatever stray line or Reply-To follows.
+17. Every address that a reply takes from its message is one that the message really has.
 
 ## Other rules
 - The sender is the first address in From, and the log's sender column shows it. The reply goes
@@ -82,6 +80,9 @@
   or Return-Path lacks its `>`, has stray words or punctuation in it, or runs into another with no
   comma between them. What's unread could forbid a reply. A file that ends just after a whole field
   can't be told from one whose last message has no body.
+- An address is never guessed. One that can't be decoded, has U+FFFD or a character from U+10FE80 to
+  U+10FEFF, or has a comment between two of its words damages From, Sender or Return-Path, and is
+  unusable in Reply-To. That doesn't apply to a display name, or to a word with no `@`.
 - README.md says when a bare address runs into the next. For a From that's damaged like that, or by
   a stray line, the log's sender column may show the later address, and its reason shows the field.
 - A stray line, which is neither a field nor indented, is read as more of the field before it. If

@@ -175,7 +175,7 @@ rules below:
   the outside options alone.
 - The summary has one row for each reply, in order, whose third column is made from that reply's
   recipient. That it's printed, and shows the same address as the reply's To, is only tested. To may
-  add quotes, as in `"ann..lee"@x.org`, and NOTES.md gives one other exception.
+  add quotes, as in `"ann..lee"@x.org`.
 - The command only makes new files, and only removes one that it made in the same run. It asks for
   each to be private. The permissions that it gets are only tested.
 

@@ -201,8 +201,7 @@ fn sender(headers: mime.Headers) -> Contact? {
 // it needn't be readable.
 fn reply_to(headers: mime.Headers) -> Contact? {
   claim if headers.get("reply-to") is some(field)
-      and not screening.is_first_address_joined(field)
-      and not screening.is_first_address_hidden(headers, "reply-to")
+      and not screening.is_first_address_misread(headers, "reply-to")
       and mime.parse_mailboxes_lossy(field).first_where(one => one.address.has('@')) is some(named)
       and addresses.parse(named.address) is not none
       and is_safe_target(named.address) {
@@ -214,17 +213,17 @@ fn reply_to(headers: mime.Headers) -> Contact? {
   }
 
   value = try headers.get("reply-to")
-  if screening.is_first_address_joined(value) { return none }
-  if screening.is_first_address_hidden(headers, "reply-to") { return none }
+  if screening.is_first_address_misread(headers, "reply-to") { return none }
   first = try mime.parse_mailboxes_lossy(value).first_where(mailbox => mailbox.address.has('@'))
   if screening.address_kind(first.address) is not none { return none }
-
-  // The reply's printed row couldn't show such an address as it is.
-  if printf.replace_control_chars(first.address) != first.address { return none }
   contact(first)
 }
 
 fn contact(mailbox: mime.Mailbox) -> Contact? {
+  if mailbox.address.contains("\u{fffd}") { return none }
+
+  // The reply's printed row couldn't show such an address as it is.
+  if printf.replace_control_chars(mailbox.address) != mailbox.address { return none }
   Contact {
     name: one_line(mailbox.name),
     address: try addresses.parse(mailbox.address),
@@ -321,7 +320,7 @@ spec fn is_intact(address: Str) -> Bool {
 }
 
 spec fn is_safe_target(address: Str) -> Bool {
-  screening.address_kind(address) is none and printf.replace_control_chars(address) == address
+  screening.address_kind(address) is none and is_intact(address)
 }
 
 spec fn is_dated_by_server(stored: mbox.Message) -> Bool {

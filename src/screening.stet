@@ -187,10 +187,21 @@ fn hidden_sender_flags(headers: mime.Headers) -> List<Flag> {
   flags
 }
 
-// Whether a stray line changes the first address in the first field with this name.
-pub fn is_first_address_hidden(headers: mime.Headers, name: Str) -> Bool {
+// Whether the parser passes over or changes the first address in the first field with this name.
+pub fn is_first_address_misread(headers: mime.Headers, name: Str) -> Bool {
+  value = headers.get(name) else return false
+  if is_first_address_joined(value) { return true }
+  if addresses_in(syntax.without_comments(value)).first() != addresses_in(value).first() {
+    return true
+  }
+
   own_value = stray_lines.cut_off(headers)?.get(name) else return false
-  not named_senders(headers.get(name) else []).starts_with(named_senders(own_value).first_items(1))
+  not named_senders(value).starts_with(named_senders(own_value).first_items(1))
+}
+
+// A word with no @ isn't an address.
+fn addresses_in(value: [u8]) -> List<Text> {
+  mime.parse_mailboxes_lossy(value).map(mailbox => mailbox.address).filter(one => one.has('@'))
 }
 
 // Returns the addresses that can be read, and any robot's or list's name that has no domain.
@@ -215,7 +226,13 @@ fn senders_kind(value: [u8]) -> Kind? {
     return mailboxes_kind(mime.parse_mailboxes_lossy(value)) else :damaged
   }
 
-  mailboxes_kind(mailboxes) else if has_joined_addresses(value) { :damaged } else { none }
+  is_misread = has_joined_addresses(value) or has_comment_between_words(value)
+  mailboxes_kind(mailboxes) else if is_misread { :damaged } else { none }
+}
+
+// The parser drops a comment inside an address, and so reads ann(at home)lee@x.org as annlee@x.org.
+fn has_comment_between_words(value: [u8]) -> Bool {
+  value.has('(') and addresses_in(syntax.without_comments(value)) != addresses_in(value)
 }
 
 // If a comment or a quoted string isn't closed, the parser takes it that the value has neither.
@@ -225,10 +242,10 @@ fn has_joined_addresses(value: [u8]) -> Bool {
   syntax.outlines(value).any(entry => is_joined(entry))
 }
 
-pub fn is_first_address_joined(value: [u8]) -> Bool {
+fn is_first_address_joined(value: [u8]) -> Bool {
   for entry in syntax.outlines(value) {
     if is_joined(entry) { return true }
-    if mime.parse_mailboxes_lossy(entry).any(mailbox => mailbox.address.has('@')) { return false }
+    if not addresses_in(entry).is_empty() { return false }
   }
 
   false
@@ -283,10 +300,15 @@ const never_in_local_part = ascii_set(" \t<>@")
 // The parser reads stray words, lines and brackets as more of the address that they're beside.
 fn is_garbled(address: Str) -> Bool {
   (local_part, some(domain)) = address.cut_last('@') else return false
+  if address.chars.any(char => is_stand_in(char)) { return true }
   as_parsed(local_part).any(byte => never_in_local_part.has(byte)) or not domain.bytes.all(byte => {
     byte >= 128 or byte.is_letter() or byte.is_digit() or domain_punctuation.has(byte)
   })
 }
+
+// The mail library puts U+FFFD for bytes that it can't decode, and Stet keeps the others for bytes
+// of a file's name that aren't UTF-8.
+fn is_stand_in(char: Char) -> Bool { char is '\u{fffd}' | '\u{10fe80}'..='\u{10feff}' }
 
 // Some programs write MAILER-DAEMON on every separator line, so there it says nothing.
 fn envelope_kind(sender: Str) -> Kind? {

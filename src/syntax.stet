@@ -9,6 +9,18 @@ pub fn masked(value: [u8]) -> List<u8>? {
   if is_closed { bytes } else { none }
 }
 
+// Returns the value with a blank for each byte of its comments, or as it is if a comment or a
+// quoted string isn't closed.
+pub fn without_comments(value: [u8]) -> List<u8> {
+  var (bytes, is_closed) = mask(value, in_comment: ' ')
+  if not is_closed { return value }
+  for at, byte in value {
+    if bytes[at] != ' ' { bytes[at] = byte }
+  }
+
+  bytes
+}
+
 // Cuts a list of addresses at the commas and semicolons between them. Unlike in the mail library's
 // parser, a < that's never closed doesn't take the rest of the list with it.
 pub fn list_entries(value: [u8]) -> List<[u8]> {
