@@ -75,5 +75,29 @@ for file in replies.mbox skipped.tsv; do
   test "$(ls -l "$file" | cut -c 1-10)" = -rw------- || { echo "$file isn't private"; exit 1; }
 done
 
+# An option with Latin-1's ü is refused, but a file's name may have it.
+rm replies.mbox skipped.tsv
+latin1=$(printf '\374')
+expect_refused() {
+  expect_exit 2 "$PROGRAM" inbox.mbox --address me@example.org --text Away. --inside @example.org \
+    --from 2027-01-04 --until 2027-01-15 --out replies.mbox --log skipped.tsv "$1" "$2"
+  expect_text err "$1"
+  test ! -e replies.mbox
+  test ! -e skipped.tsv
+}
+
+expect_refused --text "Zur${latin1}ck am 18."
+expect_refused --outside-text "Zur${latin1}ck am 18."
+expect_refused --address "me@m${latin1}ller.example"
+expect_refused --exclude "@m${latin1}ller.example"
+expect_refused --inside "@m${latin1}ller.example"
+
+cp inbox.mbox "in$latin1"
+echo Away. > "text$latin1"
+expect_exit 0 "$PROGRAM" "in$latin1" --address me@example.org --text-file "text$latin1" \
+  --from 2027-01-04 --until 2027-01-15 --out "out$latin1" --log "log$latin1"
+expect_text "out$latin1" Away.
+expect_text "log$latin1" 'bulk mail'
+
 expect_exit 0 "$PROGRAM" --help
 expect_text out usage
