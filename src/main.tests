@@ -1026,6 +1026,39 @@ test "a comment inside an address doesn't join two words into a new one" with sc
   )
 }
 
+type HighByte = u8 where it >= 128
+
+// Runs the command with one more option, whose value may have any bytes but a single quote.
+fn run_with(option: Str, value: [u8]) -> CommandResult {
+  run_command("{usual} --inside @x.org {option} '{system.decode_file_name(value)}'")
+}
+
+test "a text, an address or a pattern that isn't UTF-8 is refused" (drawn: List<HighByte>)
+    with scenarios {
+  bytes = drawn.map(byte => u8(byte))
+  if bytes.utf8() is not none { return }
+  with_tool(() => {
+    for option in ["--text", "--outside-text", "--address", "--inside", "--exclude"] {
+      for value in [concat(["a", bytes, "@x.org"]), concat(["a@x", bytes, ".org"])] {
+        result = run_with(option, value)
+        expect result.exit_code == 2 and result.stdout == "" and result.stderr.contains(option)
+        expect read_file("out") is none and read_file("log") is none
+      }
+    }
+  })
+}
+
+// The last two are among the characters that stand for an argument's invalid bytes.
+test "a text that is UTF-8 reaches the reply as it was typed" with scenarios {
+  text = "Zur{each("ü", "\u{fffd}", "\u{10fe80}", "\u{10fefc}")}ck"
+  (option, from) = each(("--text", "ann@x.org"), ("--outside-text", "bob@y.org"))
+  with_tool(() => {
+    write_file("in", hello(from))
+    expect run_with(option, text).exit_code == 0
+    expect body_of(saved_replies()[0]) == text
+  })
+}
+
 // ## A slow model of the spec
 // There are few authors and times, so that repeats, ties and exact intervals are common.
 table Author   | field: Str            | address: Str {
