@@ -56,6 +56,8 @@
 - A pattern is an address, or `@` and a domain, which covers the domains under it too. It's matched
   only against the address that the reply would go to. Any other form is refused, as is a `*`, or an
   address or a domain that no reply could go to. A final dot is ignored.
+- An `--address` or a pattern with a character from U+10FE80 to U+10FEFF is refused, as if it weren't
+  UTF-8. A text may have one.
 - Only those who match an `--inside` pattern get the text, if there's such a pattern. The others get
   the outside text, or are skipped if there's none. `--exclude` outranks `--inside`.
 - List mail has a `List-…`, Mailing-List, X-Mailing-List or X-BeenThere field or `Precedence: list`,

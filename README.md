@@ -36,6 +36,8 @@ The log is a table with tabs between its columns, and has rows such as these:
 | `--use-reply-to` | Send each reply to the first address in Reply-To, in place of From. |
 | `--out`, `--log` | The files for the replies and the log. Neither may exist yet, so remove them to run again. |
 
+A text, an address or a pattern that isn't UTF-8 is refused. A file's name may have any bytes.
+
 Both files can be read and written only by their owner, from the moment that they exist. That takes
 a disk that keeps permissions: on FAT and many SMB mounts they get the mount's, and the command
 warns if others can read them. If you redirect what it prints to a file, your shell sets that file's

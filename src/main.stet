@@ -57,7 +57,7 @@ fn read_notice(options: Options) -> replies.Notice {
   text = if options.text_file is some(file) {
     read_text(file.path())
   } else {
-    options.text else panic("the options have either a text or a file")
+    options.text?.typed else panic("the options have either a text or a file")
   }
 
   if text.is_blank() { fail Failure.bad_input("the away message is empty") }
@@ -70,7 +70,7 @@ fn read_outside_notice(options: Options) -> replies.Notice? {
     if options.outside_text_file is some(file) {
       any read_text(path) returned text { path == file.path() and result?.text == text }
     } else {
-      result?.text == options.outside_text
+      result?.text == options.outside_text?.typed
     }
   }
 
@@ -80,7 +80,7 @@ fn read_outside_notice(options: Options) -> replies.Notice? {
   (option, text) = if options.outside_text_file is some(file) {
     ("--outside-text-file", read_text(file.path()))
   } else {
-    ("--outside-text", try options.outside_text)
+    ("--outside-text", try options.outside_text?.typed)
   }
 
   if text.is_blank() {

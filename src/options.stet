@@ -1,6 +1,7 @@
 // The command line.
 import cli
 import smtp
+import system
 import time
 import ./addresses
 import ./messages
@@ -11,15 +12,15 @@ import ./replay
 pub data Options {
   mailbox: cli.File,
   address: OwnAddresses,             // your address, and then any aliases
-  text: Text?,                       // the away message
+  text: AwayText?,                   // the away message
   text_file: cli.File?,              // a UTF-8 file that holds the away message
   from: Bound,                       // the first day away, in UTC, or an exact time
   until: Bound,                      // the last day away, in UTC, or an exact time
   interval: replay.Interval = 168h,  // the least time between replies to one sender, as 7d or 12h
-  inside: List<Pattern>,             // an insider's address or @domain: only they get --text
-  outside_text: Text?,               // the away message for outsiders, or else they're skipped
+  inside: Patterns,                  // an insider's address or @domain: only they get --text
+  outside_text: AwayText?,           // the away message for outsiders, or else they're skipped
   outside_text_file: cli.File?,      // a UTF-8 file that holds that message
-  exclude: List<Pattern>,            // an address or @domain that's never answered
+  exclude: Patterns,                 // an address or @domain that's never answered
   only_to_me: Bool,                  // answer only mail that has your address in To, Cc or Bcc
   skip_spam: Bool,                   // skip mail that a filter has marked as spam
   use_reply_to: Bool,                // answer the address in Reply-To, in place of From
@@ -36,9 +37,11 @@ pub data Options {
 pub Options is cli.Cli {
   mailbox as "MBOX",
   address as "--address ADDRESS",
+  text as "--text TEXT",
   from as "--from DATE",
   until as "--until DATE",
   inside as "--inside PATTERN",
+  outside_text as "--outside-text TEXT",
   exclude as "--exclude PATTERN"
 }
 
@@ -100,7 +103,30 @@ fn Options.own_keys(self) -> List<addresses.Key> {
 // Replies are sent from the first address.
 pub fn Options.reply_address(self) -> smtp.Address { @address[0].address }
 
-pub type OwnAddresses = List<OwnAddress> where it.size > 0, "give at least one"
+// Each byte of an argument that isn't UTF-8 arrives as an escape, from U+10FE80 to U+10FEFF. So
+// does each byte of a character in that range, which no address may have.
+fn has_no_escapes(argument: Str) -> Bool { system.raw_name_bytes(argument) == argument.bytes }
+
+pub data AwayText { typed: Text }
+
+pub AwayText is Shown {
+  fn text(self) -> Text { @typed }
+}
+
+pub AwayText is FromText {
+  misfit = "has to be UTF-8"
+  fn read(argument: Str) -> AwayText? {
+    AwayText { typed: try system.raw_name_bytes(argument).into_text() }
+  }
+}
+
+pub type Patterns = List<Pattern>
+  where it.all(pattern => has_no_escapes(pattern.typed)), "has to be UTF-8"
+
+pub type OwnAddresses = List<OwnAddress>
+  where it.size > 0, "give at least one",
+    it.all(own => has_no_escapes(own.address.as_str())), "has to be UTF-8"
+
 pub type OwnAddress { address: smtp.Address }
 
 pub OwnAddress is Shown {
