@@ -1059,6 +1059,32 @@ test "a text that is UTF-8 reaches the reply as it was typed" with scenarios {
   })
 }
 
+test "a reply cites an ID as it's written, or not at all" with scenarios {
+  fields = [
+    `Message-ID: <"order 17"@x.example>`,
+    `Message-ID: <"a>b"@x.example>`,
+    "Message-ID: <a@[b(c)]>",
+    "Message-ID: <a b@x.org>",
+    "Message-ID: 5@x.example",
+    "Message-ID: <6@x.example> (added by mx)\nReferences: <b c@x.example> <0@x.example>",
+  ]
+  with_tool(() => {
+    var mailbox = ""
+    for index, field in fields {
+      mailbox.add(memo("5 1{index}", "{index}@x.org", "Hi", field))
+    }
+
+    write_file("in", mailbox)
+    expect run_command(usual).stdout.ends_with("6 messages: 6 answered, 0 skipped\n")
+
+    headers = saved_replies().map(reply => mime.Headers.parse(reply.bytes))
+    expect headers.map(header => header.get_text("in-reply-to") else "-")
+      == ["-", "-", "-", "-", "<5@x.example>", "<6@x.example>"]
+    expect headers.map(header => header.get_text("references") else "-")
+      == ["-", "-", "-", "-", "<5@x.example>", "<0@x.example> <6@x.example>"]
+  })
+}
+
 // ## A slow model of the spec
 // There are few authors and times, so that repeats, ties and exact intervals are common.
 table Author   | field: Str            | address: Str {
