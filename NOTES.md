@@ -31,7 +31,7 @@
     change nothing that's printed or saved unless they're given.
 15. Each reply goes to exactly one address, the one that its printed row shows.
 16. Mail from me, a robot or a list is never answered, whatever stray line or Reply-To follows.
-17. Every address that a reply takes from its message is one that the message really has.
+17. Every address and ID that a reply takes from its message is one that the message really has.
 
 ## Other rules
 - The sender is the first address in From, and the log's sender column shows it. The reply goes
@@ -110,6 +110,9 @@
   X-Original-Message-Number is the message's position in the mbox, counting from 1.
 - A message with no usable Message-ID is answered, and referred to only by its position. That
   includes a valid ID that isn't ASCII or has `=?` in it.
+- An ID is cited as it's written, apart from blanks at its ends, or else left out, in References too.
+  It's left out if it has a blank, a line break, a comment or an angle bracket inside it, or is on a
+  stray line that has a colon before any `<`. A Message-ID that has no brackets is given them.
 - A umask can only narrow the permissions of the replies and the log, even for their owner.
 - The same input always gives the same output, including the replies' Message-IDs.
 - The log is saved first, and removed again if the mbox can't be saved. A run that's killed between

@@ -6,7 +6,9 @@ import zone
 import extra/mbox
 import extra/mime
 import ./addresses
+import ./ids
 import ./screening
+import ./stray_lines
 import ./syntax
 
 // The kinds of mail that the person chose to skip, and whether they chose to answer Reply-To.
@@ -95,6 +97,9 @@ pub fn read(number: Size, stored: mbox.Message, filters: Filters = Filters {}) -
 
   // From is read twice, by a strict parser and a lenient one, and nothing shows that they agree.
   if author is some(found) { origin_keys.push_unique(found.key) }
+
+  // An address in a stray line would pass for an ID.
+  trimmed = stray_lines.cut_off_bad_fields(headers)
   Message {
     number,
     received_at: receipt_time(stored, headers),
@@ -105,8 +110,8 @@ pub fn read(number: Size, stored: mbox.Message, filters: Filters = Filters {}) -
     is_spam: filters.skips_spam and screening.is_spam(headers),
     is_for_others: filters.only_to is some(keys) and not is_addressed_to(keys, headers),
     subject: one_line(headers.get_text("subject") else ""),
-    id: message_id(headers),
-    earlier_ids: earlier_ids(headers),
+    id: message_id(trimmed else headers),
+    earlier_ids: earlier_ids(trimmed else headers),
   }
 }
 
@@ -268,29 +273,23 @@ fn names_any(keys: [addresses.Key], value: [u8]) -> Bool {
 
 fn message_id(headers: mime.Headers) -> Text? {
   value = try headers.get("message-id")
+  if value.has('<') { return ids.citable(value).first() }
 
   // Some programs leave out the angle brackets.
-  bracketed = if value.has('<') { value } else { concat(["<", value, ">"]) }
-  citable_ids(bracketed).first()
+  ids.citable(concat(["<", without_outer_comments(value), ">"])).first()
+}
+
+fn without_outer_comments(value: [u8]) -> [u8] {
+  (blanked, _) = syntax.mask(value, in_comment: ' ')
+  end = blanked.trim_end().size
+  value[end - blanked.trim().size..end]
 }
 
 // RFC 5322, section 3.6.4: without References, an In-Reply-To that names one message stands in.
 fn earlier_ids(headers: mime.Headers) -> List<Text> {
-  if headers.get("references") is some(value) { return citable_ids(value) }
-  parents = citable_ids(headers.get("in-reply-to") else [])
+  if headers.get("references") is some(value) { return ids.citable(value) }
+  parents = ids.citable(headers.get("in-reply-to") else [])
   if parents.size == 1 { parents } else { [] }
-}
-
-// The most that smtp writes on a header's line, less the angle brackets.
-const max_id_bytes = 898
-
-// Leaves out the IDs that a reply's header couldn't hold as they are.
-fn citable_ids(value: [u8]) -> List<Text> {
-  mime.parse_message_ids(value).filter(id => {
-    1 <= id.size <= max_id_bytes
-      and id.bytes.all(byte => byte is '!'..='~')
-      and not id.contains("=?")
-  })
 }
 
 // An encoded word can decode to anything, including a line break that would start another field.

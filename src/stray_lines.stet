@@ -4,21 +4,30 @@ import extra/mime
 
 // Returns the header with each field cut off at its first stray line, or none if it has no such
 // line.
-pub fn cut_off(headers: mime.Headers) -> mime.Headers? {
-  fields = headers.fields()
-  if fields.all(field => own_lines(field).size == field.raw.size) { return none }
-  mime.Headers.parse(concat([fields.flat_map(field => copy own_lines(field)), "\n"]))
+pub fn cut_off(headers: mime.Headers) -> mime.Headers? { cut_off_where(headers, _ => true) }
+
+// The same, for just the lines that look like a field with a bad name, such as "X Copy: <a@x.org>".
+pub fn cut_off_bad_fields(headers: mime.Headers) -> mime.Headers? {
+  cut_off_where(headers, line => line.cut('<').0.has(':'))
 }
 
-fn own_lines(field: mime.Field) -> [u8] {
-  var end = 0
-  for line in field.raw.split('\n') {
-    is_stray = end > 0 and line.first() is some(first) and first is not ' ' | '\t'
+fn cut_off_where(headers: mime.Headers, is_unwanted: fn([u8]) -> Bool) -> mime.Headers? {
+  fields = headers.fields()
+  if fields.all(field => kept_size(field, is_unwanted) == field.raw.size) { return none }
+  kept = fields.flat_map(field => copy field.raw[..kept_size(field, is_unwanted)])
+  mime.Headers.parse(concat([kept, "\n"]))
+}
 
-    // Content-Type is kept whole, since its charset says how to read the other fields.
-    if is_stray and not field.name.equals_no_case_ascii("content-type") { return field.raw[..end] }
-    end += line.size + 1
+fn kept_size(field: mime.Field, is_unwanted: fn([u8]) -> Bool) -> Size {
+  // Content-Type is kept whole, since its charset says how to read the other fields.
+  if field.name.equals_no_case_ascii("content-type") { return field.raw.size }
+
+  var size = 0
+  for line in field.raw.split('\n') {
+    is_stray = size > 0 and line.first() is some(first) and first is not ' ' | '\t'
+    if is_stray and is_unwanted(line) { return size }
+    size += line.size + 1
   }
 
-  field.raw
+  field.raw.size
 }

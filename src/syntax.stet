@@ -65,8 +65,9 @@ pub fn outlines(value: [u8]) -> List<List<u8>> {
   entries + [entry]
 }
 
-// Also returns whether the last comment or quoted string is closed. If not, it runs to the end.
-fn mask(value: [u8], in_comment: u8 = '_', in_quotes: u8 = '_') -> (List<u8>, Bool) {
+// Returns the value with each byte of its comments and quoted strings replaced, and whether the
+// last of them is closed. If not, it runs to the end.
+pub fn mask(value: [u8], in_comment: u8 = '_', in_quotes: u8 = '_') -> (List<u8>, Bool) {
   claim result.0.size == value.size
 
   var bytes = List<u8>(), comment_depth = 0, is_quoted = false, is_escaped = false
