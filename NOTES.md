@@ -1,12 +1,9 @@
 # Notes
 
 ## Open questions
-- **With `--use-reply-to`, should mail be skipped if its Reply-To is mine, a robot's or a list's?**
-  Rules 2 and 9 keep a reply from going there. For now such an address counts as unusable, so the
-  reply goes to From, as it would without the option.
-- **Should `--exclude` look at From too, when the reply goes to Reply-To?** For now it doesn't,
-  since a pattern is matched only against the address that the reply would go to. So excluding a web
-  form doesn't exclude its customers, but an excluded sender can be answered at another address.
+- **Should blanks beside an `@` make an address unusable?** RFC 5322 allows `ann @ x.org`, so for now
+  it's answered at `ann@x.org`. But then the unquoted name in `Ann @ Acme, Inc. <ann@x.org>` is
+  answered at `Ann@Acme`, which strains rule 17.
 
 ## Rules that must always hold
 1. Mail from a list, bulk mail and auto-submitted mail are never answered.
@@ -24,13 +21,15 @@
     the files are saved with a warning.
 11. Nothing of the inside text ever reaches an outsider. Their replies are the same, byte for byte,
     whatever it says.
-12. No reply ever goes to an excluded address.
+12. No reply ever goes to an excluded address, and mail is never answered if the first address in its
+    From is excluded.
 13. No option makes a message answerable that the rules on lists, robots, my own mail or dates
     forbid, and mail that an option skips never uses up anyone's interval.
 14. `--inside`, the outside text, `--exclude`, `--only-to-me`, `--skip-spam` and `--use-reply-to`
     change nothing that's printed or saved unless they're given.
 15. Each reply goes to exactly one address, the one that its printed row shows.
-16. Mail from me, a robot or a list is never answered, whatever stray line or Reply-To follows.
+16. Mail from me, a robot, a list or an excluded sender is never answered, whatever stray line or
+    Reply-To follows.
 17. Every address and ID that a reply takes from its message is one that the message really has.
 
 ## Other rules
@@ -42,8 +41,9 @@
   is mine, or has a robot's or a list's name. A later address never stands in for it.
 - Reply-To never makes a header damaged, or mail my own, a list's or automatic. Nor does it undo any
   of those, so a form that sends from `noreply@` or from my address still gets nobody a reply.
-- The interval, `--inside` and `--exclude` go by the address that the reply would go to. So the
-  log's "already answered", "outside sender" and "excluded sender" may be about Reply-To's address.
+- The interval and `--inside` go by the address that the reply would go to. `--exclude` goes by that
+  and by the first address in From, even one that no reply could go to. So the log's "already
+  answered", "outside sender" and "excluded sender" may be about Reply-To's address.
 - Without `--only-to-me`, mail that doesn't name me is answered like any other.
 - With it, one of my addresses has to be in a To, Cc, Bcc, Resent-To, Resent-Cc or Resent-Bcc field.
   A member of a group counts, and a display name, a comment or Delivered-To doesn't. An unreadable
@@ -53,9 +53,9 @@
 - With `--skip-spam`, mail is skipped if any X-Spam-Flag, X-Spam-Status or X-Spam field has `yes` as
   its first word, in any letter case. Comments don't count, and `yes-man` and `yes_no` are other
   words.
-- A pattern is an address, or `@` and a domain, which covers the domains under it too. It's matched
-  only against the address that the reply would go to. Any other form is refused, as is a `*`, or an
-  address or a domain that no reply could go to. A final dot is ignored.
+- A pattern is an address, or `@` and a domain, which covers the domains under it too. Any other
+  form is refused, as is a `*`, or an address or a domain that isn't safe to write. A final dot is
+  ignored.
 - An `--address` or a pattern with a character from U+10FE80 to U+10FEFF is refused, as if it weren't
   UTF-8. A text may have one.
 - Only those who match an `--inside` pattern get the text, if there's such a pattern. The others get
@@ -100,8 +100,8 @@
   that's safe to write and no Reply-To is used.
 - The log gives the first reason that applies: no receipt time, the date range, own address, list,
   bulk, automatic, damaged header, no address, spam, excluded sender, not addressed to me, outside
-  sender, already answered. An excluded sender is logged with the first pattern that matches, as I
-  typed it.
+  sender, already answered. An excluded sender is logged with the first pattern that covers either
+  address, as I typed it.
 - The entry in which Dovecot or Alpine keeps a folder's own data counts as a message, and is logged.
 - Messages received in the same second keep the mbox's order. Those with no receipt time go last.
 - A message that comes exactly one interval after the previous reply is answered. The interval has
