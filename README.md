@@ -68,9 +68,9 @@ day after their circular.
 
 A pattern is an address, or `@` and a domain. `@corp.example` covers that domain and those under it,
 such as `eu.corp.example`, but not `notcorp.example`. `ann@x.org` covers `ANN@X.org`, but not
-`ann+news@x.org`. There are no wildcards, and a `*` is refused. A pattern is matched only against
+`ann+news@x.org`. There are no wildcards, and a `*` is refused. `--inside` is matched only against
 the address that the reply would go to, so someone who forges a colleague's address doesn't get the
-reply.
+inside text.
 
 Two domains that differ only in invisible characters are one domain, for `--inside` too. So a
 Persian domain with a joiner and the same one without it both get the inside text if you name
@@ -90,9 +90,13 @@ customers:
     3 messages: 2 answered, 1 skipped
 
 A reply goes to the first address in the first Reply-To field, with that address's own display name.
-A member of a group counts. The interval, `--inside` and `--exclude` all go by that address, so a
-customer is an outsider even if the form is in your domain. The log's sender column still shows
-From: it gives Cho's second enquiry as from `forms@shop.example`, and already answered.
+A member of a group counts. The interval and `--inside` go by that address, so a customer is an
+outsider even if the form is in your domain. The log's sender column still shows From: it gives
+Cho's second enquiry as from `forms@shop.example`, and already answered.
+
+`--exclude` looks at both that address and the first in From, so an excluded sender can't get a
+reply by naming another. Excluding a web form, or its domain, therefore excludes all its enquiries.
+The log gives the first pattern that covers either address.
 
 If there's no Reply-To, or its first address is unreadable, yours, a robot's or a list's, the reply
 goes to From. A message with no From is answered if its Reply-To is usable. Mail that's from you, a

@@ -446,7 +446,7 @@ test "an excluded address or domain isn't answered" with scenarios {
   )
 }
 
-test "only the address that the reply would go to can be excluded" with scenarios {
+test "without --use-reply-to, only the first address in From can be excluded" with scenarios {
   check_choices(
     "--exclude ann@x.org",
     [
@@ -856,6 +856,48 @@ test "Reply-To doesn't make forbidden mail answerable, or use up an interval for
   )
 }
 
+test "an excluded sender isn't answered at another address, or made to use up its interval"
+    with scenarios {
+  check_shop(
+    "--use-reply-to --exclude @vendor.example --exclude pest@y.example",
+    [
+      enquiry("05 09", "From: v@vendor.example\nReply-To: v@other.example", "Excluded From"),
+      enquiry("05 10", "From: pest@y.example\nReply-To: sales@vendor.example", "Both"),
+      enquiry("05 11", "From: forms@shop.example\nReply-To: pest@y.example", "Excluded Reply-To"),
+      enquiry("05 12", "From: v@other.example", "Direct"),
+    ],
+    printed: [
+      "4\t2027-01-05T12:00:00Z\tv@other.example\tDirect",
+      "4 messages: 1 answered, 3 skipped",
+    ],
+    to: ["v@other.example"],
+    logged: [
+      "1 v@vendor.example excluded sender (@vendor.example)",
+      "2 pest@y.example excluded sender (@vendor.example)",
+      "3 forms@shop.example excluded sender (pest@y.example)",
+    ],
+  )
+}
+
+test "excluding a form excludes its enquiries, but From doesn't make anyone an insider"
+    with scenarios {
+  check_shop(
+    "--use-reply-to --inside @shop.example --outside-text Out. --exclude forms@shop.example",
+    [
+      enquiry("05 09", "From: forms@shop.example\nReply-To: cho@z.example", "Excluded form"),
+      enquiry("05 10", "From: boss@shop.example\nReply-To: boss@home.example", "From inside"),
+      enquiry("05 11", "From: pat@big.example\nReply-To: hr@shop.example", "To inside"),
+    ],
+    printed: [
+      "2\t2027-01-05T10:00:00Z\tboss@home.example\tFrom inside\toutside",
+      "3\t2027-01-05T11:00:00Z\thr@shop.example\tTo inside\tinside",
+      "3 messages: 2 answered (1 inside, 1 outside), 1 skipped",
+    ],
+    to: ["boss@home.example", "hr@shop.example"],
+    logged: ["1 forms@shop.example excluded sender (forms@shop.example)"],
+  )
+}
+
 // ## Malformed headers and options
 test "a stray line doesn't get my mail, a robot's or a list's answered at its Reply-To"
     with scenarios {
@@ -1243,6 +1285,8 @@ fn model(letters: [Letter], interval: Days, choices: Choices) -> (List<Int>, Lis
           and day - letters[earlier].day < interval
       })
 
+      exclusion =
+        choices.excluded.first_where(group => group.has(letter.author) or group.has(recipient))
       reason: Text = if day < 2 {
         "before the date range"
       } else if day > 8 {
@@ -1255,7 +1299,7 @@ fn model(letters: [Letter], interval: Days, choices: Choices) -> (List<Int>, Lis
         "no address to reply to"
       } else if choices.skips_spam and letter.is_spam {
         "marked as spam"
-      } else if choices.excluded.first_where(group => group.has(recipient)) is some(group) {
+      } else if exclusion is some(group) {
         "excluded sender ({group.typed})"
       } else if choices.only_to_me and not letter.to.is_me {
         "not addressed to you"

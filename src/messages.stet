@@ -25,6 +25,7 @@ pub type Message {
   pub readonly sender: Contact?,              // none if it names nobody who can be written to
   pub readonly origins: List<addresses.Key>,  // every address that it says it was sent from
   pub readonly reply_to: Contact?,            // none unless the filters ask
+  pub readonly from_address: Text?,           // the first address in From, if there's a `reply_to`
   pub readonly flag: screening.Flag?,
   pub readonly is_spam: Bool,        // false unless the filters ask
   pub readonly is_for_others: Bool,  // false unless the filters ask
@@ -68,6 +69,12 @@ pub fn read(number: Size, stored: mbox.Message, filters: Filters = Filters {}) -
     result.reply_to is none
   }
 
+  claim if result.reply_to is not none {
+    result.from_address == first_author(mime.Headers.parse(stored.bytes))
+  } else {
+    result.from_address is none
+  }
+
   // The separator line's address is an origin, and so is each in From, Sender and Return-Path.
   claim result.origins.has(addresses.key(addresses.envelope_address(stored.sender)))
   claim every name in ["from", "sender", "return-path"] {
@@ -93,6 +100,7 @@ pub fn read(number: Size, stored: mbox.Message, filters: Filters = Filters {}) -
 
   headers = mime.Headers.parse(stored.bytes)
   author = sender(headers)
+  asked = if filters.uses_reply_to { reply_to(headers) } else { none }
   var origin_keys = origins(stored, headers)
 
   // From is read twice, by a strict parser and a lenient one, and nothing shows that they agree.
@@ -105,7 +113,8 @@ pub fn read(number: Size, stored: mbox.Message, filters: Filters = Filters {}) -
     received_at: receipt_time(stored, headers),
     sender: author,
     origins: origin_keys,
-    reply_to: if filters.uses_reply_to { reply_to(headers) } else { none },
+    reply_to: asked,
+    from_address: if asked is not none { first_author(headers) } else { none },
     flag: screening.screen(stored, headers),
     is_spam: filters.skips_spam and screening.is_spam(headers),
     is_for_others: filters.only_to is some(keys) and not is_addressed_to(keys, headers),
@@ -200,6 +209,11 @@ fn as_mail_time(recorded: Moment?) -> Moment? {
 fn sender(headers: mime.Headers) -> Contact? {
   authors = mime.parse_mailboxes_strict(try headers.get("from")) catch _ { return none }
   contact(try authors.first())
+}
+
+// Unlike `sender`, this finds an address that can't be written to, or that follows a stray word.
+fn first_author(headers: mime.Headers) -> Text? {
+  headers.get_all("from").flat_map(value => screening.addresses_in(value)).first()
 }
 
 // Returns the first address in Reply-To, unless it's one that no reply may go to. Whatever follows

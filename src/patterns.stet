@@ -32,15 +32,27 @@ pub fn parse(text: Str) -> Pattern? {
   }
 }
 
-// Returns the first of the patterns that covers the address.
-pub fn first_match(patterns: [Pattern], address: Str) -> Pattern? {
-  claim result == first_cover(patterns, address)
-  claim (result is not none) == any_covers(patterns, address)
+// Returns the first of the patterns that covers the address, or the other if there's one.
+pub fn first_match(patterns: [Pattern], address: Str, other: Str? = none) -> Pattern? {
+  claim result == first_cover(patterns, address, other)
+  claim (result is not none)
+    == (any_covers(patterns, address) or (other is some(second) and any_covers(patterns, second)))
+
+  position = first_position(patterns, address) else patterns.size
+  if other is some(second) and first_position(patterns[..position], second) is some(earlier) {
+    return patterns[earlier]
+  }
+
+  patterns.get(position)
+}
+
+fn first_position(patterns: [Pattern], address: Str) -> Size? {
+  claim result == patterns.find_where(pattern => covers(pattern, address))
 
   if patterns.is_empty() { return none }  // This spares a run with no patterns the work below.
   key = addresses.key(address)
   labels = addresses.domain_labels(address)
-  patterns.first_where(pattern => match pattern.scope {
+  patterns.find_where(pattern => match pattern.scope {
     :address(named) => key == named
     :domain(last_labels) => labels.ends_with(last_labels)
   })
@@ -59,6 +71,8 @@ pub spec fn any_covers(patterns: [Pattern], address: Str) -> Bool {
   any pattern in patterns { covers(pattern, address) }
 }
 
-pub spec fn first_cover(patterns: [Pattern], address: Str) -> Pattern? {
-  patterns.first_where(pattern => covers(pattern, address))
+pub spec fn first_cover(patterns: [Pattern], address: Str, other: Str?) -> Pattern? {
+  patterns.first_where(pattern => {
+    covers(pattern, address) or (other is some(second) and covers(pattern, second))
+  })
 }

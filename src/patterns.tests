@@ -57,6 +57,12 @@ test "the first pattern that matches is given, as it was typed" {
   expect first_match(given, "ann@y.org") is none and first_match([], "ann@x.org") is none
 }
 
+test "of two addresses, it's the first pattern that covers either" {
+  given = ["bob@x.org", "@y.org", "@x.org"].map(text => pattern(text))
+  (address, other) = each(("ann@x.org", "cho@y.org"), ("cho@y.org", "ann@x.org"))
+  expect first_match(given, address, other)?.typed == "@y.org"
+}
+
 // smtp won't convert a domain that has an underscore or a symbol anywhere in it.
 table Label  | text: Str        | ascii: Str {
   plain      | "corp"           | "corp"

@@ -89,6 +89,14 @@ pub fn run(settings: Settings, take mailbox: List<Message>) -> List<Outcome> {
     }
   }
 
+  // An excluded sender can't get a reply by naming another address.
+  claim every outcome in result {
+    if outcome.message.from_address is some(author)
+        and patterns.any_covers(settings.excluded, author) {
+      outcome.verdict is :skip(_)
+    }
+  }
+
   mailbox.sort_by(message => replay_position(message))
   decide_each(settings, mailbox)
 }
@@ -130,10 +138,9 @@ fn decide(settings: Settings, history: History, message: Message) -> Verdict {
   if message.flag is some(flag) { return :skip(:flagged(flag)) }
   recipient = recipient_of(settings, message) else return :skip(:no_sender)
   if message.is_spam { return :skip(:spam) }
-  if patterns.first_match(settings.excluded, recipient.address.as_str()) is some(pattern) {
-    return :skip(:excluded(pattern.typed))
-  }
-
+  exclusion =
+    patterns.first_match(settings.excluded, recipient.address.as_str(), message.from_address)
+  if exclusion is some(pattern) { return :skip(:excluded(pattern.typed)) }
   if message.is_for_others { return :skip(:for_others) }
   side = side_of(settings, recipient)
   if side == :outside and not settings.answers_outsiders { return :skip(:outsider) }
@@ -168,6 +175,8 @@ spec fn is_justified(settings: Settings, earlier: [Outcome], outcome: Outcome) -
       and not message.is_spam
       and not message.is_for_others
       and not patterns.any_covers(settings.excluded, answer.to.address.as_str())
+      and not (message.from_address is some(author)
+        and patterns.any_covers(settings.excluded, author))
       and (answer.side == :outside) == is_outsider(settings, answer.to)
       and (answer.side == :inside or settings.answers_outsiders)
     :skip(:no_receipt_time) => message.received_at is none
@@ -178,7 +187,11 @@ spec fn is_justified(settings: Settings, earlier: [Outcome], outcome: Outcome) -
     :skip(:no_sender) => addressee is none
     :skip(:spam) => message.is_spam
     :skip(:excluded(typed)) => addressee is some(recipient)
-      and patterns.first_cover(settings.excluded, recipient.address.as_str())?.typed == typed
+      and patterns.first_cover(
+        settings.excluded,
+        recipient.address.as_str(),
+        message.from_address,
+      )?.typed == typed
     :skip(:for_others) => message.is_for_others
     :skip(:outsider) => addressee is some(recipient)
       and is_outsider(settings, recipient)

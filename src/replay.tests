@@ -169,3 +169,28 @@ test "mail is still answered if its stray line hides nothing" {
   expect recipient_for("From: {from}") == "dan@x.org"
   expect recipient_for("{ann}\nReply-To: {from}") == "dan@x.org"
 }
+
+fn excluding(typed: Str) -> Settings {
+  Settings { ..settings(), excluded: [patterns.parse(typed) else panic("not a pattern")] }
+}
+
+test "the first address in From is excluded even if no reply could go there" {
+  from = each("v%dept@vendor.org", "v@vendor.org.", "Lee, v@vendor.org", "\nFrom: v@vendor.org")
+  fields = "From: {from}\nReply-To: cho@x.org"
+  expect recipient_for(fields) == "cho@x.org"
+  expect recipient_for(fields, excluding("@vendor.org")) is none
+}
+
+test "a later address in From, or one in Sender, isn't excluded" {
+  fields = "From: ann@x.org, v@vendor.org\nSender: v@vendor.org\nReply-To: cho@x.org"
+  expect recipient_for(fields, excluding("@vendor.org")) == "cho@x.org"
+}
+
+test "no stray line gets an excluded sender answered" (first: Scrap, rest: List<Scrap>) {
+  for line in stray_lines_of(first, rest.first_items(6)) {
+    for written in ways_to_write("pest@y.org") + ways_to_write("pest%dept@y.org") {
+      fields = "From: {written}\n{line}\nReply-To: cho@x.org"
+      expect recipient_for(fields, excluding("@y.org")) is none
+    }
+  }
+}

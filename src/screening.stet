@@ -200,7 +200,7 @@ pub fn is_first_address_misread(headers: mime.Headers, name: Str) -> Bool {
 }
 
 // A word with no @ isn't an address.
-fn addresses_in(value: [u8]) -> List<Text> {
+pub fn addresses_in(value: [u8]) -> List<Text> {
   mime.parse_mailboxes_lossy(value).map(mailbox => mailbox.address).filter(one => one.has('@'))
 }
 
