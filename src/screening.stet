@@ -191,7 +191,8 @@ fn hidden_sender_flags(headers: mime.Headers) -> List<Flag> {
 pub fn is_first_address_misread(headers: mime.Headers, name: Str) -> Bool {
   value = headers.get(name) else return false
   if is_first_address_joined(value) { return true }
-  if addresses_in(syntax.without_comments(value)).first() != addresses_in(value).first() {
+  if value.has('(')
+      and addresses_in(syntax.without_comments(value)).first() != addresses_in(value).first() {
     return true
   }
 
@@ -238,11 +239,16 @@ fn has_comment_between_words(value: [u8]) -> Bool {
 // If a comment or a quoted string isn't closed, the parser takes it that the value has neither.
 fn as_parsed(value: [u8]) -> List<u8> { syntax.masked(value) else copy value }
 
+const signs_of_more = ascii_set("<:@")
+
 fn has_joined_addresses(value: [u8]) -> Bool {
+  // This spares most values the work below, since nothing follows their one address.
+  if value.cut('@').1?.find_in(signs_of_more) is none { return false }
   syntax.outlines(value).any(entry => is_joined(entry))
 }
 
 fn is_first_address_joined(value: [u8]) -> Bool {
+  if not has_joined_addresses(value) { return false }
   for entry in syntax.outlines(value) {
     if is_joined(entry) { return true }
     if not addresses_in(entry).is_empty() { return false }
