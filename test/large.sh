@@ -82,3 +82,24 @@ totals=$(awk 'BEGIN {
 test "$totals" = '100,001 messages: 50,001 answered, 50,000 skipped'
 test "$(grep -c '^To: ann@example.com$' form.mbox)" = 1
 test "$(grep -c 'forms@shop.example.already answered' form.tsv)" = 50000
+
+# The first message has 200,000 Sender fields with a stray line each, and the second a name of a
+# million words after an address. The third has 300,000 IDs that are never closed, and the fourth as
+# many that can't be cited.
+totals=$(awk 'BEGIN {
+  start = "From - Mon Jan  4 10:00:00 2027\nFrom:"
+  printf "%s ann@example.com\n", start
+  for (user = 0; user < 200000; user++) printf "Sender: user%d@example.com\n<x@example.com>\n", user
+  printf "Subject: Hi\n\nHello.\n\n%s bob@example.com", start
+  for (word = 0; word < 1000000; word++) printf " (a) b"
+  printf " <x@example.com>\n\n%s cho@example.com\nMessage-ID: <1@x>\nReferences:", start
+  for (id = 0; id < 300000; id++) printf "<a@[\"b>\"c"
+  printf " <2@x>\n\n%s dan@example.com\nMessage-ID: <3@x>\nReferences:", start
+  for (id = 0; id < 300000; id++) printf " <a %d@x>\n", id
+  printf "<4@x>\nSubject: Hi\n\nHello.\n"
+}' | simulate malformed --use-reply-to)
+test "$totals" = '4 messages: 2 answered, 2 skipped'
+grep -q 'damaged header (Sender: user0@example.com <x@example.com>)' malformed.tsv
+grep -q 'damaged header (From: bob@example.com (a) b' malformed.tsv
+grep -qx 'References: <2@x> <1@x>' malformed.mbox
+grep -qx 'References: <4@x> <3@x>' malformed.mbox
