@@ -251,6 +251,15 @@ fn contact(mailbox: mime.Mailbox) -> Contact? {
 }
 
 fn origins(stored: mbox.Message, headers: mime.Headers) -> List<addresses.Key> {
+  claim result.has(addresses.key(addresses.envelope_address(stored.sender)))
+  claim every name in ["from", "sender", "return-path"] {
+    every value in headers.get_all(name) {
+      every mailbox in mime.parse_mailboxes_lossy(value) {
+        result.has(addresses.key(mailbox.address))
+      }
+    }
+  }
+
   [addresses.key(addresses.envelope_address(stored.sender))]
     + keys_in(headers, "from")
     + keys_in(headers, "sender")
