@@ -1,9 +1,12 @@
 # Notes
 
 ## Open questions
-- **Should blanks beside an `@` make an address unusable?** RFC 5322 allows `ann @ x.org`, so for now
-  it's answered at `ann@x.org`. But then the unquoted name in `Ann @ Acme, Inc. <ann@x.org>` is
+- **Should blanks beside an `@` make an address unusable?** RFC 5322 allows `ann @ x.org`, so for
+  now it's answered at `ann@x.org`. But then the unquoted name in `Ann @ Acme, Inc. <ann@x.org>` is
   answered at `Ann@Acme`, which strains rule 17.
+- **Should a From that's encoded whole be decoded and screened?** RFC 2047 doesn't allow an encoded
+  address, so for now it has none. With `--use-reply-to` such mail is answered at its Reply-To, even
+  if the word decodes to my address, a robot's or an excluded one.
 
 ## Rules that must always hold
 1. Mail from a list, bulk mail and auto-submitted mail are never answered.
@@ -21,8 +24,8 @@
     the files are saved with a warning.
 11. Nothing of the inside text ever reaches an outsider. Their replies are the same, byte for byte,
     whatever it says.
-12. No reply ever goes to an excluded address, and mail is never answered if the first address in its
-    From is excluded.
+12. No reply ever goes to an excluded address, and mail is never answered if the first address in
+    its From is excluded.
 13. No option makes a message answerable that the rules on lists, robots, my own mail or dates
     forbid, and mail that an option skips never uses up anyone's interval.
 14. `--inside`, the outside text, `--exclude`, `--only-to-me`, `--skip-spam` and `--use-reply-to`
@@ -56,8 +59,8 @@
 - A pattern is an address, or `@` and a domain, which covers the domains under it too. Any other
   form is refused, as is a `*`, or an address or a domain that isn't safe to write. A final dot is
   ignored.
-- An `--address` or a pattern with a character from U+10FE80 to U+10FEFF is refused, as if it weren't
-  UTF-8. A text may have one.
+- An `--address` or a pattern with a character from U+10FE80 to U+10FEFF is refused, as if it
+  weren't UTF-8. A text may have one.
 - Only those who match an `--inside` pattern get the text, if there's such a pattern. The others get
   the outside text, or are skipped if there's none. `--exclude` outranks `--inside`.
 - List mail has a `List-…`, Mailing-List, X-Mailing-List or X-BeenThere field or `Precedence: list`,
@@ -110,9 +113,9 @@
   X-Original-Message-Number is the message's position in the mbox, counting from 1.
 - A message with no usable Message-ID is answered, and referred to only by its position. That
   includes a valid ID that isn't ASCII or has `=?` in it.
-- An ID is cited as it's written, apart from blanks at its ends, or else left out, in References too.
-  It's left out if it has a blank, a line break, a comment or an angle bracket inside it, or is on a
-  stray line that has a colon before any `<`. A Message-ID that has no brackets is given them.
+- An ID is cited as it's written, apart from blanks at its ends, or else left out, in References
+  too. It's left out if it has a blank, a line break, a comment or an angle bracket inside it, or is
+  on a stray line that has a colon before any `<`. A Message-ID that has no brackets is given them.
 - A umask can only narrow the permissions of the replies and the log, even for their owner.
 - The same input always gives the same output, including the replies' Message-IDs.
 - The log is saved first, and removed again if the mbox can't be saved. A run that's killed between

@@ -115,8 +115,8 @@ semicolon.
 
 Two addresses need a comma between them. Outside quotes and comments, a word with `@` inside it runs
 into the next address if more words follow it before a `<`, or if it's in a group's name. That
-damages From, Sender or Return-Path, so the message is skipped, and it makes Reply-To's first address
-unusable. So it is with `ann@x.org Bob <bob@y.org>` and `ann@x.org Bcc: bob@y.org`, but
+damages From, Sender or Return-Path, so the message is skipped, and it makes Reply-To's first
+address unusable. So it is with `ann@x.org Bob <bob@y.org>` and `ann@x.org Bcc: bob@y.org`, but
 `ann@x.org <bob@y.org>` and `Ann @ Acme <ann@acme.example>` are each a name and an address.
 
 A message starts at a line that begins with `From `, if the rest has a time and a year, is just an
@@ -133,8 +133,8 @@ The proofs begin at the messages, fields and addresses that Stet's mail librarie
 the bytes that are saved. They rely on those libraries' own claims. Two gaps run through all the
 rules below:
 - Reading the mail is only tested: where each message starts, who sent it, and what times it gives.
-  A malformed header can hide or change an address, and the rules hold only for what was read.
-  REVIEWS.md has such cases, including some in which your own mail is answered.
+  A malformed header can hide or change an address, and the rules hold only for what was read. The
+  open questions in NOTES.md give two such cases.
 - Deciding that two spellings are the same address, or the same domain, is only tested.
 
 **Who is answered,** whichever options are given
@@ -154,7 +154,9 @@ rules below:
 - A reply goes to the message's sender. With `--use-reply-to`, it goes instead to the first address
   that was read from the first Reply-To field, with that address's name, if it's usable and isn't
   yours. Deciding what's usable is only tested.
-- No reply goes to an address that an `--exclude` pattern covers.
+- No reply goes to an address that has U+FFFD, or a character that its printed row couldn't show.
+- No reply goes to an address that an `--exclude` pattern covers. Nor is mail answered at its
+  Reply-To if one covers the first address that was read from From.
 - With `--inside`, someone is an insider exactly if one of its patterns covers the address that
   their reply would go to. An outsider is only answered if there's an outside text.
 - With `--skip-spam`, a message is never answered if one of the three spam fields is `yes`, or
@@ -164,7 +166,7 @@ rules below:
   judgment is only tested.
 - A message is only skipped for a reason that's true of what was read from it. So "already answered"
   means that a reply did go to the same address less than the interval before. An excluded sender is
-  logged with the first pattern that covers them.
+  logged with the first pattern that covers either of those two addresses.
 
 **What's saved and printed**
 - The mailbox is read to its end, with Content-Length ignored. Each message that's found is numbered
@@ -187,9 +189,11 @@ rules below:
 
 ## What else is only tested
 
-- Reading the options, the patterns and the text files, and finding a message's subject and IDs.
+- Reading the options, the patterns and the text files, and refusing those that aren't UTF-8.
+- Finding a message's subject, and that each address and ID in a reply is as its message wrote it.
 - Cutting a domain at its dots, to see whether it's under a pattern's.
-- Recognizing a damaged header, and that mail is only called your own if it has your address.
+- Recognizing a damaged header, including an address that a stray line hides or that runs into the
+  next, and that mail is only called your own if it has your address.
 - Which reason the log gives when several apply, and the totals and other columns that are printed.
 - Whole runs, whose replies and logged reasons are compared with a slow model of the spec.
 - Failed and simultaneous runs, and damaged and very large mailboxes. A simulation tries kills,
