@@ -1,39 +1,23 @@
 # Notes
 
-## Open questions
-- **Should blanks beside an `@` make an address unusable?** RFC 5322 allows `ann @ x.org`, so for
-  now it's answered at `ann@x.org`. But then the unquoted name in `Ann @ Acme, Inc. <ann@x.org>` is
-  answered at `Ann@Acme`, which strains rule 17.
-- **Should a From that's encoded whole be decoded and screened?** RFC 2047 doesn't allow an encoded
-  address, so for now it has none. With `--use-reply-to` such mail is answered at its Reply-To, even
-  if the word decodes to my address, a robot's or an excluded one.
-
 ## Rules that must always hold
-1. Mail from a list, bulk mail and auto-submitted mail are never answered.
-2. Mail from my own address is never answered, and no reply goes to my own address.
-3. Nobody gets two replies within the repeat interval, counted from their previous reply.
-4. Only mail that I received in the date range is answered.
-5. Every message is either answered or in the log with a true reason, in order of receipt.
-6. Every reply is marked as automatic, refers to its message, and is dated when that was received.
-7. My mailbox, and every other file that I already have, is left as it was.
-8. When a message's topmost Received field has a readable time, the time on its `From ` line changes
+1. Mail from a list, a robot or me, bulk mail and auto-submitted mail are never answered. Nor is
+   mail whose first address in From is excluded. No option, stray line or Reply-To changes that.
+2. No reply goes to my own address, an excluded one, a robot's or a list's.
+3. Nobody gets two replies within the repeat interval, counted from their previous reply. Mail
+   that's skipped never uses up anyone's interval.
+4. Only mail that I received in the date range is answered, whatever the options are.
+5. When a message's topmost Received field has a readable time, the time on its `From ` line changes
    nothing.
-9. No robot or list that's named below is ever answered, and its mail never uses up anyone's
-   interval.
-10. No other user can read what a run writes, on a disk that keeps permissions. On one that doesn't,
+6. Every message is either answered or in the log with a true reason, in order of receipt.
+7. Every reply is marked as automatic, refers to its message, and is dated when that was received.
+8. Each reply goes to exactly one address, the one that its printed row shows. That address, and
+   every ID that the reply cites, is one that its message really has.
+9. Nothing of the inside text ever reaches an outsider. Their replies are the same, byte for byte,
+   whatever it says.
+10. My mailbox, and every other file that I already have, is left as it was.
+11. No other user can read what a run writes, on a disk that keeps permissions. On one that doesn't,
     the files are saved with a warning.
-11. Nothing of the inside text ever reaches an outsider. Their replies are the same, byte for byte,
-    whatever it says.
-12. No reply ever goes to an excluded address, and mail is never answered if the first address in
-    its From is excluded.
-13. No option makes a message answerable that the rules on lists, robots, my own mail or dates
-    forbid, and mail that an option skips never uses up anyone's interval.
-14. `--inside`, the outside text, `--exclude`, `--only-to-me`, `--skip-spam` and `--use-reply-to`
-    change nothing that's printed or saved unless they're given.
-15. Each reply goes to exactly one address, the one that its printed row shows.
-16. Mail from me, a robot, a list or an excluded sender is never answered, whatever stray line or
-    Reply-To follows.
-17. Every address and ID that a reply takes from its message is one that the message really has.
 
 ## Other rules
 - The sender is the first address in From, and the log's sender column shows it. The reply goes
@@ -88,6 +72,9 @@
 - An address is never guessed. One that can't be decoded, has U+FFFD or a character from U+10FE80 to
   U+10FEFF, or has a comment between two of its words damages From, Sender or Return-Path, and is
   unusable in Reply-To. That doesn't apply to a display name, or to a word with no `@`.
+- Blanks may stand beside an `@`, so `Ann @ Acme, Inc. <ann@x.org>` is answered at `Ann@Acme`.
+- A From that's encoded whole has no address, and isn't screened. With `--use-reply-to` it's
+  answered at its Reply-To, even if it decodes to my address, a robot's or an excluded one.
 - README.md says when a bare address runs into the next. For a From that's damaged like that, or by
   a stray line, the log's sender column may show the later address, and its reason shows the field.
 - A stray line, which is neither a field nor indented, is read as more of the field before it. If

@@ -133,8 +133,8 @@ The proofs begin at the messages, fields and addresses that Stet's mail librarie
 the bytes that are saved. They rely on those libraries' own claims. Two gaps run through all the
 rules below:
 - Reading the mail is only tested: where each message starts, who sent it, and what times it gives.
-  A malformed header can hide or change an address, and the rules hold only for what was read. The
-  open questions in NOTES.md give two such cases.
+  A malformed header can hide or change an address, and the rules hold only for what was read.
+  NOTES.md gives two such cases.
 - Deciding that two spellings are the same address, or the same domain, is only tested.
 
 **Who is answered,** whichever options are given
