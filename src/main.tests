@@ -10,8 +10,8 @@ import server/scenarios {
 import ./addresses
 import ./helpers
 import ./runs {
-  away, body_of, column, date_of, january, outputs, received, recipient_of, saved_replies,
-  separator_at, usual,
+  away, body_of, check_run, jan, january, mail, outputs, outside_text, received, recipient_of,
+  saved_replies, usual,
 }
 
 const inbox: [u8] = embed "../examples/inbox.mbox"
@@ -229,95 +229,90 @@ test "two runs that name the same files act as if one ran after the other" with 
 // ## Receipt times
 const downloaded = "- Mon Jan 18 09:00:00 2027"
 
-// Returns an mbox's entry. `start` is the rest of its separator line.
-fn mail(start: Str, fields: Str, from: Str, subject: Str) -> Text {
-  "From {start}\n{fields}From: {from}\nTo: me@example.org\nSubject: {subject}\n\nHi.\n\n"
-}
-
-// Checks what a run prints, that each reply is dated as it says, and the reasons in the log.
-fn check_replay(entries: [Text], printed: [Str], reasons: [Str]) {
-  with_tool(() => {
-    write_file("in", entries.join(""))
-    expect run_command(usual) == CommandResult { stdout: "{printed.join("\n")}\n" }
-
-    times = printed[..printed.size - 1].map(line => some(helpers.at(column(line, 1))))
-    expect saved_replies().map(reply => reply.received_at) == times
-    expect saved_replies().map(reply => date_of(reply)) == times
-
-    log = read_file("log") else panic("no log was saved")
-    expect log.lines()[1..].map(row => column(row, 3).cut_text(" (").0) == reasons
-  })
-}
-
 test "mail that's fetched late is answered as of when the server received it" with scenarios {
-  check_replay(
+  check_run(
+    "",
     [
-      mail(downloaded, received("Tue, 12 Jan 2027 11:00:00 +0000"), "ann@x.org", "Third"),
-      mail(downloaded, received("Wed, 6 Jan 2027 08:00:00 +0000"), "ann@x.org", "Second"),
-      mail(downloaded, received("Tue, 5 Jan 2027 11:00:00 +0000"), "ann@x.org", "First"),
-      mail(downloaded, received("Sat, 16 Jan 2027 00:00:00 +0000"), "bob@y.net", "Too late"),
+      mail(downloaded, received("Tue, 12 Jan 2027 11:00:00 +0000") + "From: ann@x.org", "Third"),
+      mail(downloaded, received("Wed, 6 Jan 2027 08:00:00 +0000") + "From: ann@x.org", "Second"),
+      mail(downloaded, received("Tue, 5 Jan 2027 11:00:00 +0000") + "From: ann@x.org", "First"),
+      mail(downloaded, received("Sat, 16 Jan 2027 00:00:00 +0000") + "From: bob@y.net", "Too late"),
     ],
     printed: [
       "3\t2027-01-05T11:00:00Z\tann@x.org\tFirst",
       "1\t2027-01-12T11:00:00Z\tann@x.org\tThird",
       "4 messages: 2 answered, 2 skipped",
     ],
-    reasons: ["already answered at 2027-01-05T11:00:00Z", "after the date range"],
+    logged: [
+      "2 ann@x.org already answered at 2027-01-05T11:00:00Z",
+      "4 bob@y.net after the date range",
+    ],
   )
 }
 
 test "a separator's time neither brings mail into the range nor keeps it out" with scenarios {
   early = received("Mon, 4 Jan 2027 00:30:00 +0100")
   relayed = received("Thu, 7 Jan 2027 09:00:00 -0500") + received("Tue, 5 Jan 2027 09:00:00 +0000")
-  check_replay(
+  check_run(
+    "",
     [
-      mail("- Mon Jan  4 09:00:00 2027", early, "ann@x.org", "Came before"),
-      mail("bob@y.net Thu Jan  1 00:00:00 1970", relayed, "bob@y.net", "Placeholder"),
+      mail("- Mon Jan  4 09:00:00 2027", "{early}From: ann@x.org", "Came before"),
+      mail("bob@y.net Thu Jan  1 00:00:00 1970", "{relayed}From: bob@y.net", "Placeholder"),
     ],
     printed: [
       "2\t2027-01-07T14:00:00Z\tbob@y.net\tPlaceholder",
       "2 messages: 1 answered, 1 skipped",
     ],
-    reasons: ["before the date range"],
+    logged: ["1 ann@x.org before the date range"],
   )
 }
 
 test "only the separator stands in for the topmost Received field" with scenarios {
   dated = "Date: Mon, 4 Jan 2027 10:00:00 +0000\n"
   unreadable = received("some time today") + received("Fri, 8 Jan 2027 09:00:00 +0000")
-  check_replay(
+  check_run(
+    "",
     [
-      mail("ann@x.org Wed Jan  6 10:00:00 2027", dated, "ann@x.org", "No field"),
-      mail("bob@y.net Tue Jan  5 10:00:00 2027", unreadable, "bob@y.net", "Unreadable"),
-      mail("- ", unreadable, "cho@z.com", "Neither"),
+      mail("ann@x.org Wed Jan  6 10:00:00 2027", "{dated}From: ann@x.org", "No field"),
+      mail("bob@y.net Tue Jan  5 10:00:00 2027", "{unreadable}From: bob@y.net", "Unreadable"),
+      mail("- ", "{unreadable}From: cho@z.com", "Neither"),
     ],
     printed: [
       "2\t2027-01-05T10:00:00Z\tbob@y.net\tUnreadable",
       "1\t2027-01-06T10:00:00Z\tann@x.org\tNo field",
       "3 messages: 2 answered, 1 skipped",
     ],
-    reasons: ["no receipt time"],
+    logged: ["3 cho@z.com no receipt time"],
   )
 }
 
 test "a Received time may have a fraction of a second, or a final semicolon" with scenarios {
-  check_replay(
+  check_run(
+    "",
     [
-      mail(downloaded, received("Fri, 15 Jan 2027 23:59:59.900 +0000"), "ann@x.org", "Fraction"),
-      mail(downloaded, received("Tue, 5 Jan 2027 11:00:00 +0100;"), "bob@y.net", "Semicolon"),
+      mail(
+        downloaded,
+        received("Fri, 15 Jan 2027 23:59:59.900 +0000") + "From: ann@x.org",
+        "Fraction",
+      ),
+      mail(
+        downloaded,
+        received("Tue, 5 Jan 2027 11:00:00 +0100;") + "From: bob@y.net",
+        "Semicolon",
+      ),
     ],
     printed: [
       "2\t2027-01-05T10:00:00Z\tbob@y.net\tSemicolon",
       "1\t2027-01-15T23:59:59Z\tann@x.org\tFraction",
       "2 messages: 2 answered, 0 skipped",
     ],
-    reasons: [],
+    logged: [],
   )
 }
 
 // ## Robots by name
 fn hello(from: Str) -> Text {
-  mail("MAILER-DAEMON Tue Jan  5 10:00:00 2027", "", from, "Hello")
+  mail("MAILER-DAEMON Tue Jan  5 10:00:00 2027", "From: {from}", "Hello")
 }
 
 test "unmarked mail from a robot or a list server isn't answered" with scenarios {
@@ -332,10 +327,20 @@ test "unmarked mail from a robot or a list server isn't answered" with scenarios
     "majordomo@x.org",
     "ann@x.org",
   ]
-  check_replay(
+  check_run(
+    "",
     authors.map(author => hello(author)),
     printed: ["9\t2027-01-05T10:00:00Z\tann@x.org\tHello", "9 messages: 1 answered, 8 skipped"],
-    reasons: List.filled(6, "automatic mail") + List.filled(2, "mailing list"),
+    logged: [
+      "1 no_reply@shop.example automatic mail (From: no_reply@shop.example)",
+      "2 messages-noreply@net.example automatic mail (From: messages-noreply@net.example)",
+      "3 NoReply-dmarc+7@x.org automatic mail (From: NoReply-dmarc+7@x.org)",
+      "4 do_not_reply@shop.example automatic mail (From: Shop <do_not_reply@shop.example>)",
+      "5 billing.no.reply@shop.example automatic mail (From: billing.no.reply@shop.example)",
+      "6 Postmaster@x.org automatic mail (From: Postmaster@x.org)",
+      "7 listserv@x.org mailing list (From: listserv@x.org)",
+      "8 majordomo@x.org mailing list (From: majordomo@x.org)",
+    ],
   )
 }
 
@@ -344,7 +349,8 @@ test "people whose addresses resemble a robot's, or mine, are answered" with sce
     "bruno.reply@x.org", "noreplyfan@x.org", "postmaster.general@x.org", "ann+noreply@x.org",
     "bob@noreply.example", "me+tag@example.org",
   ]
-  check_replay(
+  check_run(
+    "",
     authors.map(author => hello(author)),
     printed: [
       "1\t2027-01-05T10:00:00Z\tbruno.reply@x.org\tHello",
@@ -355,63 +361,47 @@ test "people whose addresses resemble a robot's, or mine, are answered" with sce
       "6\t2027-01-05T10:00:00Z\tme+tag@example.org\tHello",
       "6 messages: 6 answered, 0 skipped",
     ],
-    reasons: [],
+    logged: [],
   )
 }
 
 test "a robot that writes in someone's name doesn't use up their interval" with scenarios {
   ann = "ann@x.org"
-  check_replay(
+  check_run(
+    "",
     [
-      mail("{ann} Tue Jan  5 10:00:00 2027", "Sender: calendar-noreply@x.org\n", ann, "Invitation"),
-      mail("no_reply@x.org Tue Jan  5 11:00:00 2027", "", ann, "Shared file"),
-      mail("{ann} Tue Jan  5 12:00:00 2027", "Precedence: auto-reply\n", ann, "Out of office"),
-      mail("{ann} Wed Jan  6 10:00:00 2027", "", ann, "Lunch?"),
+      mail(
+        "{ann} Tue Jan  5 10:00:00 2027",
+        "Sender: calendar-noreply@x.org\nFrom: {ann}",
+        "Invitation",
+      ),
+      mail("no_reply@x.org Tue Jan  5 11:00:00 2027", "From: {ann}", "Shared file"),
+      mail(
+        "{ann} Tue Jan  5 12:00:00 2027",
+        "Precedence: auto-reply\nFrom: {ann}",
+        "Out of office",
+      ),
+      mail("{ann} Wed Jan  6 10:00:00 2027", "From: {ann}", "Lunch?"),
     ],
     printed: ["4\t2027-01-06T10:00:00Z\tann@x.org\tLunch?", "4 messages: 1 answered, 3 skipped"],
-    reasons: List.filled(3, "automatic mail"),
+    logged: [
+      "1 ann@x.org automatic mail (Sender: calendar-noreply@x.org)",
+      "2 ann@x.org automatic mail (envelope sender no_reply@x.org)",
+      "3 ann@x.org automatic mail (Precedence: auto-reply)",
+    ],
   )
 }
 
 // ## Choosing whom to answer
-const inside_text = "Back on the 18th. My mobile is 555-0100."
-const outside_text = "I'm away."
-const at_work = "in --address me@corp.example --text \"{inside_text}\" {january} {outputs}"
-
-// Returns an mbox's entry that's received in January, at a day and an hour such as "5 09".
-fn memo(hour: Str, from: Str, subject: Str, fields: Str = "To: me@corp.example") -> Text {
-  moment = helpers.at("2027-01-0{hour.replace(" ", "T")}:00:00Z")
-  "{separator_at(moment)}From: {from}\n{fields}\nSubject: {subject}\n\nHello.\n\n"
-}
-
-// Checks what a run with these options prints, its replies, and the whole reasons in its log.
-fn check_choices(options: Str, entries: [Text], printed: [Str], reasons: [Str]) {
-  with_tool(() => {
-    write_file("in", entries.join(""))
-    write_file("outside.txt", "\u{feff}{outside_text}\n")
-    expect run_command("{at_work} {options}") == CommandResult { stdout: "{printed.join("\n")}\n" }
-
-    rows = printed[..printed.size - 1]
-    expect saved_replies().map(reply => recipient_of(reply)) == rows.map(row => copy column(row, 2))
-    for index, reply in saved_replies() {
-      is_outside = rows[index].ends_with("\toutside")
-      expect body_of(reply) == if is_outside { outside_text } else { inside_text }
-    }
-
-    log = read_file("log") else panic("no log was saved")
-    expect log.lines()[1..].map(row => column(row, 3)) == reasons
-  })
-}
-
 test "an excluded address or domain isn't answered" with scenarios {
-  check_choices(
+  check_run(
     "--exclude ann@x.org --exclude @Vendor.example",
     [
-      memo("5 09", "Ann <ANN@X.org>", "One"),
-      memo("5 10", "ann+news@x.org", "Two"),
-      memo("5 11", "sales@mail.vendor.example", "Three"),
-      memo("5 12", "kim@myvendor.example", "Four"),
-      memo("5 13", `"ann@x.org" <bob@x.org>`, "Five"),
+      mail(jan(5, 9), "From: Ann <ANN@X.org>", "One"),
+      mail(jan(5, 10), "From: ann+news@x.org", "Two"),
+      mail(jan(5, 11), "From: sales@mail.vendor.example", "Three"),
+      mail(jan(5, 12), "From: kim@myvendor.example", "Four"),
+      mail(jan(5, 13), `From: "ann@x.org" <bob@x.org>`, "Five"),
     ],
     printed: [
       "2\t2027-01-05T10:00:00Z\tann+news@x.org\tTwo",
@@ -419,55 +409,66 @@ test "an excluded address or domain isn't answered" with scenarios {
       "5\t2027-01-05T13:00:00Z\tbob@x.org\tFive",
       "5 messages: 3 answered, 2 skipped",
     ],
-    reasons: ["excluded sender (ann@x.org)", "excluded sender (@Vendor.example)"],
+    logged: [
+      "1 ANN@X.org excluded sender (ann@x.org)",
+      "3 sales@mail.vendor.example excluded sender (@Vendor.example)",
+    ],
   )
 }
 
 test "without --use-reply-to, only the first address in From can be excluded" with scenarios {
-  check_choices(
+  check_run(
     "--exclude ann@x.org",
     [
-      memo("5 09", "bob@x.org, ann@x.org", "One", "Sender: ann@x.org\nReply-To: ann@x.org"),
-      memo("5 10", "ann@x.org, cho@x.org", "Two", "Reply-To: cho@x.org"),
+      mail(jan(5, 9), "From: bob@x.org, ann@x.org\nSender: ann@x.org\nReply-To: ann@x.org", "One"),
+      mail(jan(5, 10), "From: ann@x.org, cho@x.org\nReply-To: cho@x.org", "Two"),
     ],
     printed: ["1\t2027-01-05T09:00:00Z\tbob@x.org\tOne", "2 messages: 1 answered, 1 skipped"],
-    reasons: ["excluded sender (ann@x.org)"],
+    logged: ["2 ann@x.org excluded sender (ann@x.org)"],
   )
 }
 
 test "spam is skipped on request, and doesn't use up its sender's interval" with scenarios {
-  check_choices(
+  check_run(
     "--skip-spam",
     [
-      memo("5 09", "ann@x.org", "You won", "X-Spam-Flag: YES"),
-      memo("5 10", "ann@x.org", "Lunch", "X-Spam-Status: No, score=-1.9 tests=BAYES_00"),
-      memo("5 11", "bob@x.org", "Pills", "X-Spam-Status: Yes, score=9"),
-      memo("5 12", "cho@x.org", "Loans", "X-Spam-Flag: NO\nx-spam: yes"),
-      memo("5 13", "dev@x.org", "Plans", "X-Spam-Flag: NO"),
+      mail(jan(5, 9), "From: ann@x.org\nX-Spam-Flag: YES", "You won"),
+      mail(jan(5, 10), "From: ann@x.org\nX-Spam-Status: No, score=-1.9 tests=BAYES_00", "Lunch"),
+      mail(jan(5, 11), "From: bob@x.org\nX-Spam-Status: Yes, score=9", "Pills"),
+      mail(jan(5, 12), "From: cho@x.org\nX-Spam-Flag: NO\nx-spam: yes", "Loans"),
+      mail(jan(5, 13), "From: dev@x.org\nX-Spam-Flag: NO", "Plans"),
     ],
     printed: [
       "2\t2027-01-05T10:00:00Z\tann@x.org\tLunch",
       "5\t2027-01-05T13:00:00Z\tdev@x.org\tPlans",
       "5 messages: 2 answered, 3 skipped",
     ],
-    reasons: List.filled(3, "marked as spam"),
+    logged: [
+      "1 ann@x.org marked as spam",
+      "3 bob@x.org marked as spam",
+      "4 cho@x.org marked as spam",
+    ],
   )
 }
 
 test "mail to others is skipped on request, and doesn't use up its sender's interval"
     with scenarios {
-  circular = "To: all-staff@corp.example\nDelivered-To: me@corp.example"
-  check_choices(
+  circular = "To: all-staff@corp.example\nDelivered-To: me@example.org"
+  check_run(
     "--address alias@corp.example --only-to-me",
     [
-      memo("5 09", "hr@corp.example", "Car park closed", circular),
-      memo("6 09", "hr@corp.example", "Your contract", "To: Me <ME@corp.example>"),
-      memo("6 10", "ann@x.org", "Copy", "To: bob@x.org\nCc: cho@x.org,\n alias@corp.example"),
-      memo("6 11", "bob@x.org", "Group", "To: Team: ann@x.org, me@corp.example;"),
-      memo("6 12", "cho@x.org", "Name only", `To: "me@corp.example" <other@x.org>`),
-      memo("6 13", "dev@x.org", "Tagged", "To: me+shop@corp.example"),
-      memo("6 14", "eli@x.org", "Passed on", "To: other@x.org\nResent-To: me@corp.example"),
-      memo("6 15", "fay@x.org", "Hidden", "To: undisclosed-recipients:;"),
+      mail(jan(5, 9), "From: hr@corp.example\n{circular}", "Car park closed"),
+      mail(jan(6, 9), "From: hr@corp.example\nTo: Me <ME@example.org>", "Your contract"),
+      mail(
+        jan(6, 10),
+        "From: ann@x.org\nTo: bob@x.org\nCc: cho@x.org,\n alias@corp.example",
+        "Copy",
+      ),
+      mail(jan(6, 11), "From: bob@x.org\nTo: Team: ann@x.org, me@example.org;", "Group"),
+      mail(jan(6, 12), "From: cho@x.org\nTo: \"me@example.org\" <other@x.org>", "Name only"),
+      mail(jan(6, 13), "From: dev@x.org\nTo: me+shop@example.org", "Tagged"),
+      mail(jan(6, 14), "From: eli@x.org\nTo: other@x.org\nResent-To: me@example.org", "Passed on"),
+      mail(jan(6, 15), "From: fay@x.org\nTo: undisclosed-recipients:;", "Hidden"),
     ],
     printed: [
       "2\t2027-01-06T09:00:00Z\thr@corp.example\tYour contract",
@@ -476,38 +477,47 @@ test "mail to others is skipped on request, and doesn't use up its sender's inte
       "7\t2027-01-06T14:00:00Z\teli@x.org\tPassed on",
       "8 messages: 4 answered, 4 skipped",
     ],
-    reasons: List.filled(4, "not addressed to you"),
+    logged: [
+      "1 hr@corp.example not addressed to you",
+      "5 cho@x.org not addressed to you",
+      "6 dev@x.org not addressed to you",
+      "8 fay@x.org not addressed to you",
+    ],
   )
 }
 
 test "outsiders are skipped if they have no text" with scenarios {
-  check_choices(
+  check_run(
     "--inside @müller.example",
     [
-      memo("5 09", "pat@big.example", "Order"),
-      memo("5 10", "uwe@xn--mller-kva.example", "Termin"),
-      memo("5 11", "pat@big.example", "Order again"),
+      mail(jan(5, 9), "From: pat@big.example", "Order"),
+      mail(jan(5, 10), "From: uwe@xn--mller-kva.example", "Termin"),
+      mail(jan(5, 11), "From: pat@big.example", "Order again"),
     ],
     printed: [
       "2\t2027-01-05T10:00:00Z\tuwe@xn--mller-kva.example\tTermin\tinside",
       "3 messages: 1 answered (1 inside, 0 outside), 2 skipped",
     ],
-    reasons: ["outside sender", "outside sender"],
+    logged: ["1 pat@big.example outside sender", "3 pat@big.example outside sender"],
   )
 }
 
 test "insiders get the text, and everyone else the outside text" with scenarios {
-  check_choices(
+  check_run(
     "--inside @corp.example --inside mum@home.example --outside-text \"{outside_text}\"",
     [
-      memo("5 09", "Boss <Boss@CORP.example>", "Budget"),
-      memo("5 10", "eva@eu.corp.example", "Figures"),
-      memo("5 11", "sam@notcorp.example", "Offer"),
-      memo("5 12", "it@corp.example.evil.org", "Password"),
-      memo("5 13", `"boss@corp.example" <ceo@evil.org>`, "Gift cards"),
-      memo("5 14", "mum@home.example", "Dinner"),
-      memo("5 15", "dad@home.example", "Car"),
-      memo("5 16", "pat@big.example", "Order", "To: me@corp.example\nSender: boss@corp.example"),
+      mail(jan(5, 9), "From: Boss <Boss@CORP.example>", "Budget"),
+      mail(jan(5, 10), "From: eva@eu.corp.example", "Figures"),
+      mail(jan(5, 11), "From: sam@notcorp.example", "Offer"),
+      mail(jan(5, 12), "From: it@corp.example.evil.org", "Password"),
+      mail(jan(5, 13), `From: "boss@corp.example" <ceo@evil.org>`, "Gift cards"),
+      mail(jan(5, 14), "From: mum@home.example", "Dinner"),
+      mail(jan(5, 15), "From: dad@home.example", "Car"),
+      mail(
+        jan(5, 16),
+        "From: pat@big.example\nTo: me@example.org\nSender: boss@corp.example",
+        "Order",
+      ),
     ],
     printed: [
       "1\t2027-01-05T09:00:00Z\tBoss@CORP.example\tBudget\tinside",
@@ -520,30 +530,29 @@ test "insiders get the text, and everyone else the outside text" with scenarios 
       "8\t2027-01-05T16:00:00Z\tpat@big.example\tOrder\toutside",
       "8 messages: 8 answered (3 inside, 5 outside), 0 skipped",
     ],
-    reasons: [],
+    logged: [],
   )
 }
 
 test "the choices combine, and the log gives the first reason that applies" with scenarios {
-  check_choices(
+  check_run(
     "--inside @corp.example --inside @vendor.example --outside-text-file outside.txt"
       + " --exclude @vendor.example --exclude sales@vendor.example --only-to-me --skip-spam"
       + " --interval 2d",
     [
-      memo(
-        "5 09",
-        "boss@corp.example",
+      mail(
+        jan(5, 9),
+        "From: boss@corp.example\nTo: me@example.org\nList-Id: <team.corp.example>",
         "News",
-        "To: me@corp.example\nList-Id: <team.corp.example>",
       ),
-      memo("5 10", "me@corp.example", "Note to self"),
-      memo("5 11", "sales@vendor.example", "Deal", "To: other@x.org\nX-Spam-Flag: YES"),
-      memo("5 12", "sales@vendor.example", "Call?", "To: other@x.org"),
-      memo("5 13", "pat@big.example", "To all", "To: other@x.org"),
-      memo("5 14", "pat@big.example", "Order"),
-      memo("6 09", "boss@corp.example", "Budget"),
-      memo("7 13", "pat@big.example", "Any news?"),
-      memo("7 14", "pat@big.example", "Still waiting"),
+      mail(jan(5, 10), "From: me@example.org\nTo: me@example.org", "Note to self"),
+      mail(jan(5, 11), "From: sales@vendor.example\nTo: other@x.org\nX-Spam-Flag: YES", "Deal"),
+      mail(jan(5, 12), "From: sales@vendor.example\nTo: other@x.org", "Call?"),
+      mail(jan(5, 13), "From: pat@big.example\nTo: other@x.org", "To all"),
+      mail(jan(5, 14), "From: pat@big.example\nTo: me@example.org", "Order"),
+      mail(jan(6, 9), "From: boss@corp.example\nTo: me@example.org", "Budget"),
+      mail(jan(7, 13), "From: pat@big.example\nTo: me@example.org", "Any news?"),
+      mail(jan(7, 14), "From: pat@big.example\nTo: me@example.org", "Still waiting"),
     ],
     printed: [
       "6\t2027-01-05T14:00:00Z\tpat@big.example\tOrder\toutside",
@@ -551,13 +560,13 @@ test "the choices combine, and the log gives the first reason that applies" with
       "9\t2027-01-07T14:00:00Z\tpat@big.example\tStill waiting\toutside",
       "9 messages: 3 answered (1 inside, 2 outside), 6 skipped",
     ],
-    reasons: [
-      "mailing list (List-Id: <team.corp.example>)",
-      "sent from your own address",
-      "marked as spam",
-      "excluded sender (@vendor.example)",
-      "not addressed to you",
-      "already answered at 2027-01-05T14:00:00Z",
+    logged: [
+      "1 boss@corp.example mailing list (List-Id: <team.corp.example>)",
+      "2 me@example.org sent from your own address",
+      "3 sales@vendor.example marked as spam",
+      "4 sales@vendor.example excluded sender (@vendor.example)",
+      "5 pat@big.example not addressed to you",
+      "8 pat@big.example already answered at 2027-01-05T14:00:00Z",
     ],
   )
 }
@@ -565,7 +574,7 @@ test "the choices combine, and the log gives the first reason that applies" with
 const work_inbox: Str = embed "../examples/work.mbox"
 
 test "the example with both texts" with scenarios {
-  check_choices(
+  check_run(
     "--inside @corp.example --outside-text \"{outside_text}\" --exclude @vendor.example"
       + " --only-to-me --skip-spam",
     [Text(work_inbox)],
@@ -574,14 +583,20 @@ test "the example with both texts" with scenarios {
       "3\t2027-01-06T09:00:00Z\thr@corp.example\tYour contract\tinside",
       "5 messages: 2 answered (1 inside, 1 outside), 3 skipped",
     ],
-    reasons: ["not addressed to you", "excluded sender (@vendor.example)", "marked as spam"],
+    logged: [
+      "1 hr@corp.example not addressed to you",
+      "4 sales@vendor.example excluded sender (@vendor.example)",
+      "5 prize@lucky.example marked as spam",
+    ],
+    me: "me@corp.example",
   )
 }
 
 // A Message-ID that was a hash of the inside text would let an outsider test guesses at it.
 test "an outsider's reply is the same whatever the inside text says" (text: Text) with scenarios {
   with_tool(() => {
-    write_file("in", memo("5 09", "boss@corp.example", "One") + memo("5 10", "pat@x.org", "Two"))
+    insider = mail(jan(5, 9), "From: boss@corp.example", "One")
+    write_file("in", insider + mail(jan(5, 10), "From: pat@x.org", "Two"))
     expect run_command("in {away} {january} --out plain --log plain.log").exit_code == 0
     plain = mbox.parse(read_file_bytes("plain") else [])
 
@@ -593,44 +608,17 @@ test "an outsider's reply is the same whatever the inside text says" (text: Text
 }
 
 // ## Answering Reply-To
-// Returns an mbox's entry for the shop, at a day and an hour in January such as "05 09".
-fn enquiry(hour: Str, fields: Str, subject: Str) -> Text {
-  moment = helpers.at("2027-01-{hour.replace(" ", "T")}:00:00Z")
-  "{separator_at(moment)}{fields}\nTo: me@shop.example\nSubject: {subject}\n\nHello.\n\n"
-}
-
-// Checks what a run prints, each reply's whole To, and the log's number, sender and reason.
-fn check_shop(options: Str, entries: [Text], printed: [Str], to: [Text], logged: [Text]) {
-  with_tool(() => {
-    write_file("in", entries.join(""))
-    command = "in --address me@shop.example --text Away. {january} {outputs} {options}"
-    expect run_command(command) == CommandResult { stdout: "{printed.join("\n")}\n" }
-    expect saved_replies().map(reply => mime.Headers.parse(reply.bytes).get_text("to") else "")
-      == to
-
-    rows = printed[..printed.size - 1]
-    expect saved_replies().map(reply => recipient_of(reply)) == rows.map(row => copy column(row, 2))
-    for index, reply in saved_replies() {
-      expect body_of(reply) == if rows[index].ends_with("\toutside") { "Out." } else { "Away." }
-    }
-
-    log = read_file("log") else panic("no log was saved")
-    expect log.lines()[1..].map(row => "{column(row, 0)} {column(row, 2)} {column(row, 3)}")
-      == logged
-  })
-}
-
 test "a reply goes to the address in Reply-To, with its own name" with scenarios {
-  check_shop(
+  check_run(
     "--use-reply-to",
     [
-      enquiry(
-        "05 09",
+      mail(
+        jan(5, 9),
         "From: Ann Lee <ann@work.example>\nReply-To: Ann at home <ann@home.example>",
         "Dinner",
       ),
-      enquiry("05 10", "From: Bob <bob@y.example>", "Order"),
-      enquiry("05 11", "From: cho@z.example\nReply-To: cho@z.example", "Invoice"),
+      mail(jan(5, 10), "From: Bob <bob@y.example>", "Order"),
+      mail(jan(5, 11), "From: cho@z.example\nReply-To: cho@z.example", "Invoice"),
     ],
     printed: [
       "1\t2027-01-05T09:00:00Z\tann@home.example\tDinner",
@@ -638,8 +626,8 @@ test "a reply goes to the address in Reply-To, with its own name" with scenarios
       "3\t2027-01-05T11:00:00Z\tcho@z.example\tInvoice",
       "3 messages: 3 answered, 0 skipped",
     ],
-    to: ["Ann at home <ann@home.example>", "Bob <bob@y.example>", "cho@z.example"],
     logged: [],
+    to: ["Ann at home <ann@home.example>", "Bob <bob@y.example>", "cho@z.example"],
   )
 }
 
@@ -647,16 +635,16 @@ const form = "From: Web form <forms@shop.example>"
 
 fn form_enquiries() -> List<Text> {
   [
-    enquiry("05 09", "{form}\nReply-To: Cho <cho@z.example>", "Enquiry 1"),
-    enquiry("05 10", "{form}\nReply-To: dan@w.example", "Enquiry 2"),
-    enquiry("06 09", "{form}\nReply-To: CHO@Z.example", "Enquiry 3"),
-    enquiry("12 09", "{form}\nReply-To: cho@z.example", "Enquiry 4"),
-    enquiry("16 09", "{form}\nReply-To: eva@v.example", "Enquiry 5"),
+    mail(jan(5, 9), "{form}\nReply-To: Cho <cho@z.example>", "Enquiry 1"),
+    mail(jan(5, 10), "{form}\nReply-To: dan@w.example", "Enquiry 2"),
+    mail(jan(6, 9), "{form}\nReply-To: CHO@Z.example", "Enquiry 3"),
+    mail(jan(12, 9), "{form}\nReply-To: cho@z.example", "Enquiry 4"),
+    mail(jan(16, 9), "{form}\nReply-To: eva@v.example", "Enquiry 5"),
   ]
 }
 
 test "without the option, a form is answered and its customers aren't" with scenarios {
-  check_shop(
+  check_run(
     "",
     form_enquiries(),
     printed: [
@@ -664,17 +652,17 @@ test "without the option, a form is answered and its customers aren't" with scen
       "4\t2027-01-12T09:00:00Z\tforms@shop.example\tEnquiry 4",
       "5 messages: 2 answered, 3 skipped",
     ],
-    to: ["Web form <forms@shop.example>", "Web form <forms@shop.example>"],
     logged: [
       "2 forms@shop.example already answered at 2027-01-05T09:00:00Z",
       "3 forms@shop.example already answered at 2027-01-05T09:00:00Z",
       "5 forms@shop.example after the date range",
     ],
+    to: ["Web form <forms@shop.example>", "Web form <forms@shop.example>"],
   )
 }
 
 test "each customer of a form has their own interval, and the log shows the form" with scenarios {
-  check_shop(
+  check_run(
     "--use-reply-to",
     form_enquiries(),
     printed: [
@@ -683,18 +671,18 @@ test "each customer of a form has their own interval, and the log shows the form
       "4\t2027-01-12T09:00:00Z\tcho@z.example\tEnquiry 4",
       "5 messages: 3 answered, 2 skipped",
     ],
-    to: ["Cho <cho@z.example>", "dan@w.example", "cho@z.example"],
     logged: [
       "3 forms@shop.example already answered at 2027-01-05T09:00:00Z",
       "5 forms@shop.example after the date range",
     ],
+    to: ["Cho <cho@z.example>", "dan@w.example", "cho@z.example"],
   )
 }
 
 const shop_inbox: Str = embed "../examples/shop.mbox"
 
 test "the example with a web form" with scenarios {
-  check_shop(
+  check_run(
     "--use-reply-to",
     [Text(shop_inbox)],
     printed: [
@@ -702,23 +690,24 @@ test "the example with a web form" with scenarios {
       "2\t2027-01-05T10:00:00Z\tdan@w.example\tDelivery",
       "3 messages: 2 answered, 1 skipped",
     ],
-    to: ["Cho <cho@z.example>", "dan@w.example"],
     logged: ["3 forms@shop.example already answered at 2027-01-05T09:00:00Z"],
+    to: ["Cho <cho@z.example>", "dan@w.example"],
+    me: "me@shop.example",
   )
 }
 
 test "only the first address in the first Reply-To field is answered" with scenarios {
   lookalikes = "In-Reply-To: <earlier@y.example>\nX-Reply-To: not@y.example"
-  check_shop(
+  check_run(
     "--use-reply-to",
     [
-      ("09", "a", "Reply-To: first@y.example, second@y.example", "Two addresses"),
-      ("10", "b", "Reply-To: Team: member@y.example, other@y.example;", "A group"),
-      ("11", "c", "reply-to:\n \"Lee, Eva\" <eva@y.example> (at home)", "Folded"),
-      ("12", "d", "Reply-To: upper@y.example\nReply-To: lower@y.example", "Two fields"),
-      ("13", "e", lookalikes, "Other fields"),
+      (9, "a", "Reply-To: first@y.example, second@y.example", "Two addresses"),
+      (10, "b", "Reply-To: Team: member@y.example, other@y.example;", "A group"),
+      (11, "c", "reply-to:\n \"Lee, Eva\" <eva@y.example> (at home)", "Folded"),
+      (12, "d", "Reply-To: upper@y.example\nReply-To: lower@y.example", "Two fields"),
+      (13, "e", lookalikes, "Other fields"),
     ].map(((hour, name, fields, subject)) => {
-      enquiry("05 {hour}", "From: {name}@x.example\n{fields}", subject)
+      mail(jan(5, hour), "From: {name}@x.example\n{fields}", subject)
     }),
     printed: [
       "1\t2027-01-05T09:00:00Z\tfirst@y.example\tTwo addresses",
@@ -728,6 +717,7 @@ test "only the first address in the first Reply-To field is answered" with scena
       "5\t2027-01-05T13:00:00Z\te@x.example\tOther fields",
       "5 messages: 5 answered, 0 skipped",
     ],
+    logged: [],
     to: [
       "first@y.example",
       "member@y.example",
@@ -735,20 +725,19 @@ test "only the first address in the first Reply-To field is answered" with scena
       "upper@y.example",
       "e@x.example",
     ],
-    logged: [],
   )
 }
 
 test "From stands in for an unusable Reply-To, and Reply-To for a missing From" with scenarios {
-  check_shop(
+  check_run(
     "--use-reply-to",
     [
-      enquiry("05 09", "From: a@x.example\nReply-To:", "Empty"),
-      enquiry("05 10", "From: b@x.example\nReply-To: nobody", "No domain"),
-      enquiry("05 11", "From: c@x.example\nReply-To: Broken <broken@y.example", "Unreadable"),
-      enquiry("05 12", "From: d@x.example\nReply-To: undisclosed-recipients:;", "Empty group"),
-      enquiry("05 13", "Reply-To: eva@y.example", "No From"),
-      enquiry("05 14", "Reply-To: nobody", "Neither"),
+      mail(jan(5, 9), "From: a@x.example\nReply-To:", "Empty"),
+      mail(jan(5, 10), "From: b@x.example\nReply-To: nobody", "No domain"),
+      mail(jan(5, 11), "From: c@x.example\nReply-To: Broken <broken@y.example", "Unreadable"),
+      mail(jan(5, 12), "From: d@x.example\nReply-To: undisclosed-recipients:;", "Empty group"),
+      mail(jan(5, 13), "Reply-To: eva@y.example", "No From"),
+      mail(jan(5, 14), "Reply-To: nobody", "Neither"),
     ],
     printed: [
       "1\t2027-01-05T09:00:00Z\ta@x.example\tEmpty",
@@ -758,19 +747,19 @@ test "From stands in for an unusable Reply-To, and Reply-To for a missing From" 
       "5\t2027-01-05T13:00:00Z\teva@y.example\tNo From",
       "6 messages: 5 answered, 1 skipped",
     ],
-    to: ["a@x.example", "b@x.example", "c@x.example", "d@x.example", "eva@y.example"],
     logged: ["6 - no address to reply to"],
+    to: ["a@x.example", "b@x.example", "c@x.example", "d@x.example", "eva@y.example"],
   )
 }
 
 test "a reply's text is the one for the address that it goes to" with scenarios {
-  check_shop(
-    "--use-reply-to --inside @shop.example --outside-text Out.",
+  check_run(
+    "--use-reply-to --inside @shop.example --outside-text \"{outside_text}\"",
     [
-      enquiry("05 09", "From: boss@shop.example\nReply-To: assistant@shop.example", "Budget"),
-      enquiry("05 10", "From: pat@big.example\nReply-To: buying@big.example", "Order"),
-      enquiry("05 11", "{form}\nReply-To: cho@z.example", "Enquiry"),
-      enquiry("05 12", "From: boss@home.example\nReply-To: boss@shop.example", "From home"),
+      mail(jan(5, 9), "From: boss@shop.example\nReply-To: assistant@shop.example", "Budget"),
+      mail(jan(5, 10), "From: pat@big.example\nReply-To: buying@big.example", "Order"),
+      mail(jan(5, 11), "{form}\nReply-To: cho@z.example", "Enquiry"),
+      mail(jan(5, 12), "From: boss@home.example\nReply-To: boss@shop.example", "From home"),
     ],
     printed: [
       "1\t2027-01-05T09:00:00Z\tassistant@shop.example\tBudget\tinside",
@@ -779,20 +768,20 @@ test "a reply's text is the one for the address that it goes to" with scenarios 
       "4\t2027-01-05T12:00:00Z\tboss@shop.example\tFrom home\tinside",
       "4 messages: 4 answered (2 inside, 2 outside), 0 skipped",
     ],
-    to: ["assistant@shop.example", "buying@big.example", "cho@z.example", "boss@shop.example"],
     logged: [],
+    to: ["assistant@shop.example", "buying@big.example", "cho@z.example", "boss@shop.example"],
   )
 }
 
 test "Reply-To can't send a reply to me, a robot, a list or an excluded address" with scenarios {
-  check_shop(
+  check_run(
     "--use-reply-to --address alias@shop.example --exclude @vendor.example",
     [
-      enquiry("05 09", "From: Ann <ann@x.example>\nReply-To: Me <ALIAS@shop.example>", "Me"),
-      enquiry("05 10", "From: bob@x.example\nReply-To: no-reply@y.example", "Robot"),
-      enquiry("05 11", "From: cho@x.example\nReply-To: dev-request@y.example", "List"),
-      enquiry("05 12", "{form}\nReply-To: sales@vendor.example", "Excluded"),
-      enquiry("05 13", "Reply-To: me@shop.example", "Only me"),
+      mail(jan(5, 9), "From: Ann <ann@x.example>\nReply-To: Me <ALIAS@shop.example>", "Me"),
+      mail(jan(5, 10), "From: bob@x.example\nReply-To: no-reply@y.example", "Robot"),
+      mail(jan(5, 11), "From: cho@x.example\nReply-To: dev-request@y.example", "List"),
+      mail(jan(5, 12), "{form}\nReply-To: sales@vendor.example", "Excluded"),
+      mail(jan(5, 13), "Reply-To: me@example.org", "Only me"),
     ],
     printed: [
       "1\t2027-01-05T09:00:00Z\tann@x.example\tMe",
@@ -800,78 +789,79 @@ test "Reply-To can't send a reply to me, a robot, a list or an excluded address"
       "3\t2027-01-05T11:00:00Z\tcho@x.example\tList",
       "5 messages: 3 answered, 2 skipped",
     ],
-    to: ["Ann <ann@x.example>", "bob@x.example", "cho@x.example"],
     logged: [
       "4 forms@shop.example excluded sender (@vendor.example)",
       "5 - no address to reply to",
     ],
+    to: ["Ann <ann@x.example>", "bob@x.example", "cho@x.example"],
   )
 }
 
 test "Reply-To doesn't make forbidden mail answerable, or use up an interval for it"
     with scenarios {
-  check_shop(
+  check_run(
     "--use-reply-to",
     [
-      enquiry("05 09", "From: me@shop.example\nReply-To: cho@z.example", "Mine"),
-      enquiry("05 10", "From: noreply@shop.example\nReply-To: cho@z.example", "Robot"),
-      enquiry("05 11", "From: <me@shop.example\nReply-To: cho@z.example", "Damaged"),
-      enquiry("05 12", "{form}\nReply-To: cho@z.example", "Enquiry"),
-      enquiry("05 13", "From: cho@z.example", "Direct"),
+      mail(jan(5, 9), "From: me@example.org\nReply-To: cho@z.example", "Mine"),
+      mail(jan(5, 10), "From: noreply@shop.example\nReply-To: cho@z.example", "Robot"),
+      mail(jan(5, 11), "From: <me@example.org\nReply-To: cho@z.example", "Damaged"),
+      mail(jan(5, 12), "{form}\nReply-To: cho@z.example", "Enquiry"),
+      mail(jan(5, 13), "From: cho@z.example", "Direct"),
     ],
     printed: [
       "4\t2027-01-05T12:00:00Z\tcho@z.example\tEnquiry",
       "5 messages: 1 answered, 4 skipped",
     ],
-    to: ["cho@z.example"],
     logged: [
-      "1 me@shop.example sent from your own address",
+      "1 me@example.org sent from your own address",
       "2 noreply@shop.example automatic mail (From: noreply@shop.example)",
-      "3 - damaged header (From: <me@shop.example)",
+      "3 - damaged header (From: <me@example.org)",
       "5 cho@z.example already answered at 2027-01-05T12:00:00Z",
     ],
+    to: ["cho@z.example"],
   )
 }
 
 test "an excluded sender isn't answered at another address, or made to use up its interval"
     with scenarios {
-  check_shop(
+  check_run(
     "--use-reply-to --exclude @vendor.example --exclude pest@y.example",
     [
-      enquiry("05 09", "From: v@vendor.example\nReply-To: v@other.example", "Excluded From"),
-      enquiry("05 10", "From: pest@y.example\nReply-To: sales@vendor.example", "Both"),
-      enquiry("05 11", "From: forms@shop.example\nReply-To: pest@y.example", "Excluded Reply-To"),
-      enquiry("05 12", "From: v@other.example", "Direct"),
+      mail(jan(5, 9), "From: v@vendor.example\nReply-To: v@other.example", "Excluded From"),
+      mail(jan(5, 10), "From: pest@y.example\nReply-To: sales@vendor.example", "Both"),
+      mail(jan(5, 11), "From: forms@shop.example\nReply-To: pest@y.example", "Excluded Reply-To"),
+      mail(jan(5, 12), "From: v@other.example", "Direct"),
     ],
     printed: [
       "4\t2027-01-05T12:00:00Z\tv@other.example\tDirect",
       "4 messages: 1 answered, 3 skipped",
     ],
-    to: ["v@other.example"],
     logged: [
       "1 v@vendor.example excluded sender (@vendor.example)",
       "2 pest@y.example excluded sender (@vendor.example)",
       "3 forms@shop.example excluded sender (pest@y.example)",
     ],
+    to: ["v@other.example"],
   )
 }
 
 test "excluding a form excludes its enquiries, but From doesn't make anyone an insider"
     with scenarios {
-  check_shop(
-    "--use-reply-to --inside @shop.example --outside-text Out. --exclude forms@shop.example",
+  check_run(
+    "--use-reply-to --inside @shop.example --outside-text \"{outside_text}\""
+      + " --exclude forms@shop.example",
     [
-      enquiry("05 09", "From: forms@shop.example\nReply-To: cho@z.example", "Excluded form"),
-      enquiry("05 10", "From: boss@shop.example\nReply-To: boss@home.example", "From inside"),
-      enquiry("05 11", "From: pat@big.example\nReply-To: hr@shop.example", "To inside"),
+      mail(jan(5, 9), "From: forms@shop.example\nReply-To: cho@z.example", "Excluded form"),
+      mail(jan(5, 10), "From: boss@shop.example\nReply-To: boss@home.example", "From inside"),
+      mail(jan(5, 11), "From: pat@big.example\nReply-To: hr@shop.example", "To inside"),
     ],
     printed: [
       "2\t2027-01-05T10:00:00Z\tboss@home.example\tFrom inside\toutside",
       "3\t2027-01-05T11:00:00Z\thr@shop.example\tTo inside\tinside",
       "3 messages: 2 answered (1 inside, 1 outside), 1 skipped",
     ],
-    to: ["boss@home.example", "hr@shop.example"],
     logged: ["1 forms@shop.example excluded sender (forms@shop.example)"],
+    to: ["boss@home.example", "hr@shop.example"],
   )
 }
 
@@ -879,62 +869,62 @@ test "excluding a form excludes its enquiries, but From doesn't make anyone an i
 test "a stray line doesn't get my mail, a robot's or a list's answered at its Reply-To"
     with scenarios {
   stray = "X Mailer: Foo"
-  check_shop(
+  check_run(
     "--use-reply-to",
     [
-      enquiry("05 09", "From: me@shop.example\n{stray}\nReply-To: ann@home.example", "Mine"),
-      enquiry("05 10", "From: noreply@x.example\n{stray}\nReply-To: bob@y.example", "A robot's"),
-      enquiry("05 11", "From: dev-request@x.example\n{stray}\nReply-To: cho@z.example", "A list's"),
-      enquiry("05 12", "{form}\nX-Mailer: Foo\nReply-To: ann@home.example", "A real enquiry"),
+      mail(jan(5, 9), "From: me@example.org\n{stray}\nReply-To: ann@home.example", "Mine"),
+      mail(jan(5, 10), "From: noreply@x.example\n{stray}\nReply-To: bob@y.example", "A robot's"),
+      mail(jan(5, 11), "From: dev-request@x.example\n{stray}\nReply-To: cho@z.example", "A list's"),
+      mail(jan(5, 12), "{form}\nX-Mailer: Foo\nReply-To: ann@home.example", "A real enquiry"),
     ],
     printed: [
       "4\t2027-01-05T12:00:00Z\tann@home.example\tA real enquiry",
       "4 messages: 1 answered, 3 skipped",
     ],
-    to: ["ann@home.example"],
     logged: [
-      "1 - damaged header (From: me@shop.example X Mailer: Foo)",
+      "1 - damaged header (From: me@example.org X Mailer: Foo)",
       "2 - automatic mail (From: noreply@x.example X Mailer: Foo)",
       "3 - mailing list (From: dev-request@x.example X Mailer: Foo)",
     ],
+    to: ["ann@home.example"],
   )
 }
 
 test "a stray line doesn't hide a From, a Sender or a Return-Path" with scenarios {
   stray = "X Mailer: Foo"
-  check_shop(
+  check_run(
     "",
     [
-      enquiry("05 09", "From: me@shop.example\nX Copy: bob@y.example", "Mine"),
-      enquiry("05 10", "From: ann@x.example\nSender: me@shop.example\n{stray}", "Sent by me"),
-      enquiry("05 11", "From: cho@z.example\nReturn-Path: noreply@z.example\n{stray}", "A robot"),
-      enquiry("05 12", "From: Dan <dan@w.example>\n{stray}", "Nothing is hidden"),
-      enquiry("05 13", "From: bob@y.example", "Bob himself"),
+      mail(jan(5, 9), "From: me@example.org\nX Copy: bob@y.example", "Mine"),
+      mail(jan(5, 10), "From: ann@x.example\nSender: me@example.org\n{stray}", "Sent by me"),
+      mail(jan(5, 11), "From: cho@z.example\nReturn-Path: noreply@z.example\n{stray}", "A robot"),
+      mail(jan(5, 12), "From: Dan <dan@w.example>\n{stray}", "Nothing is hidden"),
+      mail(jan(5, 13), "From: bob@y.example", "Bob himself"),
     ],
     printed: [
       "4\t2027-01-05T12:00:00Z\tdan@w.example\tNothing is hidden",
       "5\t2027-01-05T13:00:00Z\tbob@y.example\tBob himself",
       "5 messages: 2 answered, 3 skipped",
     ],
-    to: ["Dan  X Mailer <dan@w.example>", "bob@y.example"],
     logged: [
-      "1 bob@y.example damaged header (From: me@shop.example X Copy: bob@y.example)",
-      "2 ann@x.example damaged header (Sender: me@shop.example X Mailer: Foo)",
+      "1 bob@y.example damaged header (From: me@example.org X Copy: bob@y.example)",
+      "2 ann@x.example damaged header (Sender: me@example.org X Mailer: Foo)",
       "3 cho@z.example automatic mail (Return-Path: noreply@z.example X Mailer: Foo)",
     ],
+    to: ["Dan  X Mailer <dan@w.example>", "bob@y.example"],
   )
 }
 
 test "the second of two addresses with no comma between them isn't answered" with scenarios {
-  check_shop(
+  check_run(
     "--use-reply-to",
     [
-      enquiry("05 09", "From: a@x.example\nReply-To: ann@home.example Bob <bob@y.example>", "Name"),
-      enquiry("05 10", "From: b@x.example\nReply-To: a@z.example Bcc: evil@e.example", "Group"),
-      enquiry("05 11", "From: me@shop.example Ann <ann@x.example>", "Mine first"),
-      enquiry("05 12", "From: cho@z.example Dan <dan@w.example>\nReply-To: eva@y.example", "Two"),
-      enquiry(
-        "05 13",
+      mail(jan(5, 9), "From: a@x.example\nReply-To: ann@home.example Bob <bob@y.example>", "Name"),
+      mail(jan(5, 10), "From: b@x.example\nReply-To: a@z.example Bcc: evil@e.example", "Group"),
+      mail(jan(5, 11), "From: me@example.org Ann <ann@x.example>", "Mine first"),
+      mail(jan(5, 12), "From: cho@z.example Dan <dan@w.example>\nReply-To: eva@y.example", "Two"),
+      mail(
+        jan(5, 13),
         "From: c@x.example\nReply-To: ann@home.example, Bob <bob@y.example>",
         "Comma",
       ),
@@ -945,27 +935,27 @@ test "the second of two addresses with no comma between them isn't answered" wit
       "5\t2027-01-05T13:00:00Z\tann@home.example\tComma",
       "5 messages: 3 answered, 2 skipped",
     ],
-    to: ["a@x.example", "b@x.example", "ann@home.example"],
     logged: [
-      "3 ann@x.example damaged header (From: me@shop.example Ann <ann@x.example>)",
+      "3 ann@x.example damaged header (From: me@example.org Ann <ann@x.example>)",
       "4 dan@w.example damaged header (From: cho@z.example Dan <dan@w.example>)",
     ],
+    to: ["a@x.example", "b@x.example", "ann@home.example"],
   )
 }
 
 test "a display name may have an @, or end with an address" with scenarios {
-  check_shop(
+  check_run(
     "--use-reply-to",
     [
-      enquiry("05 09", "From: me@shop.example <ann@x.example>", "An address"),
-      enquiry("05 10", "From: Ann @ Acme <ann@acme.example>", "A sign"),
-      enquiry("05 11", `From: "bob@y.example via Forms" <forms@y.example>`, "Quoted"),
-      enquiry(
-        "05 12",
+      mail(jan(5, 9), "From: me@example.org <ann@x.example>", "An address"),
+      mail(jan(5, 10), "From: Ann @ Acme <ann@acme.example>", "A sign"),
+      mail(jan(5, 11), `From: "bob@y.example via Forms" <forms@y.example>`, "Quoted"),
+      mail(
+        jan(5, 12),
         "From: a@x.example\nReply-To: cho@z.example (Cho) <cho@z.example>",
         "Comment",
       ),
-      enquiry("05 13", "From: Dan dan@w.example <dan@w.example>", "Last"),
+      mail(jan(5, 13), "From: Dan dan@w.example <dan@w.example>", "Last"),
     ],
     printed: [
       "1\t2027-01-05T09:00:00Z\tann@x.example\tAn address",
@@ -975,28 +965,28 @@ test "a display name may have an @, or end with an address" with scenarios {
       "5\t2027-01-05T13:00:00Z\tdan@w.example\tLast",
       "5 messages: 5 answered, 0 skipped",
     ],
+    logged: [],
     to: [
-      `"me@shop.example" <ann@x.example>`,
+      `"me@example.org" <ann@x.example>`,
       `"Ann @ Acme" <ann@acme.example>`,
       `"bob@y.example via Forms" <forms@y.example>`,
       `"cho@z.example" <cho@z.example>`,
       `"Dan dan@w.example" <dan@w.example>`,
     ],
-    logged: [],
   )
 }
 
 test "an address with U+FFFD, or that can't be printed, isn't answered" with scenarios {
   garbled = "info@m\u{fffd}ller.example"
-  check_shop(
+  check_run(
     "--use-reply-to",
     [
-      enquiry("05 09", "From: {garbled}", "Garbled From"),
-      enquiry("05 10", "From: {garbled}\nReply-To: ann@home.example", "With Reply-To"),
-      enquiry("05 11", "From: a\u{10fe80}@x.example", "Unprintable From"),
-      enquiry("05 12", "From: forms@shop.example\nReply-To: {garbled}", "Garbled Reply-To"),
-      enquiry("05 13", "From: M\u{fffd}ller <info@x.example>", "Garbled name"),
-      enquiry("05 14", "From: info@müller.example", "Well written"),
+      mail(jan(5, 9), "From: {garbled}", "Garbled From"),
+      mail(jan(5, 10), "From: {garbled}\nReply-To: ann@home.example", "With Reply-To"),
+      mail(jan(5, 11), "From: a\u{10fe80}@x.example", "Unprintable From"),
+      mail(jan(5, 12), "From: forms@shop.example\nReply-To: {garbled}", "Garbled Reply-To"),
+      mail(jan(5, 13), "From: M\u{fffd}ller <info@x.example>", "Garbled name"),
+      mail(jan(5, 14), "From: info@müller.example", "Well written"),
     ],
     printed: [
       "4\t2027-01-05T12:00:00Z\tforms@shop.example\tGarbled Reply-To",
@@ -1004,12 +994,12 @@ test "an address with U+FFFD, or that can't be printed, isn't answered" with sce
       "6\t2027-01-05T14:00:00Z\tinfo@müller.example\tWell written",
       "6 messages: 3 answered, 3 skipped",
     ],
-    to: ["forms@shop.example", "M\u{fffd}ller <info@x.example>", "info@müller.example"],
     logged: [
       "1 - damaged header (From: {garbled})",
       "2 - damaged header (From: {garbled})",
       "3 - damaged header (From: a\u{fffd}@x.example)",
     ],
+    to: ["forms@shop.example", "M\u{fffd}ller <info@x.example>", "info@müller.example"],
   )
 }
 
@@ -1030,18 +1020,18 @@ test "two Latin-1 addresses are answered only if their charset is declared" with
 }
 
 test "a comment inside an address doesn't join two words into a new one" with scenarios {
-  check_shop(
+  check_run(
     "--use-reply-to",
     [
-      enquiry("05 09", "From: me@shop.example(Me)Ann", "From"),
-      enquiry("05 10", "From: bob@x.example\nReply-To: Cho(at home)cho@z.example", "Reply-To"),
+      mail(jan(5, 9), "From: me@example.org(Me)Ann", "From"),
+      mail(jan(5, 10), "From: bob@x.example\nReply-To: Cho(at home)cho@z.example", "Reply-To"),
     ],
     printed: [
       "2\t2027-01-05T10:00:00Z\tbob@x.example\tReply-To",
       "2 messages: 1 answered, 1 skipped",
     ],
+    logged: ["1 me@example.orgAnn damaged header (From: me@example.org(Me)Ann)"],
     to: ["bob@x.example"],
-    logged: ["1 me@shop.exampleAnn damaged header (From: me@shop.example(Me)Ann)"],
   )
 }
 
@@ -1090,7 +1080,7 @@ test "a reply cites an ID as it's written, or not at all" with scenarios {
   with_tool(() => {
     var mailbox = ""
     for index, field in fields {
-      mailbox.add(memo("5 1{index}", "{index}@x.org", "Hi", field))
+      mailbox.add(mail(jan(5, 10 + index), "From: {index}@x.org\n{field}", "Hi"))
     }
 
     write_file("in", mailbox)

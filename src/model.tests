@@ -5,7 +5,7 @@ import server/scenarios { read_file, run_command, write_file }
 import ./helpers
 import ./main { with_tool }
 import ./runs {
-  away, body_of, column, date_of, outputs, received, recipient_of, saved_replies, separator_at,
+  away, body_of, column, date_of, outputs, received, recipient_of, saved_replies, start_at,
 }
 
 // There are few authors and times, so that repeats, ties and exact intervals are common.
@@ -74,6 +74,8 @@ data Letter {
 }
 
 fn midnight(day: Int) -> Moment { helpers.at("2027-01-0{day}T00:00:00Z") }
+
+fn separator_at(moment: Moment) -> Text { "From {start_at(moment)}\n" }
 
 fn mbox_of(letters: [Letter]) -> Text {
   var text = ""
