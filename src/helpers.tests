@@ -2,6 +2,8 @@ import time
 import extra/mbox
 import ./messages
 
+pub type HighByte = u8 where it >= 128
+
 pub fn at(text: Str) -> Moment { time.parse(text) else panic("not a time") }
 
 // Returns a message as the mbox reader would, with these fields as its header.

@@ -118,45 +118,6 @@ test "only an unquoted line that looks like a separator splits a body" with scen
   })
 }
 
-test "wrong input is refused, and nothing is written" with scenarios {
-  inside = "in {away} {january} --inside @example.com"
-  (arguments, message) = each(
-    ("missing {away} {january}", `"missing": no such file or folder`),
-    ("notes {away} {january}", `"notes": `),
-    ("in --address me@example.org --text-file missing {january}", `"missing": no such file`),
-    ("in --text Away. {january}", "--address: give at least one"),
-    ("in --address me --text Away. {january}", "--address has to be an address"),
-    ("in --address me@example.org {january}", "give either --text or --text-file"),
-    ("in {away} --text-file notes {january}", "give either --text or --text-file"),
-    ("in --address me@example.org --text ' ' {january}", "the away message is empty"),
-    ("in {away} --from 2027-02-30 --until 2027-03-01", "--from has to be a day"),
-    ("in {away} --from 2027-01-05 --until 2027-01-04", "--from is after --until"),
-    ("in {away} {january} --interval 0s", "--interval: has to be longer than zero"),
-    ("in {away} {january} --exclude '*@vendor.example'", "--exclude has to be an address"),
-    ("in {away} {january} --exclude @x.org --exclude x.org", "--exclude has to be an address"),
-    ("in {away} {january} --inside corp.example", "--inside has to be an address"),
-    ("in {away} {january} --inside @", "--inside has to be an address"),
-    ("in {away} {january} --outside-text Away.", "--outside-text needs --inside"),
-    ("in {away} {january} --outside-text-file notes", "--outside-text-file needs --inside"),
-    (
-      "{inside} --outside-text Away. --outside-text-file notes",
-      "--outside-text or --outside-text-file",
-    ),
-    ("{inside} --outside-text ' '", "--outside-text: the away message is empty"),
-    ("{inside} --outside-text-file blank", "--outside-text-file: the away message is empty"),
-    ("{inside} --outside-text-file missing", `"missing": no such file`),
-    ("{inside} --outside-text-file latin1", `"latin1": `),
-  )
-  with_tool(() => {
-    write_file("notes", "This isn't an mbox.\n")
-    write_file("blank", "\u{feff}\r\n")
-    write_file("latin1", [u8(0xe9)])
-    result = run_command("{arguments} {outputs}")
-    expect result.exit_code == 2 and result.stdout == "" and result.stderr.contains(message)
-    expect read_file("out") is none and read_file("log") is none
-  })
-}
-
 test "no file is replaced, and a failed run leaves none behind" with scenarios {
   paths = each(
     "--out in --log log",
@@ -392,479 +353,6 @@ test "a robot that writes in someone's name doesn't use up their interval" with 
   )
 }
 
-// ## Choosing whom to answer
-test "an excluded address or domain isn't answered" with scenarios {
-  check_run(
-    "--exclude ann@x.org --exclude @Vendor.example",
-    [
-      mail(jan(5, 9), "From: Ann <ANN@X.org>", "One"),
-      mail(jan(5, 10), "From: ann+news@x.org", "Two"),
-      mail(jan(5, 11), "From: sales@mail.vendor.example", "Three"),
-      mail(jan(5, 12), "From: kim@myvendor.example", "Four"),
-      mail(jan(5, 13), `From: "ann@x.org" <bob@x.org>`, "Five"),
-    ],
-    printed: [
-      "2\t2027-01-05T10:00:00Z\tann+news@x.org\tTwo",
-      "4\t2027-01-05T12:00:00Z\tkim@myvendor.example\tFour",
-      "5\t2027-01-05T13:00:00Z\tbob@x.org\tFive",
-      "5 messages: 3 answered, 2 skipped",
-    ],
-    logged: [
-      "1 ANN@X.org excluded sender (ann@x.org)",
-      "3 sales@mail.vendor.example excluded sender (@Vendor.example)",
-    ],
-  )
-}
-
-test "without --use-reply-to, only the first address in From can be excluded" with scenarios {
-  check_run(
-    "--exclude ann@x.org",
-    [
-      mail(jan(5, 9), "From: bob@x.org, ann@x.org\nSender: ann@x.org\nReply-To: ann@x.org", "One"),
-      mail(jan(5, 10), "From: ann@x.org, cho@x.org\nReply-To: cho@x.org", "Two"),
-    ],
-    printed: ["1\t2027-01-05T09:00:00Z\tbob@x.org\tOne", "2 messages: 1 answered, 1 skipped"],
-    logged: ["2 ann@x.org excluded sender (ann@x.org)"],
-  )
-}
-
-test "spam is skipped on request, and doesn't use up its sender's interval" with scenarios {
-  check_run(
-    "--skip-spam",
-    [
-      mail(jan(5, 9), "From: ann@x.org\nX-Spam-Flag: YES", "You won"),
-      mail(jan(5, 10), "From: ann@x.org\nX-Spam-Status: No, score=-1.9 tests=BAYES_00", "Lunch"),
-      mail(jan(5, 11), "From: bob@x.org\nX-Spam-Status: Yes, score=9", "Pills"),
-      mail(jan(5, 12), "From: cho@x.org\nX-Spam-Flag: NO\nx-spam: yes", "Loans"),
-      mail(jan(5, 13), "From: dev@x.org\nX-Spam-Flag: NO", "Plans"),
-    ],
-    printed: [
-      "2\t2027-01-05T10:00:00Z\tann@x.org\tLunch",
-      "5\t2027-01-05T13:00:00Z\tdev@x.org\tPlans",
-      "5 messages: 2 answered, 3 skipped",
-    ],
-    logged: [
-      "1 ann@x.org marked as spam",
-      "3 bob@x.org marked as spam",
-      "4 cho@x.org marked as spam",
-    ],
-  )
-}
-
-test "mail to others is skipped on request, and doesn't use up its sender's interval"
-    with scenarios {
-  circular = "To: all-staff@corp.example\nDelivered-To: me@example.org"
-  check_run(
-    "--address alias@corp.example --only-to-me",
-    [
-      mail(jan(5, 9), "From: hr@corp.example\n{circular}", "Car park closed"),
-      mail(jan(6, 9), "From: hr@corp.example\nTo: Me <ME@example.org>", "Your contract"),
-      mail(
-        jan(6, 10),
-        "From: ann@x.org\nTo: bob@x.org\nCc: cho@x.org,\n alias@corp.example",
-        "Copy",
-      ),
-      mail(jan(6, 11), "From: bob@x.org\nTo: Team: ann@x.org, me@example.org;", "Group"),
-      mail(jan(6, 12), "From: cho@x.org\nTo: \"me@example.org\" <other@x.org>", "Name only"),
-      mail(jan(6, 13), "From: dev@x.org\nTo: me+shop@example.org", "Tagged"),
-      mail(jan(6, 14), "From: eli@x.org\nTo: other@x.org\nResent-To: me@example.org", "Passed on"),
-      mail(jan(6, 15), "From: fay@x.org\nTo: undisclosed-recipients:;", "Hidden"),
-    ],
-    printed: [
-      "2\t2027-01-06T09:00:00Z\thr@corp.example\tYour contract",
-      "3\t2027-01-06T10:00:00Z\tann@x.org\tCopy",
-      "4\t2027-01-06T11:00:00Z\tbob@x.org\tGroup",
-      "7\t2027-01-06T14:00:00Z\teli@x.org\tPassed on",
-      "8 messages: 4 answered, 4 skipped",
-    ],
-    logged: [
-      "1 hr@corp.example not addressed to you",
-      "5 cho@x.org not addressed to you",
-      "6 dev@x.org not addressed to you",
-      "8 fay@x.org not addressed to you",
-    ],
-  )
-}
-
-test "outsiders are skipped if they have no text" with scenarios {
-  check_run(
-    "--inside @müller.example",
-    [
-      mail(jan(5, 9), "From: pat@big.example", "Order"),
-      mail(jan(5, 10), "From: uwe@xn--mller-kva.example", "Termin"),
-      mail(jan(5, 11), "From: pat@big.example", "Order again"),
-    ],
-    printed: [
-      "2\t2027-01-05T10:00:00Z\tuwe@xn--mller-kva.example\tTermin\tinside",
-      "3 messages: 1 answered (1 inside, 0 outside), 2 skipped",
-    ],
-    logged: ["1 pat@big.example outside sender", "3 pat@big.example outside sender"],
-  )
-}
-
-test "insiders get the text, and everyone else the outside text" with scenarios {
-  check_run(
-    "--inside @corp.example --inside mum@home.example --outside-text \"{outside_text}\"",
-    [
-      mail(jan(5, 9), "From: Boss <Boss@CORP.example>", "Budget"),
-      mail(jan(5, 10), "From: eva@eu.corp.example", "Figures"),
-      mail(jan(5, 11), "From: sam@notcorp.example", "Offer"),
-      mail(jan(5, 12), "From: it@corp.example.evil.org", "Password"),
-      mail(jan(5, 13), `From: "boss@corp.example" <ceo@evil.org>`, "Gift cards"),
-      mail(jan(5, 14), "From: mum@home.example", "Dinner"),
-      mail(jan(5, 15), "From: dad@home.example", "Car"),
-      mail(
-        jan(5, 16),
-        "From: pat@big.example\nTo: me@example.org\nSender: boss@corp.example",
-        "Order",
-      ),
-    ],
-    printed: [
-      "1\t2027-01-05T09:00:00Z\tBoss@CORP.example\tBudget\tinside",
-      "2\t2027-01-05T10:00:00Z\teva@eu.corp.example\tFigures\tinside",
-      "3\t2027-01-05T11:00:00Z\tsam@notcorp.example\tOffer\toutside",
-      "4\t2027-01-05T12:00:00Z\tit@corp.example.evil.org\tPassword\toutside",
-      "5\t2027-01-05T13:00:00Z\tceo@evil.org\tGift cards\toutside",
-      "6\t2027-01-05T14:00:00Z\tmum@home.example\tDinner\tinside",
-      "7\t2027-01-05T15:00:00Z\tdad@home.example\tCar\toutside",
-      "8\t2027-01-05T16:00:00Z\tpat@big.example\tOrder\toutside",
-      "8 messages: 8 answered (3 inside, 5 outside), 0 skipped",
-    ],
-    logged: [],
-  )
-}
-
-test "the choices combine, and the log gives the first reason that applies" with scenarios {
-  check_run(
-    "--inside @corp.example --inside @vendor.example --outside-text-file outside.txt"
-      + " --exclude @vendor.example --exclude sales@vendor.example --only-to-me --skip-spam"
-      + " --interval 2d",
-    [
-      mail(
-        jan(5, 9),
-        "From: boss@corp.example\nTo: me@example.org\nList-Id: <team.corp.example>",
-        "News",
-      ),
-      mail(jan(5, 10), "From: me@example.org\nTo: me@example.org", "Note to self"),
-      mail(jan(5, 11), "From: sales@vendor.example\nTo: other@x.org\nX-Spam-Flag: YES", "Deal"),
-      mail(jan(5, 12), "From: sales@vendor.example\nTo: other@x.org", "Call?"),
-      mail(jan(5, 13), "From: pat@big.example\nTo: other@x.org", "To all"),
-      mail(jan(5, 14), "From: pat@big.example\nTo: me@example.org", "Order"),
-      mail(jan(6, 9), "From: boss@corp.example\nTo: me@example.org", "Budget"),
-      mail(jan(7, 13), "From: pat@big.example\nTo: me@example.org", "Any news?"),
-      mail(jan(7, 14), "From: pat@big.example\nTo: me@example.org", "Still waiting"),
-    ],
-    printed: [
-      "6\t2027-01-05T14:00:00Z\tpat@big.example\tOrder\toutside",
-      "7\t2027-01-06T09:00:00Z\tboss@corp.example\tBudget\tinside",
-      "9\t2027-01-07T14:00:00Z\tpat@big.example\tStill waiting\toutside",
-      "9 messages: 3 answered (1 inside, 2 outside), 6 skipped",
-    ],
-    logged: [
-      "1 boss@corp.example mailing list (List-Id: <team.corp.example>)",
-      "2 me@example.org sent from your own address",
-      "3 sales@vendor.example marked as spam",
-      "4 sales@vendor.example excluded sender (@vendor.example)",
-      "5 pat@big.example not addressed to you",
-      "8 pat@big.example already answered at 2027-01-05T14:00:00Z",
-    ],
-  )
-}
-
-const work_inbox: Str = embed "../examples/work.mbox"
-
-test "the example with both texts" with scenarios {
-  check_run(
-    "--inside @corp.example --outside-text \"{outside_text}\" --exclude @vendor.example"
-      + " --only-to-me --skip-spam",
-    [Text(work_inbox)],
-    printed: [
-      "2\t2027-01-05T14:00:00Z\tpat@big.example\tOrder\toutside",
-      "3\t2027-01-06T09:00:00Z\thr@corp.example\tYour contract\tinside",
-      "5 messages: 2 answered (1 inside, 1 outside), 3 skipped",
-    ],
-    logged: [
-      "1 hr@corp.example not addressed to you",
-      "4 sales@vendor.example excluded sender (@vendor.example)",
-      "5 prize@lucky.example marked as spam",
-    ],
-    me: "me@corp.example",
-  )
-}
-
-// A Message-ID that was a hash of the inside text would let an outsider test guesses at it.
-test "an outsider's reply is the same whatever the inside text says" (text: Text) with scenarios {
-  with_tool(() => {
-    insider = mail(jan(5, 9), "From: boss@corp.example", "One")
-    write_file("in", insider + mail(jan(5, 10), "From: pat@x.org", "Two"))
-    expect run_command("in {away} {january} --out plain --log plain.log").exit_code == 0
-    plain = mbox.parse(read_file_bytes("plain") else [])
-
-    write_file("text", "Call {text}")
-    texts = "--text-file text --inside @corp.example --outside-text Away."
-    expect run_command("in --address me@example.org {texts} {january} {outputs}").exit_code == 0
-    expect saved_replies()[0] != plain[0] and saved_replies()[1..] == plain[1..]
-  })
-}
-
-// ## Answering Reply-To
-test "a reply goes to the address in Reply-To, with its own name" with scenarios {
-  check_run(
-    "--use-reply-to",
-    [
-      mail(
-        jan(5, 9),
-        "From: Ann Lee <ann@work.example>\nReply-To: Ann at home <ann@home.example>",
-        "Dinner",
-      ),
-      mail(jan(5, 10), "From: Bob <bob@y.example>", "Order"),
-      mail(jan(5, 11), "From: cho@z.example\nReply-To: cho@z.example", "Invoice"),
-    ],
-    printed: [
-      "1\t2027-01-05T09:00:00Z\tann@home.example\tDinner",
-      "2\t2027-01-05T10:00:00Z\tbob@y.example\tOrder",
-      "3\t2027-01-05T11:00:00Z\tcho@z.example\tInvoice",
-      "3 messages: 3 answered, 0 skipped",
-    ],
-    logged: [],
-    to: ["Ann at home <ann@home.example>", "Bob <bob@y.example>", "cho@z.example"],
-  )
-}
-
-const form = "From: Web form <forms@shop.example>"
-
-fn form_enquiries() -> List<Text> {
-  [
-    mail(jan(5, 9), "{form}\nReply-To: Cho <cho@z.example>", "Enquiry 1"),
-    mail(jan(5, 10), "{form}\nReply-To: dan@w.example", "Enquiry 2"),
-    mail(jan(6, 9), "{form}\nReply-To: CHO@Z.example", "Enquiry 3"),
-    mail(jan(12, 9), "{form}\nReply-To: cho@z.example", "Enquiry 4"),
-    mail(jan(16, 9), "{form}\nReply-To: eva@v.example", "Enquiry 5"),
-  ]
-}
-
-test "without the option, a form is answered and its customers aren't" with scenarios {
-  check_run(
-    "",
-    form_enquiries(),
-    printed: [
-      "1\t2027-01-05T09:00:00Z\tforms@shop.example\tEnquiry 1",
-      "4\t2027-01-12T09:00:00Z\tforms@shop.example\tEnquiry 4",
-      "5 messages: 2 answered, 3 skipped",
-    ],
-    logged: [
-      "2 forms@shop.example already answered at 2027-01-05T09:00:00Z",
-      "3 forms@shop.example already answered at 2027-01-05T09:00:00Z",
-      "5 forms@shop.example after the date range",
-    ],
-    to: ["Web form <forms@shop.example>", "Web form <forms@shop.example>"],
-  )
-}
-
-test "each customer of a form has their own interval, and the log shows the form" with scenarios {
-  check_run(
-    "--use-reply-to",
-    form_enquiries(),
-    printed: [
-      "1\t2027-01-05T09:00:00Z\tcho@z.example\tEnquiry 1",
-      "2\t2027-01-05T10:00:00Z\tdan@w.example\tEnquiry 2",
-      "4\t2027-01-12T09:00:00Z\tcho@z.example\tEnquiry 4",
-      "5 messages: 3 answered, 2 skipped",
-    ],
-    logged: [
-      "3 forms@shop.example already answered at 2027-01-05T09:00:00Z",
-      "5 forms@shop.example after the date range",
-    ],
-    to: ["Cho <cho@z.example>", "dan@w.example", "cho@z.example"],
-  )
-}
-
-const shop_inbox: Str = embed "../examples/shop.mbox"
-
-test "the example with a web form" with scenarios {
-  check_run(
-    "--use-reply-to",
-    [Text(shop_inbox)],
-    printed: [
-      "1\t2027-01-05T09:00:00Z\tcho@z.example\tOpening hours",
-      "2\t2027-01-05T10:00:00Z\tdan@w.example\tDelivery",
-      "3 messages: 2 answered, 1 skipped",
-    ],
-    logged: ["3 forms@shop.example already answered at 2027-01-05T09:00:00Z"],
-    to: ["Cho <cho@z.example>", "dan@w.example"],
-    me: "me@shop.example",
-  )
-}
-
-test "only the first address in the first Reply-To field is answered" with scenarios {
-  lookalikes = "In-Reply-To: <earlier@y.example>\nX-Reply-To: not@y.example"
-  check_run(
-    "--use-reply-to",
-    [
-      (9, "a", "Reply-To: first@y.example, second@y.example", "Two addresses"),
-      (10, "b", "Reply-To: Team: member@y.example, other@y.example;", "A group"),
-      (11, "c", "reply-to:\n \"Lee, Eva\" <eva@y.example> (at home)", "Folded"),
-      (12, "d", "Reply-To: upper@y.example\nReply-To: lower@y.example", "Two fields"),
-      (13, "e", lookalikes, "Other fields"),
-    ].map(((hour, name, fields, subject)) => {
-      mail(jan(5, hour), "From: {name}@x.example\n{fields}", subject)
-    }),
-    printed: [
-      "1\t2027-01-05T09:00:00Z\tfirst@y.example\tTwo addresses",
-      "2\t2027-01-05T10:00:00Z\tmember@y.example\tA group",
-      "3\t2027-01-05T11:00:00Z\teva@y.example\tFolded",
-      "4\t2027-01-05T12:00:00Z\tupper@y.example\tTwo fields",
-      "5\t2027-01-05T13:00:00Z\te@x.example\tOther fields",
-      "5 messages: 5 answered, 0 skipped",
-    ],
-    logged: [],
-    to: [
-      "first@y.example",
-      "member@y.example",
-      `"Lee, Eva" <eva@y.example>`,
-      "upper@y.example",
-      "e@x.example",
-    ],
-  )
-}
-
-test "From stands in for an unusable Reply-To, and Reply-To for a missing From" with scenarios {
-  check_run(
-    "--use-reply-to",
-    [
-      mail(jan(5, 9), "From: a@x.example\nReply-To:", "Empty"),
-      mail(jan(5, 10), "From: b@x.example\nReply-To: nobody", "No domain"),
-      mail(jan(5, 11), "From: c@x.example\nReply-To: Broken <broken@y.example", "Unreadable"),
-      mail(jan(5, 12), "From: d@x.example\nReply-To: undisclosed-recipients:;", "Empty group"),
-      mail(jan(5, 13), "Reply-To: eva@y.example", "No From"),
-      mail(jan(5, 14), "Reply-To: nobody", "Neither"),
-    ],
-    printed: [
-      "1\t2027-01-05T09:00:00Z\ta@x.example\tEmpty",
-      "2\t2027-01-05T10:00:00Z\tb@x.example\tNo domain",
-      "3\t2027-01-05T11:00:00Z\tc@x.example\tUnreadable",
-      "4\t2027-01-05T12:00:00Z\td@x.example\tEmpty group",
-      "5\t2027-01-05T13:00:00Z\teva@y.example\tNo From",
-      "6 messages: 5 answered, 1 skipped",
-    ],
-    logged: ["6 - no address to reply to"],
-    to: ["a@x.example", "b@x.example", "c@x.example", "d@x.example", "eva@y.example"],
-  )
-}
-
-test "a reply's text is the one for the address that it goes to" with scenarios {
-  check_run(
-    "--use-reply-to --inside @shop.example --outside-text \"{outside_text}\"",
-    [
-      mail(jan(5, 9), "From: boss@shop.example\nReply-To: assistant@shop.example", "Budget"),
-      mail(jan(5, 10), "From: pat@big.example\nReply-To: buying@big.example", "Order"),
-      mail(jan(5, 11), "{form}\nReply-To: cho@z.example", "Enquiry"),
-      mail(jan(5, 12), "From: boss@home.example\nReply-To: boss@shop.example", "From home"),
-    ],
-    printed: [
-      "1\t2027-01-05T09:00:00Z\tassistant@shop.example\tBudget\tinside",
-      "2\t2027-01-05T10:00:00Z\tbuying@big.example\tOrder\toutside",
-      "3\t2027-01-05T11:00:00Z\tcho@z.example\tEnquiry\toutside",
-      "4\t2027-01-05T12:00:00Z\tboss@shop.example\tFrom home\tinside",
-      "4 messages: 4 answered (2 inside, 2 outside), 0 skipped",
-    ],
-    logged: [],
-    to: ["assistant@shop.example", "buying@big.example", "cho@z.example", "boss@shop.example"],
-  )
-}
-
-test "Reply-To can't send a reply to me, a robot, a list or an excluded address" with scenarios {
-  check_run(
-    "--use-reply-to --address alias@shop.example --exclude @vendor.example",
-    [
-      mail(jan(5, 9), "From: Ann <ann@x.example>\nReply-To: Me <ALIAS@shop.example>", "Me"),
-      mail(jan(5, 10), "From: bob@x.example\nReply-To: no-reply@y.example", "Robot"),
-      mail(jan(5, 11), "From: cho@x.example\nReply-To: dev-request@y.example", "List"),
-      mail(jan(5, 12), "{form}\nReply-To: sales@vendor.example", "Excluded"),
-      mail(jan(5, 13), "Reply-To: me@example.org", "Only me"),
-    ],
-    printed: [
-      "1\t2027-01-05T09:00:00Z\tann@x.example\tMe",
-      "2\t2027-01-05T10:00:00Z\tbob@x.example\tRobot",
-      "3\t2027-01-05T11:00:00Z\tcho@x.example\tList",
-      "5 messages: 3 answered, 2 skipped",
-    ],
-    logged: [
-      "4 forms@shop.example excluded sender (@vendor.example)",
-      "5 - no address to reply to",
-    ],
-    to: ["Ann <ann@x.example>", "bob@x.example", "cho@x.example"],
-  )
-}
-
-test "Reply-To doesn't make forbidden mail answerable, or use up an interval for it"
-    with scenarios {
-  check_run(
-    "--use-reply-to",
-    [
-      mail(jan(5, 9), "From: me@example.org\nReply-To: cho@z.example", "Mine"),
-      mail(jan(5, 10), "From: noreply@shop.example\nReply-To: cho@z.example", "Robot"),
-      mail(jan(5, 11), "From: <me@example.org\nReply-To: cho@z.example", "Damaged"),
-      mail(jan(5, 12), "{form}\nReply-To: cho@z.example", "Enquiry"),
-      mail(jan(5, 13), "From: cho@z.example", "Direct"),
-    ],
-    printed: [
-      "4\t2027-01-05T12:00:00Z\tcho@z.example\tEnquiry",
-      "5 messages: 1 answered, 4 skipped",
-    ],
-    logged: [
-      "1 me@example.org sent from your own address",
-      "2 noreply@shop.example automatic mail (From: noreply@shop.example)",
-      "3 - damaged header (From: <me@example.org)",
-      "5 cho@z.example already answered at 2027-01-05T12:00:00Z",
-    ],
-    to: ["cho@z.example"],
-  )
-}
-
-test "an excluded sender isn't answered at another address, or made to use up its interval"
-    with scenarios {
-  check_run(
-    "--use-reply-to --exclude @vendor.example --exclude pest@y.example",
-    [
-      mail(jan(5, 9), "From: v@vendor.example\nReply-To: v@other.example", "Excluded From"),
-      mail(jan(5, 10), "From: pest@y.example\nReply-To: sales@vendor.example", "Both"),
-      mail(jan(5, 11), "From: forms@shop.example\nReply-To: pest@y.example", "Excluded Reply-To"),
-      mail(jan(5, 12), "From: v@other.example", "Direct"),
-    ],
-    printed: [
-      "4\t2027-01-05T12:00:00Z\tv@other.example\tDirect",
-      "4 messages: 1 answered, 3 skipped",
-    ],
-    logged: [
-      "1 v@vendor.example excluded sender (@vendor.example)",
-      "2 pest@y.example excluded sender (@vendor.example)",
-      "3 forms@shop.example excluded sender (pest@y.example)",
-    ],
-    to: ["v@other.example"],
-  )
-}
-
-test "excluding a form excludes its enquiries, but From doesn't make anyone an insider"
-    with scenarios {
-  check_run(
-    "--use-reply-to --inside @shop.example --outside-text \"{outside_text}\""
-      + " --exclude forms@shop.example",
-    [
-      mail(jan(5, 9), "From: forms@shop.example\nReply-To: cho@z.example", "Excluded form"),
-      mail(jan(5, 10), "From: boss@shop.example\nReply-To: boss@home.example", "From inside"),
-      mail(jan(5, 11), "From: pat@big.example\nReply-To: hr@shop.example", "To inside"),
-    ],
-    printed: [
-      "2\t2027-01-05T10:00:00Z\tboss@home.example\tFrom inside\toutside",
-      "3\t2027-01-05T11:00:00Z\thr@shop.example\tTo inside\tinside",
-      "3 messages: 2 answered (1 inside, 1 outside), 1 skipped",
-    ],
-    logged: ["1 forms@shop.example excluded sender (forms@shop.example)"],
-    to: ["boss@home.example", "hr@shop.example"],
-  )
-}
-
 // ## Malformed headers and options
 test "a stray line doesn't get my mail, a robot's or a list's answered at its Reply-To"
     with scenarios {
@@ -875,7 +363,11 @@ test "a stray line doesn't get my mail, a robot's or a list's answered at its Re
       mail(jan(5, 9), "From: me@example.org\n{stray}\nReply-To: ann@home.example", "Mine"),
       mail(jan(5, 10), "From: noreply@x.example\n{stray}\nReply-To: bob@y.example", "A robot's"),
       mail(jan(5, 11), "From: dev-request@x.example\n{stray}\nReply-To: cho@z.example", "A list's"),
-      mail(jan(5, 12), "{form}\nX-Mailer: Foo\nReply-To: ann@home.example", "A real enquiry"),
+      mail(
+        jan(5, 12),
+        "From: Web form <forms@shop.example>\nX-Mailer: Foo\nReply-To: ann@home.example",
+        "A real enquiry",
+      ),
     ],
     printed: [
       "4\t2027-01-05T12:00:00Z\tann@home.example\tA real enquiry",
@@ -1033,39 +525,6 @@ test "a comment inside an address doesn't join two words into a new one" with sc
     logged: ["1 me@example.orgAnn damaged header (From: me@example.org(Me)Ann)"],
     to: ["bob@x.example"],
   )
-}
-
-type HighByte = u8 where it >= 128
-
-// Runs the command with one more option, whose value may have any bytes but a single quote.
-fn run_with(option: Str, value: [u8]) -> CommandResult {
-  run_command("{usual} --inside @x.org {option} '{system.decode_file_name(value)}'")
-}
-
-test "a text, an address or a pattern that isn't UTF-8 is refused" (drawn: List<HighByte>)
-    with scenarios {
-  bytes = drawn.map(byte => u8(byte))
-  if bytes.utf8() is not none { return }
-  with_tool(() => {
-    for option in ["--text", "--outside-text", "--address", "--inside", "--exclude"] {
-      for value in [concat(["a", bytes, "@x.org"]), concat(["a@x", bytes, ".org"])] {
-        result = run_with(option, value)
-        expect result.exit_code == 2 and result.stdout == "" and result.stderr.contains(option)
-        expect read_file("out") is none and read_file("log") is none
-      }
-    }
-  })
-}
-
-// The last two are among the characters that stand for an argument's invalid bytes.
-test "a text that is UTF-8 reaches the reply as it was typed" with scenarios {
-  text = "Zur{each("ü", "\u{fffd}", "\u{10fe80}", "\u{10fefc}")}ck"
-  (option, from) = each(("--text", "ann@x.org"), ("--outside-text", "bob@y.org"))
-  with_tool(() => {
-    write_file("in", hello(from))
-    expect run_with(option, text).exit_code == 0
-    expect body_of(saved_replies()[0]) == text
-  })
 }
 
 test "a reply cites an ID as it's written, or not at all" with scenarios {

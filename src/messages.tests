@@ -1,4 +1,4 @@
-import ./helpers { at, message_with, stored }
+import ./helpers { HighByte, at, message_with, stored }
 
 const trace = """
   Received: from relay (a; b) by mx.example.org;
@@ -363,7 +363,6 @@ test "the colons of a route or a domain literal don't make a group" {
   expect message_with("From: bob@[IPv6:::1]").flag is none
 }
 
-type HighByte = u8 where it >= 128
 type Insert = byte(HighByte) | letter | accent | replacement | escape(HighByte) | comment
 
 fn Insert.bytes(self) -> List<u8> {
