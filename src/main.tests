@@ -187,90 +187,6 @@ test "two runs that name the same files act as if one ran after the other" with 
   with_tool(() => check_concurrent(usual, "in {away} {january} --interval 1d {paths}"))
 }
 
-// ## Receipt times
-const downloaded = "- Mon Jan 18 09:00:00 2027"
-
-test "mail that's fetched late is answered as of when the server received it" with scenarios {
-  check_run(
-    "",
-    [
-      mail(downloaded, received("Tue, 12 Jan 2027 11:00:00 +0000") + "From: ann@x.org", "Third"),
-      mail(downloaded, received("Wed, 6 Jan 2027 08:00:00 +0000") + "From: ann@x.org", "Second"),
-      mail(downloaded, received("Tue, 5 Jan 2027 11:00:00 +0000") + "From: ann@x.org", "First"),
-      mail(downloaded, received("Sat, 16 Jan 2027 00:00:00 +0000") + "From: bob@y.net", "Too late"),
-    ],
-    printed: [
-      "3\t2027-01-05T11:00:00Z\tann@x.org\tFirst",
-      "1\t2027-01-12T11:00:00Z\tann@x.org\tThird",
-      "4 messages: 2 answered, 2 skipped",
-    ],
-    logged: [
-      "2 ann@x.org already answered at 2027-01-05T11:00:00Z",
-      "4 bob@y.net after the date range",
-    ],
-  )
-}
-
-test "a separator's time neither brings mail into the range nor keeps it out" with scenarios {
-  early = received("Mon, 4 Jan 2027 00:30:00 +0100")
-  relayed = received("Thu, 7 Jan 2027 09:00:00 -0500") + received("Tue, 5 Jan 2027 09:00:00 +0000")
-  check_run(
-    "",
-    [
-      mail("- Mon Jan  4 09:00:00 2027", "{early}From: ann@x.org", "Came before"),
-      mail("bob@y.net Thu Jan  1 00:00:00 1970", "{relayed}From: bob@y.net", "Placeholder"),
-    ],
-    printed: [
-      "2\t2027-01-07T14:00:00Z\tbob@y.net\tPlaceholder",
-      "2 messages: 1 answered, 1 skipped",
-    ],
-    logged: ["1 ann@x.org before the date range"],
-  )
-}
-
-test "only the separator stands in for the topmost Received field" with scenarios {
-  dated = "Date: Mon, 4 Jan 2027 10:00:00 +0000\n"
-  unreadable = received("some time today") + received("Fri, 8 Jan 2027 09:00:00 +0000")
-  check_run(
-    "",
-    [
-      mail("ann@x.org Wed Jan  6 10:00:00 2027", "{dated}From: ann@x.org", "No field"),
-      mail("bob@y.net Tue Jan  5 10:00:00 2027", "{unreadable}From: bob@y.net", "Unreadable"),
-      mail("- ", "{unreadable}From: cho@z.com", "Neither"),
-    ],
-    printed: [
-      "2\t2027-01-05T10:00:00Z\tbob@y.net\tUnreadable",
-      "1\t2027-01-06T10:00:00Z\tann@x.org\tNo field",
-      "3 messages: 2 answered, 1 skipped",
-    ],
-    logged: ["3 cho@z.com no receipt time"],
-  )
-}
-
-test "a Received time may have a fraction of a second, or a final semicolon" with scenarios {
-  check_run(
-    "",
-    [
-      mail(
-        downloaded,
-        received("Fri, 15 Jan 2027 23:59:59.900 +0000") + "From: ann@x.org",
-        "Fraction",
-      ),
-      mail(
-        downloaded,
-        received("Tue, 5 Jan 2027 11:00:00 +0100;") + "From: bob@y.net",
-        "Semicolon",
-      ),
-    ],
-    printed: [
-      "2\t2027-01-05T10:00:00Z\tbob@y.net\tSemicolon",
-      "1\t2027-01-15T23:59:59Z\tann@x.org\tFraction",
-      "2 messages: 2 answered, 0 skipped",
-    ],
-    logged: [],
-  )
-}
-
 // ## Robots by name
 fn hello(from: Str) -> Text {
   mail("MAILER-DAEMON Tue Jan  5 10:00:00 2027", "From: {from}", "Hello")

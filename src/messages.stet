@@ -1,8 +1,6 @@
 // Reads what the simulation needs from one message of the mbox. The body is never kept.
 import printf
 import smtp
-import time
-import zone
 import extra/mbox
 import extra/mime
 import ./addresses
@@ -10,6 +8,7 @@ import ./ids
 import ./screening
 import ./stray_lines
 import ./syntax
+import ./receipt
 
 // The kinds of mail that the person chose to skip, and whether they chose to answer Reply-To.
 // Looking for these takes time, so it's only done on request.
@@ -87,10 +86,10 @@ pub fn read(number: Size, stored: mbox.Message, filters: Filters = Filters {}) -
 
   // The receipt time is one that a reply's Date can hold exactly. It's the topmost Received
   // field's, or else the separator's, and never any other.
-  claim if result.received_at is some(moment) { is_mail_time(moment) }
-  claim if is_dated_by_server(stored) {
-    result.received_at == delivery_time(mime.Headers.parse(stored.bytes))?.round_down(1s)
-  } else if is_in_mail_years(stored.received_at) {
+  claim if result.received_at is some(moment) { receipt.is_mail_time(moment) }
+  claim if receipt.is_dated_by_server(stored) {
+    result.received_at == receipt.delivery_time(mime.Headers.parse(stored.bytes))?.round_down(1s)
+  } else if receipt.is_in_mail_years(stored.received_at) {
     result.received_at == stored.received_at?.round_down(1s)
   } else {
     result.received_at is none
@@ -110,7 +109,7 @@ pub fn read(number: Size, stored: mbox.Message, filters: Filters = Filters {}) -
   trimmed = stray_lines.cut_off_bad_fields(headers)
   Message {
     number,
-    received_at: receipt_time(stored, headers),
+    received_at: receipt.time_of(stored, headers),
     sender: author,
     origins: origin_keys,
     reply_to: asked,
@@ -131,79 +130,11 @@ pub proof fn separator_time_changes_nothing(
   filters: Filters,
   other: Moment?,
 ) {
-  require is_dated_by_server(stored)
+  require receipt.is_dated_by_server(stored)
   claim if read(number, stored, filters) returns message
       and read(number, mbox.Message { ..stored, received_at: other }, filters) returns redated {
     redated == message
   }
-}
-
-fn receipt_time(stored: mbox.Message, headers: mime.Headers) -> Moment? {
-  as_mail_time(delivery_time(headers)) else as_mail_time(stored.received_at)
-}
-
-// The topmost Received field was added by the server that delivered the message.
-fn delivery_time(headers: mime.Headers) -> Moment? {
-  trace = try headers.get_text("received")
-
-  // A semicolon in a comment doesn't count.
-  if syntax.masked(trace) is some(bytes) { return last_date(trace, bytes) }
-
-  // With a stray ( or quote, there's no telling where the comments are, so try without the last.
-  last_date(trace, trace) else last_date(trace, trace.cut_last('(').0)
-}
-
-// The date follows the last semicolon, or the one before if the last just ends the field. They're
-// looked for in `searched`, which has the same positions as the trace.
-fn last_date(trace: Str, searched: [u8]) -> Moment? {
-  last = try searched.find_last(';')
-  date_after(trace, last) else date_after(trace, try searched[..last].find_last(';'))
-}
-
-fn date_after(trace: Str, semicolon: Size) -> Moment? {
-  date = without_fraction(try without_final_semicolon(trace[semicolon + 1..]))
-  parsed = try zone.parse_email_date(date.trim())
-  if parsed.offset is not none { return parsed.moment() }
-  written = parsed.local_time()
-  written.date.at(written.time)
-}
-
-// Returns none if more than spaces and comments follows a semicolon, which then isn't final.
-fn without_final_semicolon(date: Str) -> Str? {
-  bytes = syntax.masked(date) else return date
-  (before, some(after)) = bytes.cut(';') else return date
-  if after.all(byte => byte.is_space() or byte == '_') { date[..before.size] } else { none }
-}
-
-// Turns 09:30:07.25 into 09:30:07. The seconds are what follows two colons with a number between.
-fn without_fraction(date: Str) -> Text {
-  var parts = date.split(':').map(part => Text(part))
-  for index in 2..parts.size {
-    if parts[index - 1].parse_digits(10) is not none { parts[index] = whole_seconds(parts[index]) }
-  }
-
-  parts.join(":")
-}
-
-const digits = ascii_set("0123456789")
-
-// Turns "07.25 +0100" into "07 +0100".
-fn whole_seconds(text: Str) -> Text {
-  dot = text.skip(0, digits)
-  if text.get(dot) != '.' { return text }
-  end = text.skip(dot + 1, digits)
-  if end == dot + 1 { text } else { text[..dot] + text[end..] }
-}
-
-// A reply's Date field has whole seconds, and a year from 1900 to 9999 (RFC 5322). Returns none for
-// a time outside those years, since no reply could be dated at it.
-fn as_mail_time(recorded: Moment?) -> Moment? {
-  claim if result is some(moment) { is_mail_time(moment) }
-  claim result == if is_in_mail_years(recorded) { recorded?.round_down(1s) } else { none }
-
-  moment = try recorded
-  if moment.ms() > time.max_millis or time.date(moment).year < 1900 { return none }
-  moment.round_down(1s)
 }
 
 fn sender(headers: mime.Headers) -> Contact? {
@@ -326,25 +257,10 @@ pub fn one_line(text: Str) -> Text {
 }
 
 // ## The terms that the claims use
-// Whether it's a whole second from 1900-01-01T00:00:00Z to 9999-12-31T23:59:59Z.
-spec fn is_mail_time(moment: Moment) -> Bool {
-  moment.micros() % 1_000_000 == 0
-    and -2_208_988_800 <= moment.micros() / 1_000_000 <= 253_402_300_799
-}
-
-// Whether there's a time, and it's in the years 1900 to 9999.
-spec fn is_in_mail_years(recorded: Moment?) -> Bool {
-  recorded is some(moment) and -2_208_988_800_000_000 <= moment.micros() < 253_402_300_800_000_000
-}
-
 spec fn is_intact(address: Str) -> Bool {
   not address.contains("\u{fffd}") and printf.replace_control_chars(address) == address
 }
 
 spec fn is_safe_target(address: Str) -> Bool {
   screening.address_kind(address) is none and is_intact(address)
-}
-
-spec fn is_dated_by_server(stored: mbox.Message) -> Bool {
-  is_in_mail_years(delivery_time(mime.Headers.parse(stored.bytes)))
 }
