@@ -1,11 +1,42 @@
 // Finds the IDs that a reply can cite. The mail library drops an ID's blanks and comments and ends
 // it at a quoted >, so what it finds may be an ID that the message doesn't have.
 import extra/mime
+import ./stray_lines
 import ./syntax
+
+// A message's own ID, and those of the messages before it in its thread, without angle brackets.
+pub data Ids { own: Text?, earlier: List<Text> }
+
+pub fn read(headers: mime.Headers) -> Ids {
+  // An address in a stray line would pass for an ID.
+  trimmed = stray_lines.cut_off_bad_fields(headers)
+  Ids { own: own_id(trimmed else headers), earlier: earlier_ids(trimmed else headers) }
+}
+
+fn own_id(headers: mime.Headers) -> Text? {
+  value = try headers.get("message-id")
+  if value.has('<') { return citable(value).first() }
+
+  // Some programs leave out the angle brackets.
+  citable(concat(["<", without_outer_comments(value), ">"])).first()
+}
+
+fn without_outer_comments(value: [u8]) -> [u8] {
+  (blanked, _) = syntax.mask(value, in_comment: ' ')
+  end = blanked.trim_end().size
+  value[end - blanked.trim().size..end]
+}
+
+// RFC 5322, section 3.6.4: without References, an In-Reply-To that names one message stands in.
+fn earlier_ids(headers: mime.Headers) -> List<Text> {
+  if headers.get("references") is some(value) { return citable(value) }
+  parents = citable(headers.get("in-reply-to") else [])
+  if parents.size == 1 { parents } else { [] }
+}
 
 // Returns the IDs in a field's value, without their angle brackets, and leaves out those that a
 // reply couldn't cite as they're written.
-pub fn citable(value: [u8]) -> List<Text> {
+fn citable(value: [u8]) -> List<Text> {
   bracketed(value).filter_map(id => id.utf8()).filter(id => is_citable(id)).map(id => Text(id))
 }
 

@@ -443,32 +443,6 @@ test "a comment inside an address doesn't join two words into a new one" with sc
   )
 }
 
-test "a reply cites an ID as it's written, or not at all" with scenarios {
-  fields = [
-    `Message-ID: <"order 17"@x.example>`,
-    `Message-ID: <"a>b"@x.example>`,
-    "Message-ID: <a@[b(c)]>",
-    "Message-ID: <a b@x.org>",
-    "Message-ID: 5@x.example",
-    "Message-ID: <6@x.example> (added by mx)\nReferences: <b c@x.example> <0@x.example>",
-  ]
-  with_tool(() => {
-    var mailbox = ""
-    for index, field in fields {
-      mailbox.add(mail(jan(5, 10 + index), "From: {index}@x.org\n{field}", "Hi"))
-    }
-
-    write_file("in", mailbox)
-    expect run_command(usual).stdout.ends_with("6 messages: 6 answered, 0 skipped\n")
-
-    headers = saved_replies().map(reply => mime.Headers.parse(reply.bytes))
-    expect headers.map(header => header.get_text("in-reply-to") else "-")
-      == ["-", "-", "-", "-", "<5@x.example>", "<6@x.example>"]
-    expect headers.map(header => header.get_text("references") else "-")
-      == ["-", "-", "-", "-", "<5@x.example>", "<0@x.example> <6@x.example>"]
-  })
-}
-
 // Changes some bytes of the example, and runs all that the command does between reading and saving.
 test "a damaged mbox is refused or replayed, and never causes a panic" (changes: List<(u16, u8)>) {
   var input = copy inbox

@@ -6,7 +6,6 @@ import extra/mime
 import ./addresses
 import ./ids
 import ./screening
-import ./stray_lines
 import ./syntax
 import ./receipt
 
@@ -105,8 +104,7 @@ pub fn read(number: Size, stored: mbox.Message, filters: Filters = Filters {}) -
   // From is read twice, by a strict parser and a lenient one, and nothing shows that they agree.
   if author is some(found) { origin_keys.push_unique(found.key) }
 
-  // An address in a stray line would pass for an ID.
-  trimmed = stray_lines.cut_off_bad_fields(headers)
+  cited = ids.read(headers)
   Message {
     number,
     received_at: receipt.time_of(stored, headers),
@@ -118,8 +116,8 @@ pub fn read(number: Size, stored: mbox.Message, filters: Filters = Filters {}) -
     is_spam: filters.skips_spam and screening.is_spam(headers),
     is_for_others: filters.only_to is some(keys) and not is_addressed_to(keys, headers),
     subject: one_line(headers.get_text("subject") else ""),
-    id: message_id(trimmed else headers),
-    earlier_ids: earlier_ids(trimmed else headers),
+    id: cited.own,
+    earlier_ids: cited.earlier,
   }
 }
 
@@ -223,27 +221,6 @@ fn names_any(keys: [addresses.Key], value: [u8]) -> Bool {
   syntax.list_entries(value).any(entry => {
     mime.parse_mailboxes_lossy(entry).any(mailbox => keys.has(addresses.key(mailbox.address)))
   })
-}
-
-fn message_id(headers: mime.Headers) -> Text? {
-  value = try headers.get("message-id")
-  if value.has('<') { return ids.citable(value).first() }
-
-  // Some programs leave out the angle brackets.
-  ids.citable(concat(["<", without_outer_comments(value), ">"])).first()
-}
-
-fn without_outer_comments(value: [u8]) -> [u8] {
-  (blanked, _) = syntax.mask(value, in_comment: ' ')
-  end = blanked.trim_end().size
-  value[end - blanked.trim().size..end]
-}
-
-// RFC 5322, section 3.6.4: without References, an In-Reply-To that names one message stands in.
-fn earlier_ids(headers: mime.Headers) -> List<Text> {
-  if headers.get("references") is some(value) { return ids.citable(value) }
-  parents = ids.citable(headers.get("in-reply-to") else [])
-  if parents.size == 1 { parents } else { [] }
 }
 
 // An encoded word can decode to anything, including a line break that would start another field.
