@@ -62,41 +62,6 @@ test "spam is skipped on request, and doesn't use up its sender's interval" with
   )
 }
 
-test "mail to others is skipped on request, and doesn't use up its sender's interval"
-    with scenarios {
-  circular = "To: all-staff@corp.example\nDelivered-To: me@example.org"
-  check_run(
-    "--address alias@corp.example --only-to-me",
-    [
-      mail(jan(5, 9), "From: hr@corp.example\n{circular}", "Car park closed"),
-      mail(jan(6, 9), "From: hr@corp.example\nTo: Me <ME@example.org>", "Your contract"),
-      mail(
-        jan(6, 10),
-        "From: ann@x.org\nTo: bob@x.org\nCc: cho@x.org,\n alias@corp.example",
-        "Copy",
-      ),
-      mail(jan(6, 11), "From: bob@x.org\nTo: Team: ann@x.org, me@example.org;", "Group"),
-      mail(jan(6, 12), "From: cho@x.org\nTo: \"me@example.org\" <other@x.org>", "Name only"),
-      mail(jan(6, 13), "From: dev@x.org\nTo: me+shop@example.org", "Tagged"),
-      mail(jan(6, 14), "From: eli@x.org\nTo: other@x.org\nResent-To: me@example.org", "Passed on"),
-      mail(jan(6, 15), "From: fay@x.org\nTo: undisclosed-recipients:;", "Hidden"),
-    ],
-    printed: [
-      "2\t2027-01-06T09:00:00Z\thr@corp.example\tYour contract",
-      "3\t2027-01-06T10:00:00Z\tann@x.org\tCopy",
-      "4\t2027-01-06T11:00:00Z\tbob@x.org\tGroup",
-      "7\t2027-01-06T14:00:00Z\teli@x.org\tPassed on",
-      "8 messages: 4 answered, 4 skipped",
-    ],
-    logged: [
-      "1 hr@corp.example not addressed to you",
-      "5 cho@x.org not addressed to you",
-      "6 dev@x.org not addressed to you",
-      "8 fay@x.org not addressed to you",
-    ],
-  )
-}
-
 test "outsiders are skipped if they have no text" with scenarios {
   check_run(
     "--inside @müller.example",

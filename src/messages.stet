@@ -5,8 +5,8 @@ import extra/mbox
 import extra/mime
 import ./addresses
 import ./ids
+import ./recipients
 import ./screening
-import ./syntax
 import ./receipt
 
 // The kinds of mail that the person chose to skip, and whether they chose to answer Reply-To.
@@ -59,7 +59,7 @@ pub fn read(number: Size, stored: mbox.Message, filters: Filters = Filters {}) -
     == (filters.skips_spam and screening.is_spam(mime.Headers.parse(stored.bytes)))
   claim result.is_for_others
     == (filters.only_to is some(keys)
-      and not is_addressed_to(keys, mime.Headers.parse(stored.bytes)))
+      and not recipients.include_any(mime.Headers.parse(stored.bytes), keys))
 
   claim if filters.uses_reply_to {
     result.reply_to == reply_to(mime.Headers.parse(stored.bytes))
@@ -114,7 +114,7 @@ pub fn read(number: Size, stored: mbox.Message, filters: Filters = Filters {}) -
     from_address: if asked is not none { first_author(headers) } else { none },
     flag: screening.screen(stored, headers),
     is_spam: filters.skips_spam and screening.is_spam(headers),
-    is_for_others: filters.only_to is some(keys) and not is_addressed_to(keys, headers),
+    is_for_others: filters.only_to is some(keys) and not recipients.include_any(headers, keys),
     subject: one_line(headers.get_text("subject") else ""),
     id: cited.own,
     earlier_ids: cited.earlier,
@@ -208,19 +208,6 @@ fn keys_in(headers: mime.Headers, field_name: Str) -> List<addresses.Key> {
   }
 
   keys
-}
-
-const recipient_fields: List<Text> = ["to", "cc", "bcc", "resent-to", "resent-cc", "resent-bcc"]
-
-fn is_addressed_to(keys: [addresses.Key], headers: mime.Headers) -> Bool {
-  recipient_fields.any(name => headers.get_all(name).any(value => names_any(keys, value)))
-}
-
-// Each entry is parsed by itself, so that one that's unreadable can't hide the others.
-fn names_any(keys: [addresses.Key], value: [u8]) -> Bool {
-  syntax.list_entries(value).any(entry => {
-    mime.parse_mailboxes_lossy(entry).any(mailbox => keys.has(addresses.key(mailbox.address)))
-  })
 }
 
 // An encoded word can decode to anything, including a line break that would start another field.

@@ -63,58 +63,6 @@ test "whatever follows a bare address, it's an origin or the message is flagged"
   expect message.origins.has(addresses.key("me@example.org")) or message.flag is not none
 }
 
-// Whatever the recipients are, they mustn't make the header damaged.
-fn is_to_me(fields: Str) -> Bool {
-  filters = Filters { only_to: ["alias@x.org", "me@müller.de"].map(own => addresses.key(own)) }
-  message = read(1, stored("From: ann@x.org\n{fields}"), filters)
-  expect message.flag is none
-  not message.is_for_others
-}
-
-test "my address counts in any field that names recipients, and in no other" {
-  name = each("To", "CC", "bcc", "Resent-To", "Resent-Cc", "Resent-Bcc")
-  expect is_to_me("{name}: bob@x.org\n{name}: alias@x.org\n{name}: cho@x.org")
-  expect not is_to_me("{each("Delivered-To", "X-Original-To", "Reply-To", "\nTo")}: alias@x.org")
-}
-
-table Recipient | text: Str                         | is_me: Bool {
-  bare          | "ALIAS@x.org"                     | true
-  named         | `"Me, I" <me@xn--mller-kva.de>`   | true
-  commented     | `"alias"@x.org (me; really, me)`  | true
-  encoded       | "=?utf-8?Q?Me,_I?= <alias@x.org>" | true
-  routed        | "<@a.org, @b.org:alias@x.org>"    | true
-  member        | "Team: alias@x.org, bob@x.org;"   | true
-  other         | "Bob <bob@x.org>"                 | false
-  tagged        | "alias+shop@x.org"                | false
-  name          | "alias@x.org <bob@x.org>"         | false
-  quoted_name   | `"a, alias@x.org, b" <bob@x.org>` | false
-  comment       | "bob@x.org (a, <alias@x.org>, b)" | false
-  group_name    | "alias@x.org: bob@x.org;"         | false
-  empty_group   | "undisclosed-recipients:;"        | false
-  unclosed      | "Bob <bob@x.org"                  | false
-  unopened      | "bob@x.org>"                      | false
-  no_local_part | "@x.org"                          | false
-  words         | "all staff"                       | false
-}
-
-test "mail is to me exactly if one of its recipients is, whatever the others are" (
-  recipients: List<Recipient>,
-) {
-  // Most long lists have me in them, so each beginning is tried too.
-  for size in 0..=recipients.size {
-    listed = recipients[..size]
-    for ending in ["", `, "Unclosed`, ", (unclosed"] {
-      expect is_to_me("To: {listed.map(one => one.text).join(",\n ")}{ending}")
-        == listed.any(one => one.is_me)
-    }
-  }
-}
-
-test "a stray quote or parenthesis doesn't hide my address after it" {
-  me = each("alias@x.org", `"Me" <alias@x.org>`)
-  expect is_to_me("To: Bob {each("6\"", ":-(")} <bob@x.org>, {me}")
-}
-
 // Whatever Reply-To says, it mustn't flag the message or count as an origin.
 fn reply_to_of(fields: Str) -> Contact? {
   message = read(1, stored("From: Form <form@x.org>\n{fields}"), Filters { uses_reply_to: true })

@@ -21,25 +21,6 @@ pub fn without_comments(value: [u8]) -> List<u8> {
   bytes
 }
 
-// Cuts a list of addresses at the commas and semicolons between them. Unlike in the mail library's
-// parser, a < that's never closed doesn't take the rest of the list with it.
-pub fn list_entries(value: [u8]) -> List<[u8]> {
-  (bytes, _) = mask(value)
-  var entries = List<[u8]>(), start = 0
-  for at, byte in bytes {
-    // The comma in a route, as in <@a.org,@b.org:ann@x.org>, is part of its address.
-    if byte == ';' or (byte == ',' and bytes.get(bytes.skip(at + 1, blanks)) != '@') {
-      entries.push(value[start..at])
-      start = at + 1
-    }
-  }
-
-  entries.push(value[start..])
-  entries
-}
-
-const blanks = ascii_set(" \t")
-
 // Cuts a list of addresses where the mail library's parser does, and keeps just each entry's shape.
 // A comment becomes blanks and a quoted string one word, and any colon that's left ends a group's
 // name.
