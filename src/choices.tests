@@ -39,29 +39,6 @@ test "without --use-reply-to, only the first address in From can be excluded" wi
   )
 }
 
-test "spam is skipped on request, and doesn't use up its sender's interval" with scenarios {
-  check_run(
-    "--skip-spam",
-    [
-      mail(jan(5, 9), "From: ann@x.org\nX-Spam-Flag: YES", "You won"),
-      mail(jan(5, 10), "From: ann@x.org\nX-Spam-Status: No, score=-1.9 tests=BAYES_00", "Lunch"),
-      mail(jan(5, 11), "From: bob@x.org\nX-Spam-Status: Yes, score=9", "Pills"),
-      mail(jan(5, 12), "From: cho@x.org\nX-Spam-Flag: NO\nx-spam: yes", "Loans"),
-      mail(jan(5, 13), "From: dev@x.org\nX-Spam-Flag: NO", "Plans"),
-    ],
-    printed: [
-      "2\t2027-01-05T10:00:00Z\tann@x.org\tLunch",
-      "5\t2027-01-05T13:00:00Z\tdev@x.org\tPlans",
-      "5 messages: 2 answered, 3 skipped",
-    ],
-    logged: [
-      "1 ann@x.org marked as spam",
-      "3 bob@x.org marked as spam",
-      "4 cho@x.org marked as spam",
-    ],
-  )
-}
-
 test "outsiders are skipped if they have no text" with scenarios {
   check_run(
     "--inside @müller.example",

@@ -7,6 +7,7 @@ import ./addresses
 import ./ids
 import ./recipients
 import ./screening
+import ./spam
 import ./receipt
 
 // The kinds of mail that the person chose to skip, and whether they chose to answer Reply-To.
@@ -55,8 +56,7 @@ pub fn read(number: Size, stored: mbox.Message, filters: Filters = Filters {}) -
   }
 
   claim result.flag == screening.screen(stored, mime.Headers.parse(stored.bytes))
-  claim result.is_spam
-    == (filters.skips_spam and screening.is_spam(mime.Headers.parse(stored.bytes)))
+  claim result.is_spam == (filters.skips_spam and spam.is_marked(mime.Headers.parse(stored.bytes)))
   claim result.is_for_others
     == (filters.only_to is some(keys)
       and not recipients.include_any(mime.Headers.parse(stored.bytes), keys))
@@ -113,7 +113,7 @@ pub fn read(number: Size, stored: mbox.Message, filters: Filters = Filters {}) -
     reply_to: asked,
     from_address: if asked is not none { first_author(headers) } else { none },
     flag: screening.screen(stored, headers),
-    is_spam: filters.skips_spam and screening.is_spam(headers),
+    is_spam: filters.skips_spam and spam.is_marked(headers),
     is_for_others: filters.only_to is some(keys) and not recipients.include_any(headers, keys),
     subject: one_line(headers.get_text("subject") else ""),
     id: cited.own,

@@ -1,8 +1,8 @@
 // Recognizes the mail that no away message may answer, whoever it's from and whenever it came.
-// It also recognizes spam, which is only skipped on request.
 import extra/mbox
 import extra/mime
 import ./addresses
+import ./keywords
 import ./stray_lines
 import ./syntax
 
@@ -117,11 +117,11 @@ fn field_kind(name: Str, value: [u8]) -> Kind? {
   match name {
     "mailing-list" | "x-mailing-list" | "x-beenthere" => :list
     "precedence" | "x-precedence" =>
-      first_kind(keywords(value).filter_map(word => precedence_kind(word)))
-    "auto-submitted" => automatic_if(keywords(value) != ["no"])
+      first_kind(keywords.of(value).filter_map(word => precedence_kind(word)))
+    "auto-submitted" => automatic_if(keywords.of(value) != ["no"])
     "x-autoreply" | "x-autorespond" => :automatic
     "x-auto-response-suppress" =>
-      automatic_if(keywords(value).any(word => word is "all" | "oof" | "autoreply"))
+      automatic_if(keywords.of(value).any(word => word is "all" | "oof" | "autoreply"))
     "content-type" => automatic_if(media_type(value) == "multipart/report")
     else => none
   }
@@ -219,7 +219,7 @@ fn sender_field_kind(name: Str, value: [u8]) -> Kind? {
   if name == "Return-Path" and is_empty_path(value) { :automatic } else { senders_kind(value) }
 }
 
-fn is_empty_path(value: [u8]) -> Bool { keywords(value).join("").starts_with("<>") }
+fn is_empty_path(value: [u8]) -> Bool { keywords.of(value).join("").starts_with("<>") }
 
 // An address that can't be read counts as damage, since it may be a list's or the person's own.
 fn senders_kind(value: [u8]) -> Kind? {
@@ -362,70 +362,11 @@ fn says_no_reply(name: Str) -> Bool {
   false
 }
 
-const spam_fields: List<Text> = ["x-spam-flag", "x-spam-status", "x-spam"]
-
-// One yes is enough, since a sender can write a no of their own.
-pub fn is_spam(headers: mime.Headers) -> Bool {
-  claim every name in ["x-spam-flag", "x-spam-status", "x-spam"] {
-    every value in headers.get_all(name) {
-      if leading_word(value).lower_ascii() == "yes" { result }
-    }
-  }
-
-  spam_fields.any(name => headers.get_all(name).any(value => says_yes(value)))
-}
-
-// Punctuation may follow the word, as in "Yes: 9.1", unless it joins it to another.
-fn says_yes(value: [u8]) -> Bool {
-  [first, ..] = keywords(value) else return false
-  rest = first.strip_prefix("yes") else return false
-  next = rest.get(0) else return true
-  not (next >= 128 or next.is_letter() or next.is_digit() or next is '-' | '_')
-}
-
-const keyword_separators = ascii_set(" \t,\"")
-
-// Returns a value's words in lower case, without its comments or the parameters after a semicolon.
-fn keywords(value: [u8]) -> List<Text> {
-  claim if not leading_word(value).is_empty() {
-    result.size > 0 and result[0] == leading_word(value).lower_ascii().utf8_lossy()
-  }
-
-  claim if value.is_empty() { result.is_empty() }
-
-  var kept = List<u8>(), comment_depth = 0, is_escaped = false
-  spec word = leading_word(value).lower_ascii()
-  for at, byte in value {
-    invariant if at <= word.size {
-      kept == word[..at] and comment_depth == 0 and not is_escaped
-    } else {
-      kept.size > word.size and kept[..word.size] == word and kept[word.size].is_space()
-    }
-
-    if is_escaped {
-      is_escaped = false
-    } else if byte == '(' {
-      comment_depth += 1
-      kept.push(' ')
-    } else if comment_depth > 0 {
-      if byte == ')' { comment_depth -= 1 }
-      is_escaped = byte == '\\'
-    } else if byte == ';' {
-      break
-    } else {
-      kept.push(if keyword_separators.has(byte) { ' ' } else { byte.lower_ascii() })
-    }
-  }
-
-  proof first_word(kept, word)
-  kept.words().map(word => word.utf8_lossy())
-}
-
 // ## The terms that the claims use
 // Whether the field is a List-Id, says that the mail is bulk, or is an Auto-Submitted that's empty
 // or begins with a word other than `no`.
 pub spec fn forbids_reply(name: Str, value: [u8]) -> Bool {
-  word = leading_word(value).lower_ascii()
+  word = keywords.leading_word(value).lower_ascii()
   match name.lower_ascii() {
     "list-id" => true
     "precedence" => word == "bulk" or word == "junk" or word == "list"
@@ -437,7 +378,7 @@ pub spec fn forbids_reply(name: Str, value: [u8]) -> Bool {
 // Whether NOTES.md counts this field, whose name is in lower case, as a mark of this kind of mail,
 // apart from the fields that name a sender.
 spec fn is_mark(name: Str, value: [u8], kind: Kind) -> Bool {
-  words = keywords(value)
+  words = keywords.of(value)
   is_precedence = name is "precedence" | "x-precedence"
   match kind {
     :list => name.starts_with("list-")
@@ -464,21 +405,4 @@ spec fn has_sender_mark(headers: mime.Headers, kind: Kind) -> Bool {
   any name in ["Return-Path", "From", "Sender"] {
     any value in headers.get_all(name) { sender_field_kind(name, value) == kind }
   }
-}
-
-spec fn is_word_end(byte: u8) -> Bool {
-  byte is ' ' | '\t' | '\n' | '\r' | 12 | ',' | '"' | '(' | ';'
-}
-
-// Returns what comes before the first space, comma, quote, comment or parameter.
-spec fn leading_word(value: [u8]) -> [u8] {
-  value[..value.find_where(byte => is_word_end(byte)) else value.size]
-}
-
-// A text that starts with a word, and then ends or has a space, splits into that word first.
-proof fn first_word(text: [u8], word: [u8]) {
-  require text.size >= word.size and text[..word.size] == word
-  require text.size == word.size or text[word.size].is_space()
-  require every byte in word { not byte.is_space() }
-  claim if word.size > 0 { text.word_list().size > 0 and text.word_list()[0] == word }
 }

@@ -346,22 +346,6 @@ test "a message that's cut off is damaged exactly if that was inside a line of i
   }
 }
 
-fn has_spam_mark(fields: Str) -> Bool { is_spam(mime.Headers.parse(stored(fields).bytes)) }
-
-test "one spam field whose first word is yes is enough, whatever the others say" {
-  name = each("X-Spam-Flag", "x-spam-status", "X-SPAM")
-  value = each("YES", "Yes, score=9", "\n\tyes\n score=9", "yes;9", "Yes: 9", "yes.", "(no) Yes(9)")
-  others = each("", "{name}: No\nX-Spam-Flag: NO\n")
-  expect has_spam_mark("{others}{name}:{value}\n{others}Subject: Hi")
-}
-
-test "no other word or field marks spam" {
-  value =
-    each("", "NO", "No, tests=BAYES_00 yes", "(yes) no", "yesterday", "yes-man", "yes_no", "y")
-  expect not has_spam_mark("{each("X-Spam-Flag", "X-Spam-Status", "X-Spam")}: {value}")
-  expect not has_spam_mark("{each("X-Spam-Checked", "X-Not-Spam", "Subject", "\nX-Spam")}: yes")
-}
-
 test "a stray line in Content-Type doesn't keep another from being noticed" {
   expect kind_of("Content-Type: text/plain\nstray\nSender: me@x.org\n<bob@x.org>") == :damaged
 }
