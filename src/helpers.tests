@@ -1,5 +1,6 @@
 import time
 import extra/mbox
+import ./flags
 import ./messages
 
 pub type HighByte = u8 where it >= 128
@@ -12,3 +13,8 @@ pub fn stored(fields: Str, received_at: Moment? = at("2027-01-04T10:00:00Z")) ->
 }
 
 pub fn message_with(fields: Str) -> messages.Message { messages.read(1, stored(fields)) }
+
+// Returns how Ann's message is flagged if it has these fields too.
+pub fn kind_with(fields: Str) -> flags.Kind? {
+  message_with("From: ann@x.org\n{fields}\nSubject: Hi").flag?.kind
+}

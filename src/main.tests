@@ -187,88 +187,6 @@ test "two runs that name the same files act as if one ran after the other" with 
   with_tool(() => check_concurrent(usual, "in {away} {january} --interval 1d {paths}"))
 }
 
-// ## Robots by name
-fn hello(from: Str) -> Text {
-  mail("MAILER-DAEMON Tue Jan  5 10:00:00 2027", "From: {from}", "Hello")
-}
-
-test "unmarked mail from a robot or a list server isn't answered" with scenarios {
-  authors = [
-    "no_reply@shop.example",
-    "messages-noreply@net.example",
-    "NoReply-dmarc+7@x.org",
-    "Shop <do_not_reply@shop.example>",
-    "billing.no.reply@shop.example",
-    "Postmaster@x.org",
-    "listserv@x.org",
-    "majordomo@x.org",
-    "ann@x.org",
-  ]
-  check_run(
-    "",
-    authors.map(author => hello(author)),
-    printed: ["9\t2027-01-05T10:00:00Z\tann@x.org\tHello", "9 messages: 1 answered, 8 skipped"],
-    logged: [
-      "1 no_reply@shop.example automatic mail (From: no_reply@shop.example)",
-      "2 messages-noreply@net.example automatic mail (From: messages-noreply@net.example)",
-      "3 NoReply-dmarc+7@x.org automatic mail (From: NoReply-dmarc+7@x.org)",
-      "4 do_not_reply@shop.example automatic mail (From: Shop <do_not_reply@shop.example>)",
-      "5 billing.no.reply@shop.example automatic mail (From: billing.no.reply@shop.example)",
-      "6 Postmaster@x.org automatic mail (From: Postmaster@x.org)",
-      "7 listserv@x.org mailing list (From: listserv@x.org)",
-      "8 majordomo@x.org mailing list (From: majordomo@x.org)",
-    ],
-  )
-}
-
-test "people whose addresses resemble a robot's, or mine, are answered" with scenarios {
-  authors = [
-    "bruno.reply@x.org", "noreplyfan@x.org", "postmaster.general@x.org", "ann+noreply@x.org",
-    "bob@noreply.example", "me+tag@example.org",
-  ]
-  check_run(
-    "",
-    authors.map(author => hello(author)),
-    printed: [
-      "1\t2027-01-05T10:00:00Z\tbruno.reply@x.org\tHello",
-      "2\t2027-01-05T10:00:00Z\tnoreplyfan@x.org\tHello",
-      "3\t2027-01-05T10:00:00Z\tpostmaster.general@x.org\tHello",
-      "4\t2027-01-05T10:00:00Z\tann+noreply@x.org\tHello",
-      "5\t2027-01-05T10:00:00Z\tbob@noreply.example\tHello",
-      "6\t2027-01-05T10:00:00Z\tme+tag@example.org\tHello",
-      "6 messages: 6 answered, 0 skipped",
-    ],
-    logged: [],
-  )
-}
-
-test "a robot that writes in someone's name doesn't use up their interval" with scenarios {
-  ann = "ann@x.org"
-  check_run(
-    "",
-    [
-      mail(
-        "{ann} Tue Jan  5 10:00:00 2027",
-        "Sender: calendar-noreply@x.org\nFrom: {ann}",
-        "Invitation",
-      ),
-      mail("no_reply@x.org Tue Jan  5 11:00:00 2027", "From: {ann}", "Shared file"),
-      mail(
-        "{ann} Tue Jan  5 12:00:00 2027",
-        "Precedence: auto-reply\nFrom: {ann}",
-        "Out of office",
-      ),
-      mail("{ann} Wed Jan  6 10:00:00 2027", "From: {ann}", "Lunch?"),
-    ],
-    printed: ["4\t2027-01-06T10:00:00Z\tann@x.org\tLunch?", "4 messages: 1 answered, 3 skipped"],
-    logged: [
-      "1 ann@x.org automatic mail (Sender: calendar-noreply@x.org)",
-      "2 ann@x.org automatic mail (envelope sender no_reply@x.org)",
-      "3 ann@x.org automatic mail (Precedence: auto-reply)",
-    ],
-  )
-}
-
 // ## Malformed headers and options
 test "a stray line doesn't get my mail, a robot's or a list's answered at its Reply-To"
     with scenarios {

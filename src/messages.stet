@@ -4,8 +4,10 @@ import smtp
 import extra/mbox
 import extra/mime
 import ./addresses
+import ./flags
 import ./ids
 import ./recipients
+import ./robots
 import ./screening
 import ./spam
 import ./receipt
@@ -25,7 +27,7 @@ pub type Message {
   pub readonly origins: List<addresses.Key>,  // every address that it says it was sent from
   pub readonly reply_to: Contact?,            // none unless the filters ask
   pub readonly from_address: Text?,           // the first address in From, if there's a `reply_to`
-  pub readonly flag: screening.Flag?,
+  pub readonly flag: flags.Flag?,
   pub readonly is_spam: Bool,        // false unless the filters ask
   pub readonly is_for_others: Bool,  // false unless the filters ask
   pub readonly subject: Text,
@@ -163,7 +165,10 @@ fn reply_to(headers: mime.Headers) -> Contact? {
   value = try headers.get("reply-to")
   if screening.is_first_address_misread(headers, "reply-to") { return none }
   first = try mime.parse_mailboxes_lossy(value).first_where(mailbox => mailbox.address.has('@'))
-  if screening.address_kind(first.address) is not none { return none }
+  if robots.kind_of(first.address) is not none or screening.is_garbled(first.address) {
+    return none
+  }
+
   contact(first)
 }
 
@@ -226,5 +231,5 @@ spec fn is_intact(address: Str) -> Bool {
 }
 
 spec fn is_safe_target(address: Str) -> Bool {
-  screening.address_kind(address) is none and is_intact(address)
+  robots.kind_of(address) is none and not screening.is_garbled(address) and is_intact(address)
 }

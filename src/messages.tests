@@ -137,7 +137,7 @@ table NamePart   | text: Str                | is_word: Bool | is_address: Bool {
 
 // Checks that Bob's entry is damaged, or else read as his, wherever it stands.
 fn check_entry(entry: Str, runs_together: Bool) {
-  kind: screening.Kind? = if runs_together { :damaged } else { none }
+  kind: flags.Kind? = if runs_together { :damaged } else { none }
   for start in ["", "Nobody:;, ", "Team: ", "Ann @ Acme <nobody>, "] {
     for field in ["From", "Sender", "Return-Path"] {
       expect message_with("{field}: {start}{entry}").flag?.kind == kind

@@ -1,8 +1,8 @@
 // Replays the messages in order of receipt, and decides which of them are answered.
 import ./addresses
+import ./flags
 import ./messages { Contact, Message }
 import ./patterns { Pattern }
-import ./screening
 
 pub type Interval = Duration where it > 0s, "has to be longer than zero"
 
@@ -25,7 +25,7 @@ pub type SkipReason =
   | before_range
   | after_range
   | own_address
-  | flagged(screening.Flag)
+  | flagged(flags.Flag)
   | no_sender
   | spam
   | excluded(pattern: Text)

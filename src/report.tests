@@ -1,6 +1,6 @@
+import ./flags
 import ./helpers { at, message_with }
 import ./replay { Side }
-import ./screening
 
 fn skipped(fields: Str, reason: SkipReason) -> Outcome {
   Outcome { message: message_with(fields), verdict: :skip(reason) }
@@ -24,7 +24,7 @@ test describe {
   :before_range                                 => "before the date range"
   :after_range                                  => "after the date range"
   :own_address                                  => "sent from your own address"
-  :flagged(screening.Flag { kind: :damaged, evidence: "why" }) => "damaged header (why)"
+  :flagged(flags.Flag { kind: :damaged, evidence: "why" }) => "damaged header (why)"
   :no_sender                                    => "no address to reply to"
   :already_answered(at("2027-01-03T09:00:00Z")) => "already answered at 2027-01-03T09:00:00Z"
 }

@@ -2,19 +2,11 @@
 import extra/mbox
 import extra/mime
 import ./addresses
+import ./flags { Flag, Kind, automatic_if, first_kind }
 import ./keywords
+import ./robots
 import ./stray_lines
 import ./syntax
-
-pub table Kind | description: Str {
-  list         | "mailing list"
-  bulk         | "bulk mail"
-  automatic    | "automatic mail"
-  damaged      | "damaged header"
-}
-
-// `evidence` is what gave the message away, for the log.
-pub data Flag { kind: Kind, evidence: Text }
 
 // Returns none for a message that a person seems to have written. Every field is looked at, since
 // one that appears twice may say two things.
@@ -37,7 +29,7 @@ pub fn screen(stored: mbox.Message, headers: mime.Headers) -> Flag? {
   }
 
   claim if stored.sender == "<>" or is_cut_short(stored, headers) { result is not none }
-  claim if envelope_kind(stored.sender) is some(kind) {
+  claim if robots.envelope_kind(stored.sender) is some(kind) {
     result is some(flag) and Int(flag.kind) <= Int(kind)
   }
 
@@ -52,26 +44,26 @@ pub fn screen(stored: mbox.Message, headers: mime.Headers) -> Flag? {
 
   // No message is flagged without a mark of that kind.
   claim if result is some(flag) {
-    envelope_kind(stored.sender) == flag.kind
+    robots.envelope_kind(stored.sender) == flag.kind
       or (flag.kind == :damaged and is_cut_short(stored, headers))
       or has_field_mark(headers, flag.kind)
       or has_sender_mark(headers, flag.kind)
       or hidden_sender_flags(headers).has(flag)
   }
 
-  var flags = field_flags(headers) + sender_flags(headers)
-  if envelope_kind(stored.sender) is some(kind) {
-    flags.push(Flag { kind, evidence: "envelope sender {addresses.envelope_path(stored.sender)}" })
+  var found = field_flags(headers) + sender_flags(headers)
+  if robots.envelope_kind(stored.sender) is some(kind) {
+    found.push(Flag { kind, evidence: "envelope sender {addresses.envelope_path(stored.sender)}" })
   }
 
   if is_cut_short(stored, headers) {
-    flags.push(Flag { kind: :damaged, evidence: "it has a line that isn't a whole field" })
+    found.push(Flag { kind: :damaged, evidence: "it has a line that isn't a whole field" })
   }
 
-  flags += hidden_sender_flags(headers)
+  found += hidden_sender_flags(headers)
 
   // A list's mail is often marked as bulk too, and the kind that's declared first says the most.
-  flags.min_by(flag => Int(flag.kind))
+  found.min_by(flag => Int(flag.kind))
 }
 
 // Whether the header ended before its blank line, so that a list's fields may have gone unread. A
@@ -132,12 +124,6 @@ fn media_type(value: [u8]) -> Text {
   mime.Headers.parse(concat(["Content-Type: ", value])).content_type()
 }
 
-fn first_kind(kinds: [Kind]) -> Kind? { kinds.min_by(kind => Int(kind)) }
-
-fn automatic_if(condition: Bool) -> Kind? {
-  if condition { :automatic } else { none }
-}
-
 table precedence_kind(keyword: Str) -> Kind? {
   "list"                       => :list
   "bulk" or "junk"             => :bulk
@@ -172,19 +158,19 @@ fn sender_flag(name: Str, value: [u8]) -> Flag? {
 // A stray line can turn the address before it into a name, or into the start of another address.
 fn hidden_sender_flags(headers: mime.Headers) -> List<Flag> {
   trimmed = stray_lines.cut_off(headers) else return []
-  var flags = List<Flag>()
+  var found = List<Flag>()
   for name in sender_fields {
     values = headers.get_all(name)
     for index, own_value in trimmed.get_all(name) {
       named = named_senders(own_value)
       if not named_senders(values[index]).starts_with(named) {
-        kind = first_kind(named.filter_map(address => address_kind(address))) else :damaged
-        flags.push(Flag { kind, evidence: "{name}: {values[index].utf8_lossy()}" })
+        kind = first_kind(named.filter_map(address => robots.kind_of(address))) else :damaged
+        found.push(Flag { kind, evidence: "{name}: {values[index].utf8_lossy()}" })
       }
     }
   }
 
-  flags
+  found
 }
 
 // Whether the parser passes over or changes the first address in the first field with this name.
@@ -208,7 +194,7 @@ pub fn addresses_in(value: [u8]) -> List<Text> {
 // Returns the addresses that can be read, and any robot's or list's name that has no domain.
 fn named_senders(value: [u8]) -> List<Text> {
   mime.parse_mailboxes_lossy(value).map(mailbox => mailbox.address).filter(address => {
-    if address_kind(address) is some(kind) { kind != :damaged } else { address.has('@') }
+    robots.kind_of(address) is not none or (address.has('@') and not is_garbled(address))
   })
 }
 
@@ -224,11 +210,17 @@ fn is_empty_path(value: [u8]) -> Bool { keywords.of(value).join("").starts_with(
 // An address that can't be read counts as damage, since it may be a list's or the person's own.
 fn senders_kind(value: [u8]) -> Kind? {
   mailboxes = mime.parse_mailboxes_strict(value) catch _ {
-    return mailboxes_kind(mime.parse_mailboxes_lossy(value)) else :damaged
+    return robot_kind(mime.parse_mailboxes_lossy(value)) else :damaged
   }
 
-  is_misread = has_joined_addresses(value) or has_comment_between_words(value)
-  mailboxes_kind(mailboxes) else if is_misread { :damaged } else { none }
+  is_damaged = mailboxes.any(mailbox => is_garbled(mailbox.address))
+    or has_joined_addresses(value)
+    or has_comment_between_words(value)
+  robot_kind(mailboxes) else if is_damaged { :damaged } else { none }
+}
+
+fn robot_kind(mailboxes: [mime.Mailbox]) -> Kind? {
+  first_kind(mailboxes.filter_map(mailbox => robots.kind_of(mailbox.address)))
 }
 
 // The parser drops a comment inside an address, and so reads ann(at home)lee@x.org as annlee@x.org.
@@ -291,20 +283,11 @@ fn runs_into_group(entry: [u8]) -> Bool {
 
 fn has_inner_at(word: [u8]) -> Bool { word.size > 2 and word[1..word.size - 1].has('@') }
 
-fn mailboxes_kind(mailboxes: [mime.Mailbox]) -> Kind? {
-  first_kind(mailboxes.filter_map(mailbox => address_kind(mailbox.address)))
-}
-
-// Returns none for an address that seems to be a person's.
-pub fn address_kind(address: Str) -> Kind? {
-  name_kind(mailbox_name(address)) else if is_garbled(address) { :damaged } else { none }
-}
-
 const domain_punctuation = ascii_set("-._[]:")
 const never_in_local_part = ascii_set(" \t<>@")
 
 // The parser reads stray words, lines and brackets as more of the address that they're beside.
-fn is_garbled(address: Str) -> Bool {
+pub fn is_garbled(address: Str) -> Bool {
   (local_part, some(domain)) = address.cut_last('@') else return false
   if address.chars.any(char => is_stand_in(char)) { return true }
   as_parsed(local_part).any(byte => never_in_local_part.has(byte)) or not domain.bytes.all(byte => {
@@ -315,52 +298,6 @@ fn is_garbled(address: Str) -> Bool {
 // The mail library puts U+FFFD for bytes that it can't decode, and Stet keeps the others for bytes
 // of a file's name that aren't UTF-8.
 fn is_stand_in(char: Char) -> Bool { char is '\u{fffd}' | '\u{10fe80}'..='\u{10feff}' }
-
-// Some programs write MAILER-DAEMON on every separator line, so there it says nothing.
-fn envelope_kind(sender: Str) -> Kind? {
-  claim if sender == "<>" { result == :automatic }
-
-  if addresses.envelope_path(sender) == "<>" { return :automatic }
-  name = mailbox_name(addresses.envelope_address(sender))
-  if name == "mailer-daemon" { none } else { name_kind(name) }
-}
-
-// Returns the local part in lower case, without its quoting or any +tag.
-fn mailbox_name(address: Str) -> Text {
-  addresses.unquoted(address.cut_last('@').0.cut('+').0).lower_ascii()
-}
-
-const list_suffixes: List<Text> = ["-request", "-owner", "-bounces"]
-
-// Lists and robots that set no field can still be known by their names (RFC 3834, section 2).
-fn name_kind(name: Str) -> Kind? {
-  if name.starts_with("owner-") or list_suffixes.any(suffix => name.ends_with(suffix)) {
-    return :list
-  }
-
-  match name {
-    "listserv" | "majordomo" => :list
-    "mailer-daemon" | "postmaster" => :automatic
-    else => automatic_if(says_no_reply(name))
-  }
-}
-
-const name_separators = ascii_set("-_.")
-
-// Only whole words count, since bruno.reply and noreplyfan are people.
-fn says_no_reply(name: Str) -> Bool {
-  if not name.contains("reply") { return false }  // This spares most names the work below.
-  words = name.split_in(name_separators).filter(word => not word.is_empty())
-  for start in 0..words.size {
-    match words[start..] {
-      ["noreply" | "donotreply", ..] | ["no", "reply", ..] | ["do", "not", "reply", ..] =>
-        return true
-      else => {}
-    }
-  }
-
-  false
-}
 
 // ## The terms that the claims use
 // Whether the field is a List-Id, says that the mail is bulk, or is an Auto-Submitted that's empty
