@@ -10,6 +10,8 @@ import ./recipients
 import ./robots
 import ./screening
 import ./spam
+import ./stray_lines
+import ./misreading
 import ./receipt
 
 // The kinds of mail that the person chose to skip, and whether they chose to answer Reply-To.
@@ -144,14 +146,14 @@ fn sender(headers: mime.Headers) -> Contact? {
 
 // Unlike `sender`, this finds an address that can't be written to, or that follows a stray word.
 fn first_author(headers: mime.Headers) -> Text? {
-  headers.get_all("from").flat_map(value => screening.addresses_in(value)).first()
+  headers.get_all("from").flat_map(value => misreading.addresses_in(value)).first()
 }
 
 // Returns the first address in Reply-To, unless it's one that no reply may go to. Whatever follows
 // it needn't be readable.
 fn reply_to(headers: mime.Headers) -> Contact? {
   claim if headers.get("reply-to") is some(field)
-      and not screening.is_first_address_misread(headers, "reply-to")
+      and not is_reply_to_misread(headers, field)
       and mime.parse_mailboxes_lossy(field).first_where(one => one.address.has('@')) is some(named)
       and addresses.parse(named.address) is not none
       and is_safe_target(named.address) {
@@ -163,13 +165,19 @@ fn reply_to(headers: mime.Headers) -> Contact? {
   }
 
   value = try headers.get("reply-to")
-  if screening.is_first_address_misread(headers, "reply-to") { return none }
+  if is_reply_to_misread(headers, value) { return none }
   first = try mime.parse_mailboxes_lossy(value).first_where(mailbox => mailbox.address.has('@'))
-  if robots.kind_of(first.address) is not none or screening.is_garbled(first.address) {
+  if robots.kind_of(first.address) is not none or misreading.is_garbled(first.address) {
     return none
   }
 
   contact(first)
+}
+
+fn is_reply_to_misread(headers: mime.Headers, value: [u8]) -> Bool {
+  if misreading.is_misread(value, :first_address) { return true }
+  own_value = stray_lines.cut_off(headers)?.get("reply-to") else return false
+  misreading.hidden_senders(value, own_value, :first_address) is not none
 }
 
 fn contact(mailbox: mime.Mailbox) -> Contact? {
@@ -231,5 +239,5 @@ spec fn is_intact(address: Str) -> Bool {
 }
 
 spec fn is_safe_target(address: Str) -> Bool {
-  robots.kind_of(address) is none and not screening.is_garbled(address) and is_intact(address)
+  robots.kind_of(address) is none and not misreading.is_garbled(address) and is_intact(address)
 }

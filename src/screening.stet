@@ -4,9 +4,9 @@ import extra/mime
 import ./addresses
 import ./flags { Flag, Kind, automatic_if, first_kind }
 import ./keywords
+import ./misreading
 import ./robots
 import ./stray_lines
-import ./syntax
 
 // Returns none for a message that a person seems to have written. Every field is looked at, since
 // one that appears twice may say two things.
@@ -155,47 +155,20 @@ fn sender_flag(name: Str, value: [u8]) -> Flag? {
   Flag { kind: try sender_field_kind(name, value), evidence: "{name}: {value.utf8_lossy()}" }
 }
 
-// A stray line can turn the address before it into a name, or into the start of another address.
+// A sender that a stray line hides may be the person's own address, so any such sender is damage.
 fn hidden_sender_flags(headers: mime.Headers) -> List<Flag> {
   trimmed = stray_lines.cut_off(headers) else return []
   var found = List<Flag>()
   for name in sender_fields {
     values = headers.get_all(name)
     for index, own_value in trimmed.get_all(name) {
-      named = named_senders(own_value)
-      if not named_senders(values[index]).starts_with(named) {
-        kind = first_kind(named.filter_map(address => robots.kind_of(address))) else :damaged
-        found.push(Flag { kind, evidence: "{name}: {values[index].utf8_lossy()}" })
-      }
+      hidden = misreading.hidden_senders(values[index], own_value, :every_address) else continue
+      kind = first_kind(hidden.filter_map(address => robots.kind_of(address))) else :damaged
+      found.push(Flag { kind, evidence: "{name}: {values[index].utf8_lossy()}" })
     }
   }
 
   found
-}
-
-// Whether the parser passes over or changes the first address in the first field with this name.
-pub fn is_first_address_misread(headers: mime.Headers, name: Str) -> Bool {
-  value = headers.get(name) else return false
-  if is_first_address_joined(value) { return true }
-  if value.has('(')
-      and addresses_in(syntax.without_comments(value)).first() != addresses_in(value).first() {
-    return true
-  }
-
-  own_value = stray_lines.cut_off(headers)?.get(name) else return false
-  not named_senders(value).starts_with(named_senders(own_value).first_items(1))
-}
-
-// A word with no @ isn't an address.
-pub fn addresses_in(value: [u8]) -> List<Text> {
-  mime.parse_mailboxes_lossy(value).map(mailbox => mailbox.address).filter(one => one.has('@'))
-}
-
-// Returns the addresses that can be read, and any robot's or list's name that has no domain.
-fn named_senders(value: [u8]) -> List<Text> {
-  mime.parse_mailboxes_lossy(value).map(mailbox => mailbox.address).filter(address => {
-    robots.kind_of(address) is not none or (address.has('@') and not is_garbled(address))
-  })
 }
 
 // What an address gives away is only tested.
@@ -213,91 +186,14 @@ fn senders_kind(value: [u8]) -> Kind? {
     return robot_kind(mime.parse_mailboxes_lossy(value)) else :damaged
   }
 
-  is_damaged = mailboxes.any(mailbox => is_garbled(mailbox.address))
-    or has_joined_addresses(value)
-    or has_comment_between_words(value)
+  is_damaged = mailboxes.any(mailbox => misreading.is_garbled(mailbox.address))
+    or misreading.is_misread(value, :every_address)
   robot_kind(mailboxes) else if is_damaged { :damaged } else { none }
 }
 
 fn robot_kind(mailboxes: [mime.Mailbox]) -> Kind? {
   first_kind(mailboxes.filter_map(mailbox => robots.kind_of(mailbox.address)))
 }
-
-// The parser drops a comment inside an address, and so reads ann(at home)lee@x.org as annlee@x.org.
-fn has_comment_between_words(value: [u8]) -> Bool {
-  value.has('(') and addresses_in(syntax.without_comments(value)) != addresses_in(value)
-}
-
-// If a comment or a quoted string isn't closed, the parser takes it that the value has neither.
-fn as_parsed(value: [u8]) -> List<u8> { syntax.masked(value) else copy value }
-
-const signs_of_more = ascii_set("<:@")
-
-fn has_joined_addresses(value: [u8]) -> Bool {
-  // This spares most values the work below, since nothing follows their one address.
-  if value.cut('@').1?.find_in(signs_of_more) is none { return false }
-  syntax.outlines(value).any(entry => is_joined(entry))
-}
-
-fn is_first_address_joined(value: [u8]) -> Bool {
-  if not has_joined_addresses(value) { return false }
-  for entry in syntax.outlines(value) {
-    if is_joined(entry) { return true }
-    if not addresses_in(entry).is_empty() { return false }
-  }
-
-  false
-}
-
-// Whether an address is followed by another with no comma between them. The parser keeps only one
-// of the two, or takes the first for a name.
-fn is_joined(entry: [u8]) -> Bool {
-  runs_on_after_brackets(entry) or runs_into_name(entry) or runs_into_group(entry)
-}
-
-fn runs_on_after_brackets(entry: [u8]) -> Bool {
-  (_, some(address)) = entry.cut('<') else return false
-  (_, some(domain)) = address.cut('@') else return false
-  (_, some(rest)) = domain.cut('>') else return false
-  rest.has('<') or rest.has('@')
-}
-
-// A name's last word may be an address, since some programs repeat the address there.
-fn runs_into_name(entry: [u8]) -> Bool {
-  entry.split(':').any(part => {
-    (name, some(_)) = part.cut_last('<') else return false
-    words = name.words().list()
-    words.find_where(word => has_inner_at(word)) is some(at) and at < words.size - 1
-  })
-}
-
-// What comes before a >, as in "ann@x.org <ann@x.org> Team:", is a mailbox and not the group's
-// name.
-fn runs_into_group(entry: [u8]) -> Bool {
-  (names, some(_)) = entry.cut_last(':') else return false
-  names.split(':').any(part => {
-    name = if part.has('<') { part.cut_last('>').1 else part } else { part }
-    name.words().any(word => has_inner_at(word))
-  })
-}
-
-fn has_inner_at(word: [u8]) -> Bool { word.size > 2 and word[1..word.size - 1].has('@') }
-
-const domain_punctuation = ascii_set("-._[]:")
-const never_in_local_part = ascii_set(" \t<>@")
-
-// The parser reads stray words, lines and brackets as more of the address that they're beside.
-pub fn is_garbled(address: Str) -> Bool {
-  (local_part, some(domain)) = address.cut_last('@') else return false
-  if address.chars.any(char => is_stand_in(char)) { return true }
-  as_parsed(local_part).any(byte => never_in_local_part.has(byte)) or not domain.bytes.all(byte => {
-    byte >= 128 or byte.is_letter() or byte.is_digit() or domain_punctuation.has(byte)
-  })
-}
-
-// The mail library puts U+FFFD for bytes that it can't decode, and Stet keeps the others for bytes
-// of a file's name that aren't UTF-8.
-fn is_stand_in(char: Char) -> Bool { char is '\u{fffd}' | '\u{10fe80}'..='\u{10feff}' }
 
 // ## The terms that the claims use
 // Whether the field is a List-Id, says that the mail is bulk, or is an Auto-Submitted that's empty
