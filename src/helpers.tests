@@ -18,3 +18,29 @@ pub fn message_with(fields: Str) -> messages.Message { messages.read(1, stored(f
 pub fn kind_with(fields: Str) -> flags.Kind? {
   message_with("From: ann@x.org\n{fields}\nSubject: Hi").flag?.kind
 }
+
+// Whatever Reply-To says, it mustn't flag the message or count as an origin.
+pub fn reply_to_of(fields: Str) -> messages.Contact? {
+  message = messages.read(1, stored("From: Form <form@x.org>\n{fields}"), messages.Filters {
+    uses_reply_to: true,
+  })
+
+  expect message.flag is none and message.origins == message_with("From: form@x.org").origins
+  message.reply_to
+}
+
+// What a careless program may leave on either side of an address.
+pub table Litter | text: Str {
+  space          | " "
+  tab            | "\t"
+  fold           | "\n\t"
+  comma          | ","
+  semicolon      | ";"
+  opening        | "<"
+  closing        | ">"
+  word           | " word "
+  comment        | "(a, <b@x.org>)"
+  quoted         | `"c, <d@x.org>"`
+  bare           | " bob@x.org "
+  bracketed      | "<bob@x.org>"
+}

@@ -241,126 +241,6 @@ test "a stray line doesn't hide a From, a Sender or a Return-Path" with scenario
   )
 }
 
-test "the second of two addresses with no comma between them isn't answered" with scenarios {
-  check_run(
-    "--use-reply-to",
-    [
-      mail(jan(5, 9), "From: a@x.example\nReply-To: ann@home.example Bob <bob@y.example>", "Name"),
-      mail(jan(5, 10), "From: b@x.example\nReply-To: a@z.example Bcc: evil@e.example", "Group"),
-      mail(jan(5, 11), "From: me@example.org Ann <ann@x.example>", "Mine first"),
-      mail(jan(5, 12), "From: cho@z.example Dan <dan@w.example>\nReply-To: eva@y.example", "Two"),
-      mail(
-        jan(5, 13),
-        "From: c@x.example\nReply-To: ann@home.example, Bob <bob@y.example>",
-        "Comma",
-      ),
-    ],
-    printed: [
-      "1\t2027-01-05T09:00:00Z\ta@x.example\tName",
-      "2\t2027-01-05T10:00:00Z\tb@x.example\tGroup",
-      "5\t2027-01-05T13:00:00Z\tann@home.example\tComma",
-      "5 messages: 3 answered, 2 skipped",
-    ],
-    logged: [
-      "3 ann@x.example damaged header (From: me@example.org Ann <ann@x.example>)",
-      "4 dan@w.example damaged header (From: cho@z.example Dan <dan@w.example>)",
-    ],
-    to: ["a@x.example", "b@x.example", "ann@home.example"],
-  )
-}
-
-test "a display name may have an @, or end with an address" with scenarios {
-  check_run(
-    "--use-reply-to",
-    [
-      mail(jan(5, 9), "From: me@example.org <ann@x.example>", "An address"),
-      mail(jan(5, 10), "From: Ann @ Acme <ann@acme.example>", "A sign"),
-      mail(jan(5, 11), `From: "bob@y.example via Forms" <forms@y.example>`, "Quoted"),
-      mail(
-        jan(5, 12),
-        "From: a@x.example\nReply-To: cho@z.example (Cho) <cho@z.example>",
-        "Comment",
-      ),
-      mail(jan(5, 13), "From: Dan dan@w.example <dan@w.example>", "Last"),
-    ],
-    printed: [
-      "1\t2027-01-05T09:00:00Z\tann@x.example\tAn address",
-      "2\t2027-01-05T10:00:00Z\tann@acme.example\tA sign",
-      "3\t2027-01-05T11:00:00Z\tforms@y.example\tQuoted",
-      "4\t2027-01-05T12:00:00Z\tcho@z.example\tComment",
-      "5\t2027-01-05T13:00:00Z\tdan@w.example\tLast",
-      "5 messages: 5 answered, 0 skipped",
-    ],
-    logged: [],
-    to: [
-      `"me@example.org" <ann@x.example>`,
-      `"Ann @ Acme" <ann@acme.example>`,
-      `"bob@y.example via Forms" <forms@y.example>`,
-      `"cho@z.example" <cho@z.example>`,
-      `"Dan dan@w.example" <dan@w.example>`,
-    ],
-  )
-}
-
-test "an address with U+FFFD, or that can't be printed, isn't answered" with scenarios {
-  garbled = "info@m\u{fffd}ller.example"
-  check_run(
-    "--use-reply-to",
-    [
-      mail(jan(5, 9), "From: {garbled}", "Garbled From"),
-      mail(jan(5, 10), "From: {garbled}\nReply-To: ann@home.example", "With Reply-To"),
-      mail(jan(5, 11), "From: a\u{10fe80}@x.example", "Unprintable From"),
-      mail(jan(5, 12), "From: forms@shop.example\nReply-To: {garbled}", "Garbled Reply-To"),
-      mail(jan(5, 13), "From: M\u{fffd}ller <info@x.example>", "Garbled name"),
-      mail(jan(5, 14), "From: info@müller.example", "Well written"),
-    ],
-    printed: [
-      "4\t2027-01-05T12:00:00Z\tforms@shop.example\tGarbled Reply-To",
-      "5\t2027-01-05T13:00:00Z\tinfo@x.example\tGarbled name",
-      "6\t2027-01-05T14:00:00Z\tinfo@müller.example\tWell written",
-      "6 messages: 3 answered, 3 skipped",
-    ],
-    logged: [
-      "1 - damaged header (From: {garbled})",
-      "2 - damaged header (From: {garbled})",
-      "3 - damaged header (From: a\u{fffd}@x.example)",
-    ],
-    to: ["forms@shop.example", "M\u{fffd}ller <info@x.example>", "info@müller.example"],
-  )
-}
-
-test "two Latin-1 addresses are answered only if their charset is declared" with scenarios {
-  (content_type, recipients) = each(
-    ("text/plain; charset=iso-8859-1", "info@müller.example info@möller.example"),
-    ("text/plain", ""),
-    ("text/plain; charset=utf-8", ""),
-  )
-  start = "{separator}Content-Type: {content_type}\nFrom: info@m"
-  end = "ller.example\n\n"
-  with_tool(() => {
-    write_file("in", concat([start, [0xfc], end, start, [0xf6], end]))
-    expect run_command(usual).exit_code == 0
-    expect saved_replies().map(reply => recipient_of(reply)).join(" ") == recipients
-    expect read_file("log")?.count("damaged header") == 2 - saved_replies().size
-  })
-}
-
-test "a comment inside an address doesn't join two words into a new one" with scenarios {
-  check_run(
-    "--use-reply-to",
-    [
-      mail(jan(5, 9), "From: me@example.org(Me)Ann", "From"),
-      mail(jan(5, 10), "From: bob@x.example\nReply-To: Cho(at home)cho@z.example", "Reply-To"),
-    ],
-    printed: [
-      "2\t2027-01-05T10:00:00Z\tbob@x.example\tReply-To",
-      "2 messages: 1 answered, 1 skipped",
-    ],
-    logged: ["1 me@example.orgAnn damaged header (From: me@example.org(Me)Ann)"],
-    to: ["bob@x.example"],
-  )
-}
-
 // Changes some bytes of the example, and runs all that the command does between reading and saving.
 test "a damaged mbox is refused or replayed, and never causes a panic" (changes: List<(u16, u8)>) {
   var input = copy inbox

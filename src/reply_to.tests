@@ -1,7 +1,60 @@
-// Whole runs with mail that has a Reply-To field.
+// Tests of Reply-To, from reading the field to whole runs.
 import server/scenarios
+import ./helpers { Litter, message_with, reply_to_of }
 import ./runs { check_run, jan, mail, outside_text }
 
+test "Reply-To is only read on request" {
+  expect message_with("From: form@x.org\nReply-To: ann@y.org").reply_to is none
+}
+
+test "Reply-To gives its first address, with that address's own name" {
+  (value, name) = each(
+    ("ann@y.org", ""),
+    ("Lee, Ann <ann@y.org>, Bob <bob@y.org>", "Lee, Ann"),
+    ("\n \"bob@y.org, <cho@y.org>\" <ann@y.org> (at home)", "bob@y.org, <cho@y.org>"),
+    ("=?utf-8?Q?Ann=0ABcc:_Zo=C3=AB?= <ann@y.org>", "Ann Bcc: Zoë"),
+    ("Team: ann@y.org, Bob <bob@y.org>;", ""),
+    ("Nobody:;, Team: Ann <ann@y.org>;", "Ann"),
+    ("nobody, <>, ann@y.org", ""),
+    ("ann@y.org\nReply-To: Bob <bob@y.org>", ""),
+  )
+  expect reply_to_of("reply-TO: {value}") is some(ann)
+    and ann.name == name
+    and ann.address.as_str() == "ann@y.org"
+}
+
+test "a later address or field doesn't stand in for one that's unusable" {
+  value = each(
+    "Ann <ann@y.org",
+    "ann@y.org>",
+    "Ann Lee ann@y.org",
+    "<ann@y.org> <bob@y.org>",
+    "nobody, <ann@y.org> bob@y.org",
+    "ann@",
+    "ann\u{10fe80}@y.org",
+    "No-Reply+7@y.org",
+    "MAILER-DAEMON@y.org",
+    "Dev <dev-request@y.org>",
+  )
+  expect reply_to_of("Reply-To: {value}{each("", ", cho@y.org", "\nReply-To: cho@y.org")}") is none
+  expect reply_to_of("Reply-To: {each("", "nobody", "<>", "Team:;")}\nReply-To: cho@y.org") is none
+}
+
+test "an address in Reply-To is usable up to SMTP's 254 bytes" {
+  expect reply_to_of("Reply-To: {"a".repeat(248)}@y.org") is not none
+  expect reply_to_of("Reply-To: {"a".repeat(249)}@y.org") is none
+}
+
+test "nothing after the first address's comma changes what Reply-To gives" (after: List<Litter>) {
+  rest = after.map(litter => litter.text).join("")
+  for first in ["ann@y.org", "Ann <ann@y.org>", "Team: ann@y.org"] {
+    expect reply_to_of("Reply-To: {first},{rest}") is some(ann)
+      and ann.address.as_str() == "ann@y.org"
+      and reply_to_of("Reply-To: {first}")?.name == ann.name
+  }
+}
+
+// ## Whole runs
 test "a reply goes to the address in Reply-To, with its own name" with scenarios {
   check_run(
     "--use-reply-to",

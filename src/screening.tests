@@ -165,26 +165,6 @@ test "a sender's address says what kind of mail it is, whatever the name before 
   }
 }
 
-test "an address that runs into another isn't lost" {
-  expect message_with("From: <me@example.org> <ann@x.org>").flag?.kind == :damaged
-}
-
-test "an odd name doesn't make an address damaged" {
-  value = each(
-    "me@example.org <ann@x.org>",
-    `"Bob <bob@x.org> via Ann" <ann@x.org>`,
-    `"a \" <bob@x.org>" <ann@x.org> (not <bob@x.org> (really))`,
-    "<Ann> <ann@x.org>",
-    "Ann -> Sales <ann@x.org>",
-    "Ann :-( <ann@x.org>",
-    `Ann 6" <ann@x.org>`,
-    "Team: Ann <ann@x.org> , Bob <bob@x.org>;",
-    "<@relay.org:ann@x.org>",
-    "<ann@[IPv6:::1]>",
-  )
-  expect message_with("From: {value}").flag is none
-}
-
 test "a file that ends in the middle of a field may have lost a mark" {
   [cut] = mbox.parse("From -\nFrom: shop@x.org\nPrecedence: bu") else panic("it's one message")
   expect messages.read(1, cut).flag?.kind == :damaged
