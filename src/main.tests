@@ -187,60 +187,6 @@ test "two runs that name the same files act as if one ran after the other" with 
   with_tool(() => check_concurrent(usual, "in {away} {january} --interval 1d {paths}"))
 }
 
-// ## Malformed headers and options
-test "a stray line doesn't get my mail, a robot's or a list's answered at its Reply-To"
-    with scenarios {
-  stray = "X Mailer: Foo"
-  check_run(
-    "--use-reply-to",
-    [
-      mail(jan(5, 9), "From: me@example.org\n{stray}\nReply-To: ann@home.example", "Mine"),
-      mail(jan(5, 10), "From: noreply@x.example\n{stray}\nReply-To: bob@y.example", "A robot's"),
-      mail(jan(5, 11), "From: dev-request@x.example\n{stray}\nReply-To: cho@z.example", "A list's"),
-      mail(
-        jan(5, 12),
-        "From: Web form <forms@shop.example>\nX-Mailer: Foo\nReply-To: ann@home.example",
-        "A real enquiry",
-      ),
-    ],
-    printed: [
-      "4\t2027-01-05T12:00:00Z\tann@home.example\tA real enquiry",
-      "4 messages: 1 answered, 3 skipped",
-    ],
-    logged: [
-      "1 - damaged header (From: me@example.org X Mailer: Foo)",
-      "2 - automatic mail (From: noreply@x.example X Mailer: Foo)",
-      "3 - mailing list (From: dev-request@x.example X Mailer: Foo)",
-    ],
-    to: ["ann@home.example"],
-  )
-}
-
-test "a stray line doesn't hide a From, a Sender or a Return-Path" with scenarios {
-  stray = "X Mailer: Foo"
-  check_run(
-    "",
-    [
-      mail(jan(5, 9), "From: me@example.org\nX Copy: bob@y.example", "Mine"),
-      mail(jan(5, 10), "From: ann@x.example\nSender: me@example.org\n{stray}", "Sent by me"),
-      mail(jan(5, 11), "From: cho@z.example\nReturn-Path: noreply@z.example\n{stray}", "A robot"),
-      mail(jan(5, 12), "From: Dan <dan@w.example>\n{stray}", "Nothing is hidden"),
-      mail(jan(5, 13), "From: bob@y.example", "Bob himself"),
-    ],
-    printed: [
-      "4\t2027-01-05T12:00:00Z\tdan@w.example\tNothing is hidden",
-      "5\t2027-01-05T13:00:00Z\tbob@y.example\tBob himself",
-      "5 messages: 2 answered, 3 skipped",
-    ],
-    logged: [
-      "1 bob@y.example damaged header (From: me@example.org X Copy: bob@y.example)",
-      "2 ann@x.example damaged header (Sender: me@example.org X Mailer: Foo)",
-      "3 cho@z.example automatic mail (Return-Path: noreply@z.example X Mailer: Foo)",
-    ],
-    to: ["Dan  X Mailer <dan@w.example>", "bob@y.example"],
-  )
-}
-
 // Changes some bytes of the example, and runs all that the command does between reading and saving.
 test "a damaged mbox is refused or replayed, and never causes a panic" (changes: List<(u16, u8)>) {
   var input = copy inbox

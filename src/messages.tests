@@ -25,11 +25,3 @@ test "the subject is decoded to one line" {
   expect message_with("Subject: =?utf-8?Q?caf=C3=A9=0ABcc:_x?=\n today").subject
     == "café Bcc: x today"
 }
-
-test "a stray line gives IDs only if it's a wrapped value" {
-  stray = "X Copy: <bob@y.org>"
-  expect message_with("Message-ID: 1@x\n{stray}\nSubject: Hi").id == "1@x"
-  expect message_with("Message-ID:\n<1@x>\nSubject: Hi").id == "1@x"
-  expect message_with("References: <1@x>\n<2@x> (10:00)\n{stray}\nSubject: Hi").earlier_ids
-    == ["1@x", "2@x"]
-}

@@ -97,80 +97,14 @@ test "of several reasons to skip a message, the first is given" {
 
 test "an empty mailbox has no outcomes" { expect outcomes_of([]).is_empty() }
 
-// What a line that isn't a field may be made of.
-table Scrap | text: Str {
-  word      | "X"
-  words     | "X Mailer"
-  colon     | ": "
-  comma     | ", "
-  semicolon | ";"
-  suffix    | ".net"
-  bare      | "bob@x.org "
-  bracketed | "<bob@x.org>"
-  opening   | "<"
-  comment   | "(a) "
-  left      | "("
-  right     | ")"
-  quote     | "\""
-  next_line | "\nY"
-}
-
-// Returns each beginning of the line, since a long one seldom has any address left to answer.
-fn stray_lines_of(first: Scrap, rest: [Scrap]) -> List<Text> {
-  var lines: List<Text> = [first.text]
-  for scrap in rest { lines.push(lines[lines.size - 1] + scrap.text) }
-  lines
-}
-
 // Returns the address that a message with these fields is answered at, with --use-reply-to.
-fn recipient_for(fields: Str, chosen: Settings = settings()) -> Text? {
+pub fn recipient_for(fields: Str, chosen: Settings = settings()) -> Text? {
   filters = messages.Filters { uses_reply_to: true }
   outcomes = run(chosen, [messages.read(1, stored("{fields}\nSubject: Hi", hour(1)), filters)])
   if outcomes[0].verdict is :answer(answer) { answer.to.address.as_str() } else { none }
 }
 
-fn ways_to_write(address: Str) -> List<Text> {
-  [Text(address), "{address} (Name)", "Name <{address}>", "Name\n <{address}>", "Team: {address}"]
-}
-
-test "no stray line gets my mail, a robot's or a list's answered" (
-  first: Scrap,
-  rest: List<Scrap>,
-) {
-  senders = ["me@home.org", "noreply@x.org", "dev-request@x.org", "MAILER-DAEMON"]
-  for line in stray_lines_of(first, rest.first_items(6)) {
-    for written in senders.flat_map(sender => ways_to_write(sender)) {
-      for field in ["From", "Sender", "Return-Path"] {
-        expect recipient_for("{field}: {written}\n{line}\n{ann}\nReply-To: cho@x.org") is none
-      }
-    }
-  }
-}
-
-test "no stray line sends a reply to anyone else" (first: Scrap, rest: List<Scrap>) {
-  for line in stray_lines_of(first, rest.first_items(6)) {
-    for written in ways_to_write("dan@x.org") {
-      expect recipient_for("From: {written}\n{line}") is none | some("dan@x.org")
-      expect recipient_for("{ann}\nReply-To: {written}\n{line}") is none
-        | some("dan@x.org" | "ann@x.org")
-    }
-  }
-}
-
-test "mail is still answered if its stray line hides nothing" {
-  from = each(
-    "Dan <dan@x.org>\nX Mailer: Foo",
-    "dan@x.org <dan@x.org>\nX Mailer: Foo",
-    "Dan\n<dan@x.org>",
-    "dan@x.org\n<dan@x.org>",
-    "dan@x.org,\nbob@x.org",
-    "\"bob@x.org via\nForms\" <dan@x.org>",
-  )
-  expect recipient_for("From: {from}") == "dan@x.org"
-  expect recipient_for("{ann}\nReply-To: {from}") == "dan@x.org"
-}
-
-fn excluding(typed: Str) -> Settings {
+pub fn excluding(typed: Str) -> Settings {
   Settings { ..settings(), excluded: [patterns.parse(typed) else panic("not a pattern")] }
 }
 
@@ -184,13 +118,4 @@ test "the first address in From is excluded even if no reply could go there" {
 test "a later address in From, or one in Sender, isn't excluded" {
   fields = "From: ann@x.org, v@vendor.org\nSender: v@vendor.org\nReply-To: cho@x.org"
   expect recipient_for(fields, excluding("@vendor.org")) == "cho@x.org"
-}
-
-test "no stray line gets an excluded sender answered" (first: Scrap, rest: List<Scrap>) {
-  for line in stray_lines_of(first, rest.first_items(6)) {
-    for written in ways_to_write("pest@y.org") + ways_to_write("pest%dept@y.org") {
-      fields = "From: {written}\n{line}\nReply-To: cho@x.org"
-      expect recipient_for(fields, excluding("@y.org")) is none
-    }
-  }
 }

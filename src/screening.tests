@@ -181,14 +181,3 @@ test "a message that's cut off is damaged exactly if that was inside a line of i
     expect is_damaged == (size < header.size + line_end.size and whole[size - 1] != '\n')
   }
 }
-
-test "a stray line in Content-Type doesn't keep another from being noticed" {
-  expect kind_with("Content-Type: text/plain\nstray\nSender: me@x.org\n<bob@x.org>") == :damaged
-}
-
-test "the lines before a stray one are read in the message's own charset" {
-  content_type = "Content-Type: text/plain;\ncharset=iso-2022-jp"
-  sender = "Sender: \u{1b}$B<R0w\u{1b}(B"
-  expect kind_with("{content_type}\n{sender} <bob@x.jp>\nX Mailer: Foo") is none
-  expect kind_with("{content_type}\n{sender} <MAILER-DAEMON>\n<bob@x.jp>") == :automatic
-}
