@@ -71,6 +71,34 @@ test "the interval is seven days by default" with scenarios {
   })
 }
 
+test "an exact range and an interval hold to the second" with scenarios {
+  check_run(
+    "--interval 12h",
+    [
+      mail("MAILER-DAEMON Mon Jan  4 15:59:59 2027", "From: ann@x.example", "Too early"),
+      mail("MAILER-DAEMON Mon Jan  4 16:00:00 2027", "From: ann@x.example", "First second"),
+      mail("MAILER-DAEMON Tue Jan  5 03:59:59 2027", "From: ann@x.example", "Too soon"),
+      mail("MAILER-DAEMON Tue Jan  5 04:00:00 2027", "From: ann@x.example", "One interval on"),
+      mail("MAILER-DAEMON Tue Jan  5 14:00:00 2027", "From: bob@y.example", "Last second"),
+      mail("MAILER-DAEMON Tue Jan  5 14:00:00 2027", "From: BOB@y.example", "Same second"),
+      mail("MAILER-DAEMON Tue Jan  5 14:00:01 2027", "From: cho@z.example", "Too late"),
+    ],
+    printed: [
+      "2\t2027-01-04T16:00:00Z\tann@x.example\tFirst second",
+      "4\t2027-01-05T04:00:00Z\tann@x.example\tOne interval on",
+      "5\t2027-01-05T14:00:00Z\tbob@y.example\tLast second",
+      "7 messages: 3 answered, 4 skipped",
+    ],
+    logged: [
+      "1 ann@x.example before the date range",
+      "3 ann@x.example already answered at 2027-01-04T16:00:00Z",
+      "6 BOB@y.example already answered at 2027-01-05T14:00:00Z",
+      "7 cho@z.example after the date range",
+    ],
+    range: "--from 2027-01-04T17:00:00+01:00 --until 2027-01-05T09:00:00-05:00",
+  )
+}
+
 test "the away message can come from a file" with scenarios {
   with_tool(() => {
     write_file("text", "{each("", "\u{feff}")}Away.\r\nBack soon.\r\n")
@@ -80,11 +108,16 @@ test "the away message can come from a file" with scenarios {
   })
 }
 
-test "an empty mailbox gets an empty mbox" with scenarios {
+test "an empty mailbox gets an empty mbox, which a second run doesn't replace" with scenarios {
   with_tool(() => {
     write_file("in", "")
     expect run_command(usual) == CommandResult { stdout: "0 messages: 0 answered, 0 skipped\n" }
     expect read_file("out") == ""
+
+    log = read_file("log")
+    again = run_command(usual)
+    expect again.exit_code == 3 and again.stdout == "" and again.stderr.contains(`"out"`)
+    expect read_file("out") == "" and read_file("log") == log
   })
 }
 
@@ -116,6 +149,26 @@ test "only an unquoted line that looks like a separator splits a body" with scen
     write_file("in", "{separator}From: ann@x.org\nContent-Length: {body.size}\n\n{body}")
     expect run_command(usual).stdout.ends_with(totals)
   })
+}
+
+test "a mailbox may have CR LF, encoded subjects and lines that begin with From" with scenarios {
+  zoe = "From: =?utf-8?Q?Zo=C3=AB?= <zoe@x.example>\nContent-Length: 120"
+  check_run(
+    "",
+    [
+      mail(jan(5, 9), zoe, "=?iso-8859-1?Q?Caf=E9?=\n at ten"),
+      mail(jan(5, 10), "From: bob@y.example", "=?utf-8?Q?Two=0Alines?="),
+      mail(jan(5, 11), "From: cho@z.example", "Quoted")
+        + ">From - Tue Jan  5 12:00:00 2027\nFrom Monday on, I'm free.\n\n",
+    ].map(entry => entry.replace("\n", "\r\n")),
+    printed: [
+      "1\t2027-01-05T09:00:00Z\tzoe@x.example\tCafé at ten",
+      "2\t2027-01-05T10:00:00Z\tbob@y.example\tTwo lines",
+      "3\t2027-01-05T11:00:00Z\tcho@z.example\tQuoted",
+      "3 messages: 3 answered, 0 skipped",
+    ],
+    logged: [],
+  )
 }
 
 test "no file is replaced, and a failed run leaves none behind" with scenarios {

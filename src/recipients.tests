@@ -92,3 +92,26 @@ test "mail to others is skipped on request, and doesn't use up its sender's inte
     ],
   )
 }
+
+test "my address is found in a malformed To, but not in a name or a comment" with scenarios {
+  check_run(
+    "--only-to-me",
+    [
+      (9, "a", "Bob <bob@y.example, me@shop.example", "After an unclosed bracket"),
+      (10, "b", "<@a.example,@b.example:me@shop.example>", "Behind a route"),
+      (11, "c", `"a, me@shop.example, b" <bob@y.example>`, "In a name"),
+      (12, "d", "bob@y.example (a, <me@shop.example>, b)", "In a comment"),
+      (13, "e", `Bob 6" <bob@y.example>, me@shop.example`, "After a lone quote"),
+    ].map(((hour, name, to, subject)) => {
+      mail(jan(5, hour), "From: {name}@x.example\nTo: {to}", subject)
+    }),
+    printed: [
+      "1\t2027-01-05T09:00:00Z\ta@x.example\tAfter an unclosed bracket",
+      "2\t2027-01-05T10:00:00Z\tb@x.example\tBehind a route",
+      "5\t2027-01-05T13:00:00Z\te@x.example\tAfter a lone quote",
+      "5 messages: 3 answered, 2 skipped",
+    ],
+    logged: ["3 c@x.example not addressed to you", "4 d@x.example not addressed to you"],
+    me: "me@shop.example",
+  )
+}

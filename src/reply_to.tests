@@ -311,3 +311,35 @@ test "excluding a form excludes its enquiries, but From doesn't make anyone an i
     to: ["boss@home.example", "hr@shop.example"],
   )
 }
+
+test "only the first addresses in From and Reply-To decide, however odd they are" with scenarios {
+  check_run(
+    "--use-reply-to --exclude @vendor.example",
+    [
+      (8, "v%dept@vendor.example", "a@x.example", "Excluded, and can't be written to"),
+      (9, "Lee, v@vendor.example", "b@x.example", "Excluded, after a word"),
+      (10, "ann@y.example, v@vendor.example", "c@x.example", "Second author"),
+      (11, "j%dept@y.example", "d@x.example", "Can't be written to"),
+      (12, "me@shop.example(Me)Ann", "e@x.example", "Comment in From"),
+      (13, "bob@y.example", "Cho(at home)cho@z.example", "Comment in Reply-To"),
+      (14, "dan@y.example", "f@x.example\n<g@x.example>", "Stray line after Reply-To"),
+      (15, "eva@y.example", "h@x.example, i@x.example Jo <j@x.example>", "Later ones run together"),
+    ].map(((hour, from, reply_to, subject)) => {
+      mail(jan(5, hour), "From: {from}\nReply-To: {reply_to}", subject)
+    }),
+    printed: [
+      "3\t2027-01-05T10:00:00Z\tc@x.example\tSecond author",
+      "4\t2027-01-05T11:00:00Z\td@x.example\tCan't be written to",
+      "6\t2027-01-05T13:00:00Z\tbob@y.example\tComment in Reply-To",
+      "7\t2027-01-05T14:00:00Z\tdan@y.example\tStray line after Reply-To",
+      "8\t2027-01-05T15:00:00Z\th@x.example\tLater ones run together",
+      "8 messages: 5 answered, 3 skipped",
+    ],
+    logged: [
+      "1 - excluded sender (@vendor.example)",
+      "2 - excluded sender (@vendor.example)",
+      "5 me@shop.exampleAnn damaged header (From: me@shop.example(Me)Ann)",
+    ],
+    me: "me@shop.example",
+  )
+}

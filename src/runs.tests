@@ -41,11 +41,12 @@ pub fn check_run(
   logged: [Text],
   to: List<Text>? = none,
   me: Str = "me@example.org",
+  range: Str = january,
 ) {
   with_tool(() => {
     write_file("in", entries.join(""))
     write_file("outside.txt", "\u{feff}{outside_text}\n")
-    command = "in --address {me} --text \"{inside_text}\" {january} {outputs} {options}"
+    command = "in --address {me} --text \"{inside_text}\" {range} {outputs} {options}"
     expect run_command(command) == CommandResult { stdout: "{printed.join("\n")}\n" }
 
     saved = saved_replies()

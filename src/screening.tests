@@ -1,5 +1,7 @@
+import server/scenarios
 import ./helpers { kind_with, message_with, stored }
 import ./messages
+import ./runs { check_run, mail }
 
 test "mail from a list" {
   fields = each(
@@ -180,4 +182,36 @@ test "a message that's cut off is damaged exactly if that was inside a line of i
     is_damaged = messages.read(1, mbox.Message { bytes }).flag?.kind == :damaged
     expect is_damaged == (size < header.size + line_end.size and whole[size - 1] != '\n')
   }
+}
+
+test "the log says why each kind of forbidden mail was skipped" with scenarios {
+  ann = "From: ann@x.example"
+  person = "Auto-Submitted: No (a person)\nPrecedence: first-class (not bulk)"
+  check_run(
+    "",
+    [
+      ("MAILER-DAEMON", 8, "List-Unsubscribe: <mailto:leave@x.example>", "A list"),
+      ("MAILER-DAEMON", 9, "Precedence: (sale) Bulk", "Bulk"),
+      ("MAILER-DAEMON", 10, "Auto-Submitted: auto-generated", "Automatic"),
+      ("MAILER-DAEMON", 11, "Return-Path: <>", "A bounce"),
+      ("MAILER-DAEMON", 12, "Sender: Me <ME@shop.example>", "Sent by me"),
+      ("me@shop.example", 13, "To: me@shop.example", "Mine by its envelope"),
+      ("MAILER-DAEMON", 14, person[..], "A person"),
+    ].map(((sender, hour, fields, subject)) => {
+      mail("{sender} Tue Jan  5 {hour.zero_pad(2)}:00:00 2027", "{ann}\n{fields}", subject)
+    }) + ["List-Id: <in.the.body>\n\n"],
+    printed: [
+      "7\t2027-01-05T14:00:00Z\tann@x.example\tA person",
+      "7 messages: 1 answered, 6 skipped",
+    ],
+    logged: [
+      "1 ann@x.example mailing list (List-Unsubscribe: <mailto:leave@x.example>)",
+      "2 ann@x.example bulk mail (Precedence: (sale) Bulk)",
+      "3 ann@x.example automatic mail (Auto-Submitted: auto-generated)",
+      "4 ann@x.example automatic mail (Return-Path: <>)",
+      "5 ann@x.example sent from your own address",
+      "6 ann@x.example sent from your own address",
+    ],
+    me: "me@shop.example",
+  )
 }
