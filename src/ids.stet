@@ -22,9 +22,15 @@ fn own_id(headers: mime.Headers) -> Text? {
 }
 
 fn without_outer_comments(value: [u8]) -> [u8] {
-  (blanked, _) = syntax.mask(value, in_comment: ' ')
-  end = blanked.trim_end().size
-  value[end - blanked.trim().size..end]
+  parts = syntax.scan(value, if_unclosed: :runs_to_end).parts
+  var start = 0, end = value.size
+  while start < end and is_padding(parts[start], value[start]) { start += 1 }
+  while start < end and is_padding(parts[end - 1], value[end - 1]) { end -= 1 }
+  value[start..end]
+}
+
+fn is_padding(part: syntax.Part, byte: u8) -> Bool {
+  part == :comment or (part == :plain and byte.is_space())
 }
 
 // RFC 5322, section 3.6.4: without References, an In-Reply-To that names one message stands in.
@@ -53,16 +59,16 @@ fn is_citable(id: Str) -> Bool {
 
 // Returns each ID as it's written, apart from blanks at its ends.
 fn bracketed(value: [u8]) -> List<[u8]> {
-  (marked, is_closed) = syntax.mask(value, in_comment: ' ', in_quotes: '"')
-  var found = List<[u8]>(), start: Size? = none, is_quoted_in_id = false, is_in_literal = false
-  for at, mark in marked {
-    previous = marked.get(at - 1) else ' '
-
-    // Quotes only hide the brackets inside an ID, and not those around one.
-    if mark == '"' and previous != '"' { is_quoted_in_id = start is not none and is_closed }
-    byte = if mark == '"' and not is_quoted_in_id { value[at] } else { mark }
+  scan = syntax.scan(value, if_unclosed: :runs_to_end)
+  var found = List<[u8]>(), start: Size? = none, is_quote_in_id = false, is_in_literal = false
+  for at, byte in value {
+    // Quotes hide the brackets in <"a>b"@x.org>. One that opens between IDs or is never closed may
+    // be a lone one, as in 6" <a@x.org>, so it mustn't hide the IDs after it.
+    if scan.opens_quote(at) { is_quote_in_id = start is not none and scan.is_closed }
+    if scan.parts[at] == :comment or (scan.parts[at] == :quoted and is_quote_in_id) { continue }
     match byte {
-      '[' => is_in_literal = previous == '@' and next_in(marked[at + 1..], square_brackets) == ']'
+      // A domain literal hides brackets too, as in <a@[b>c]>.
+      '[' => is_in_literal = opens_literal(value, scan, at)
       ']' => is_in_literal = false
       _ if is_in_literal => {}
 
@@ -80,11 +86,20 @@ fn bracketed(value: [u8]) -> List<[u8]> {
 }
 
 const square_brackets = ascii_set("[]")
+
+// Whether this [ follows an @ and is closed. A lone one would hide the end of its ID.
+fn opens_literal(value: [u8], scan: syntax.Scan, at: Size) -> Bool {
+  scan.parts[at] == :plain
+    and value.get(at - 1) == '@'
+    and scan.find_plain(square_brackets, from: at + 1) is some(next)
+    and value[next] == ']'
+}
+
 const angle_brackets = ascii_set("<>")
 
 // Whether what follows a > is more of the same ID, as in <a>b@x.org>.
 fn goes_on(rest: [u8]) -> Bool {
-  rest.first() is not some(' ' | '\t' | '(' | '>') and next_in(rest, angle_brackets) == '>'
+  rest.first() is not some(' ' | '\t' | '(' | '>')
+    and rest.find_in(angle_brackets) is some(next)
+    and rest[next] == '>'
 }
-
-fn next_in(bytes: [u8], set: AsciiSet) -> u8? { bytes[try bytes.find_in(set)] }

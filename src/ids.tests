@@ -61,6 +61,10 @@ test "no part of an ID with a bracket in it is cited" {
   expect message_with("References: <0@x> <{id}> <1@x>").earlier_ids == ["0@x", "1@x"]
 }
 
+test "a blank in a quote that's never closed is part of an ID that has no brackets" {
+  expect message_with("Message-ID: \"a>\u{c}").id is none
+}
+
 test "a lone quote or bracket doesn't keep an ID from being cited" {
   id = each(`a"b@x`, "a[b@x", "a@[b", "a)b@x")
   expect message_with("References: <{id}> <1@[2]>").earlier_ids == [id, "1@[2]"]

@@ -46,7 +46,8 @@ const never_in_local_part = ascii_set(" \t<>@")
 pub fn is_garbled(address: Str) -> Bool {
   (local_part, some(domain)) = address.cut_last('@') else return false
   if address.chars.any(char => is_stand_in(char)) { return true }
-  as_parsed(local_part).any(byte => never_in_local_part.has(byte)) or not domain.bytes.all(byte => {
+  scan = syntax.scan(local_part, if_unclosed: :all_plain)
+  scan.find_plain(never_in_local_part) is not none or not domain.bytes.all(byte => {
     byte >= 128 or byte.is_letter() or byte.is_digit() or domain_punctuation.has(byte)
   })
 }
@@ -55,13 +56,11 @@ pub fn is_garbled(address: Str) -> Bool {
 // of a file's name that aren't UTF-8.
 fn is_stand_in(char: Char) -> Bool { char is '\u{fffd}' | '\u{10fe80}'..='\u{10feff}' }
 
-// If a comment or a quoted string isn't closed, the parser takes it that the value has neither.
-fn as_parsed(value: [u8]) -> List<u8> { syntax.masked(value) else copy value }
-
 // The parser drops a comment inside an address, and so reads ann(at home)lee@x.org as annlee@x.org.
 fn has_dividing_comment(value: [u8], extent: Extent) -> Bool {
-  value.has('(')
-    and extent.of(addresses_in(syntax.without_comments(value))) != extent.of(addresses_in(value))
+  if not value.has('(') { return false }
+  divided = syntax.scan(value, if_unclosed: :all_plain).without_comments()
+  extent.of(addresses_in(divided)) != extent.of(addresses_in(value))
 }
 
 const signs_of_more = ascii_set("<:@")
@@ -69,12 +68,53 @@ const signs_of_more = ascii_set("<:@")
 fn has_joined_addresses(value: [u8], extent: Extent) -> Bool {
   // This spares most values the work below, since nothing follows their one address.
   if value.cut('@').1?.find_in(signs_of_more) is none { return false }
-  entries = syntax.outlines(value)
+  entries = outlines(value)
   joined_at = entries.find_where(entry => is_joined(entry)) else return false
   match extent {
     :first_address => entries[..joined_at].all(entry => addresses_in(entry).is_empty())
     :every_address => true
   }
+}
+
+// Takes the place of a byte that's only more of its word, whatever punctuation it looks like.
+const filler: u8 = '_'
+
+// Cuts a list of addresses where the mail library's parser does, and keeps just each entry's shape,
+// so that `is_joined` can take any colon that's left for the end of a group's name.
+fn outlines(value: [u8]) -> List<List<u8>> {
+  var entries = List<List<u8>>(), entry = List<u8>()
+  var is_escaped = false, is_in_angles = false, is_in_literal = false
+  for byte in plain_words(value) {
+    match byte {
+      // These divide nothing in the name Lee\, Ann or the route <@a.org,@b.org:ann@x.org>.
+      ',' | ';' | ':' if is_escaped or is_in_angles => entry.push(filler)
+
+      // Nor do the colons of ann@[IPv6:::1]. A comma there still ends the entry, and the literal.
+      ':' if is_in_literal => entry.push(filler)
+      ',' | ';' => entries.push(replace(edit entry, []))
+      else => entry.push(byte)
+    }
+
+    is_escaped = byte == '\\' and not is_escaped
+    is_in_angles = byte == '<' or (is_in_angles and byte != '>')
+    is_in_literal = byte == '[' or (is_in_literal and byte is not ']' | ',' | ';')
+  }
+
+  entries + [entry]
+}
+
+// Returns the value with blanks for each comment, and one word for each quoted string.
+fn plain_words(value: [u8]) -> List<u8> {
+  scan = syntax.scan(value, if_unclosed: :all_plain)
+  List.filled_by(value.size, at => match scan.parts[at] {
+    :comment => ' '
+
+    // It starts a new word, as in me@x.org"Bob", but doesn't end one, as in "m e"@x.org.
+    :quoted => if scan.opens_quote(at) { ' ' } else { filler }
+
+    // A quote is only plain if one isn't closed, and the parser then reads it as an apostrophe.
+    :plain => if value[at] == '"' { '\'' } else { value[at] }
+  })
 }
 
 // Whether an address is followed by another with no comma between them. The parser keeps only one

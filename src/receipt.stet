@@ -13,19 +13,19 @@ pub fn time_of(stored: mbox.Message, headers: mime.Headers) -> Moment? {
 // The topmost Received field was added by the server that delivered the message.
 pub fn delivery_time(headers: mime.Headers) -> Moment? {
   trace = try headers.get_text("received")
-
-  // A semicolon in a comment doesn't count.
-  if syntax.masked(trace) is some(bytes) { return last_date(trace, bytes) }
+  scan = syntax.scan(trace, if_unclosed: :all_plain)
+  semicolons = scan.find_all_plain(";")
+  if scan.is_closed { return last_date(trace, semicolons) }
 
   // With a stray ( or quote, there's no telling where the comments are, so try without the last.
-  last_date(trace, trace) else last_date(trace, trace.cut_last('(').0)
+  end = trace.find_last('(') else trace.size
+  last_date(trace, semicolons) else last_date(trace, semicolons.filter(at => at < end))
 }
 
-// The date follows the last semicolon, or the one before if the last just ends the field. They're
-// looked for in `searched`, which has the same positions as the trace.
-fn last_date(trace: Str, searched: [u8]) -> Moment? {
-  last = try searched.find_last(';')
-  date_after(trace, last) else date_after(trace, try searched[..last].find_last(';'))
+// The date follows the last semicolon, or the one before if the last just ends the field.
+fn last_date(trace: Str, semicolons: [Size]) -> Moment? {
+  date_after(trace, try semicolons.last())
+    else date_after(trace, try semicolons.get(semicolons.size - 2))
 }
 
 fn date_after(trace: Str, semicolon: Size) -> Moment? {
@@ -36,11 +36,17 @@ fn date_after(trace: Str, semicolon: Size) -> Moment? {
   written.date.at(written.time)
 }
 
-// Returns none if more than spaces and comments follows a semicolon, which then isn't final.
+// Returns none if there's more after a semicolon, which then isn't final. Spaces, underscores,
+// comments and quoted strings don't count.
 fn without_final_semicolon(date: Str) -> Str? {
-  bytes = syntax.masked(date) else return date
-  (before, some(after)) = bytes.cut(';') else return date
-  if after.all(byte => byte.is_space() or byte == '_') { date[..before.size] } else { none }
+  scan = syntax.scan(date, if_unclosed: :all_plain)
+  if not scan.is_closed { return date }
+  semicolon = scan.find_plain(";") else return date
+  for at in semicolon + 1..date.size {
+    if scan.parts[at] == :plain and not date[at].is_space() and date[at] != '_' { return none }
+  }
+
+  date[..semicolon]
 }
 
 // Turns 09:30:07.25 into 09:30:07. The seconds are what follows two colons with a number between.

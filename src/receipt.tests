@@ -94,6 +94,11 @@ test "a comment before the final semicolon still names the zone" {
     == at("2027-01-05T08:30:07Z")
 }
 
+test "an underscore or a quoted string may follow the final semicolon" {
+  fields = "Received: by mx; 5 Jan 2027 09:30 +0100;{each("_", ` "a; b"`)}"
+  expect read(1, stored(fields)).received_at == at("2027-01-05T08:30:00Z")
+}
+
 test "a fraction never takes a time into the next year" {
   expect read(1, stored("Received: by mx; 31 Dec 9999 23:59:59.9999999 +0000")).received_at
     == at("9999-12-31T23:59:59Z")

@@ -16,21 +16,20 @@ fn names_any(keys: [addresses.Key], value: [u8]) -> Bool {
   })
 }
 
+const separators = ascii_set(",;")
+const blanks = ascii_set(" \t")
+
 // Cuts a list of addresses at the commas and semicolons between them. Unlike in the mail library's
 // parser, a < that's never closed doesn't take the rest of the list with it.
 fn entries(value: [u8]) -> List<[u8]> {
-  (bytes, _) = syntax.mask(value)
   var found = List<[u8]>(), start = 0
-  for at, byte in bytes {
+  for at in syntax.scan(value, if_unclosed: :runs_to_end).find_all_plain(separators) {
     // The comma in a route, as in <@a.org,@b.org:ann@x.org>, is part of its address.
-    if byte == ';' or (byte == ',' and bytes.get(bytes.skip(at + 1, blanks)) != '@') {
-      found.push(value[start..at])
-      start = at + 1
-    }
+    if value[at] == ',' and value.get(value.skip(at + 1, blanks)) == '@' { continue }
+    found.push(value[start..at])
+    start = at + 1
   }
 
   found.push(value[start..])
   found
 }
-
-const blanks = ascii_set(" \t")

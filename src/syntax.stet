@@ -1,78 +1,77 @@
-// The comments and quoted strings of a header field's value (RFC 5322, section 3.2).
+// The comments and quoted strings of a header field's value (RFC 5322, section 3.2). Punctuation in
+// them isn't the field's own.
 
-// Returns the value with a _ for each byte of its comments and quoted strings, so that any
-// punctuation that's left is the field's own. Returns none if one of them isn't closed.
-pub fn masked(value: [u8]) -> List<u8>? {
-  claim if result is some(bytes) { bytes.size == value.size }
+// What a byte belongs to. A comment includes its parentheses, and a quoted string its quotes.
+pub type Part = plain | comment | quoted
 
-  (bytes, is_closed) = mask(value)
-  if is_closed { bytes } else { none }
+// The ways to read a value in which a comment or a quoted string is never closed.
+pub type Unclosed =
+  | runs_to_end  // it takes the rest of the value
+  | all_plain    // the whole value has neither, which is how the mail library reads addresses
+
+pub type Scan {
+  value: [u8],
+  pub readonly parts: List<Part>,
+  pub readonly is_closed: Bool,  // whether every comment and quoted string is
 }
+  claim @parts.size == @value.size
 
-// Returns the value with a blank for each byte of its comments, or as it is if a comment or a
-// quoted string isn't closed.
-pub fn without_comments(value: [u8]) -> List<u8> {
-  var (bytes, is_closed) = mask(value, in_comment: ' ')
-  if not is_closed { return value }
+pub fn scan(value: [u8], if_unclosed: Unclosed) -> Scan {
+  claim result.parts.size == value.size
+
+  var parts = List.filled(value.size, Part.plain)
+  var comment_depth = 0, is_quoted = false, is_escaped = false
   for at, byte in value {
-    if bytes[at] != ' ' { bytes[at] = byte }
-  }
-
-  bytes
-}
-
-// Cuts a list of addresses where the mail library's parser does, and keeps just each entry's shape.
-// A comment becomes blanks and a quoted string one word, and any colon that's left ends a group's
-// name.
-pub fn outlines(value: [u8]) -> List<List<u8>> {
-  (marked, is_closed) = mask(value, in_comment: ' ', in_quotes: '"')
-  bytes = if is_closed { marked } else { value.replace("\"", "'") }
-  var entries = List<List<u8>>(), entry = List<u8>()
-  var is_escaped = false, is_in_angles = false, is_in_literal = false
-  for at, byte in bytes {
-    match byte {
-      ',' | ';' | ':' if is_escaped or is_in_angles => entry.push('_')
-      ':' if is_in_literal => entry.push('_')
-      ',' | ';' => entries.push(replace(edit entry, []))
-      '"' => entry.push(if bytes.get(at - 1) == '"' { '_' } else { ' ' })
-      else => entry.push(byte)
-    }
-
-    is_escaped = byte == '\\' and not is_escaped
-    is_in_angles = byte == '<' or (is_in_angles and byte != '>')
-    is_in_literal = byte == '[' or (is_in_literal and byte is not ']' | ',' | ';')
-  }
-
-  entries + [entry]
-}
-
-// Returns the value with each byte of its comments and quoted strings replaced, and whether the
-// last of them is closed. If not, it runs to the end.
-pub fn mask(value: [u8], in_comment: u8 = '_', in_quotes: u8 = '_') -> (List<u8>, Bool) {
-  claim result.0.size == value.size
-
-  var bytes = List<u8>(), comment_depth = 0, is_quoted = false, is_escaped = false
-  for byte in value {
-    was_quoted = is_quoted
-    was_inside = is_quoted or comment_depth > 0
     if is_escaped {
+      parts[at] = parts[at - 1]
       is_escaped = false
-    } else if byte == '\\' {
-      is_escaped = was_inside
-    } else if byte == '"' and comment_depth == 0 {
-      is_quoted = not is_quoted
-    } else if byte == '(' and not is_quoted {
-      comment_depth += 1
-    } else if byte == ')' and comment_depth > 0 {
-      comment_depth -= 1
-    }
-
-    if was_quoted or is_quoted {
-      bytes.push(in_quotes)
-    } else {
-      bytes.push(if was_inside or comment_depth > 0 { in_comment } else { byte })
+    } else if is_quoted {
+      parts[at] = :quoted
+      is_escaped = byte == '\\'
+      is_quoted = byte != '"'
+    } else if comment_depth > 0 or byte == '(' {
+      parts[at] = :comment
+      is_escaped = byte == '\\'
+      if byte == '(' { comment_depth += 1 }
+      if byte == ')' { comment_depth -= 1 }
+    } else if byte == '"' {
+      parts[at] = :quoted
+      is_quoted = true
     }
   }
 
-  (bytes, not is_quoted and comment_depth == 0)
+  is_closed = not is_quoted and comment_depth == 0
+  if not is_closed and if_unclosed == :all_plain { parts = List.filled(value.size, Part.plain) }
+  Scan { value, parts, is_closed }
+}
+
+// Returns the position of the first of these bytes that's outside comments and quoted strings.
+pub fn Scan.find_plain(self, set: AsciiSet, from: Size = 0) -> Size? {
+  for at in from..@value.size {
+    if set.has(@value[at]) and @parts[at] == :plain { return at }
+  }
+
+  none
+}
+
+pub fn Scan.find_all_plain(self, set: AsciiSet) -> List<Size> {
+  var positions = List<Size>(), from: Size = 0
+  while @find_plain(set, from) is some(at) {
+    positions.push(at)
+    from = at + 1
+  }
+
+  positions
+}
+
+// Whether a quoted string starts here. Two with nothing between them count as one.
+pub fn Scan.opens_quote(self, at: Size) -> Bool {
+  @parts[at] == :quoted and @parts.get(at - 1) != :quoted
+}
+
+// Returns the value with a blank for each byte of its comments.
+pub fn Scan.without_comments(self) -> List<u8> {
+  claim result.size == @parts.size
+
+  List.filled_by(@value.size, at => if @parts[at] == :comment { ' ' } else { @value[at] })
 }
