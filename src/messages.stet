@@ -25,10 +25,9 @@ pub data Filters {
 pub type Message {
   pub readonly number: Size,  // its position in the mbox, counting from 1
   pub readonly received_at: Moment?,
-  pub readonly sender: Contact?,              // none if it names nobody who can be written to
+  pub readonly author: Author?,               // the first address in From
   pub readonly origins: List<addresses.Key>,  // every address that it says it was sent from
   pub readonly reply_to: Contact?,            // none unless the filters ask
-  pub readonly from_address: Text?,           // the first address in From, if there's a `reply_to`
   pub readonly flag: flags.Flag?,
   pub readonly is_spam: Bool,        // false unless the filters ask
   pub readonly is_for_others: Bool,  // false unless the filters ask
@@ -36,12 +35,27 @@ pub type Message {
   pub readonly id: Text?,                // without its angle brackets
   pub readonly earlier_ids: List<Text>,  // of the messages before it in its thread
 }
-  // A reply can't go to a sender that the test for the person's own mail didn't see.
-  claim if @sender is some(author) { @origins.has(author.key) }
+  // A reply can't go to an author that the test for the person's own mail didn't see.
+  claim if @author is some(:reachable(found)) { @origins.has(found.key) }
 
   // Reply-To can't send a reply to a robot or a list, or where its printed row couldn't show.
   claim if @reply_to is some(asked) { is_safe_target(asked.address.as_str()) }
 
+// An author that no reply can go to still counts for --exclude.
+pub type Author = reachable(Contact) | unreachable(address: Text)
+
+pub fn Author.address(self) -> Str {
+  match self {
+    :reachable(found) => found.address.as_str()
+    :unreachable(address) => address
+  }
+}
+
+pub fn Author.contact(self) -> read Contact? {
+  if self is :reachable(found) { found } else { none }
+}
+
+// Someone whom a reply can go to.
 pub type Contact {
   pub readonly name: Text,
   pub readonly address: smtp.Address,
@@ -71,11 +85,7 @@ pub fn read(number: Size, stored: mbox.Message, filters: Filters = Filters {}) -
     result.reply_to is none
   }
 
-  claim if result.reply_to is not none {
-    result.from_address == first_author(mime.Headers.parse(stored.bytes))
-  } else {
-    result.from_address is none
-  }
+  claim result.author?.address() == first_in_from(mime.Headers.parse(stored.bytes))?.address
 
   // The separator line's address is an origin, and so is each in From, Sender and Return-Path.
   claim result.origins.has(addresses.key(addresses.envelope_address(stored.sender)))
@@ -101,21 +111,14 @@ pub fn read(number: Size, stored: mbox.Message, filters: Filters = Filters {}) -
   claim result.number == number
 
   headers = mime.Headers.parse(stored.bytes)
-  author = sender(headers)
-  asked = if filters.uses_reply_to { reply_to(headers) } else { none }
-  var origin_keys = origins(stored, headers)
-
-  // From is read twice, by a strict parser and a lenient one, and nothing shows that they agree.
-  if author is some(found) { origin_keys.push_unique(found.key) }
-
+  in_from = mailboxes_in(headers, "from")
   cited = ids.read(headers)
   Message {
     number,
     received_at: receipt.time_of(stored, headers),
-    sender: author,
-    origins: origin_keys,
-    reply_to: asked,
-    from_address: if asked is not none { first_author(headers) } else { none },
+    author: author(headers, in_from),
+    origins: origins(stored, headers, in_from),
+    reply_to: if filters.uses_reply_to { reply_to(headers) } else { none },
     flag: screening.screen(stored, headers),
     is_spam: filters.skips_spam and spam.is_marked(headers),
     is_for_others: filters.only_to is some(keys) and not recipients.include_any(headers, keys),
@@ -139,14 +142,57 @@ pub proof fn separator_time_changes_nothing(
   }
 }
 
-fn sender(headers: mime.Headers) -> Contact? {
-  authors = mime.parse_mailboxes_strict(try headers.get("from")) catch _ { return none }
-  contact(try authors.first())
+fn mailboxes_in(headers: mime.Headers, field_name: Str) -> List<mime.Mailbox> {
+  claim every value in headers.get_all(field_name) {
+    every mailbox in mime.parse_mailboxes_lossy(value) { result.has(mailbox) }
+  }
+
+  headers.get_all(field_name).flat_map(value => mime.parse_mailboxes_lossy(value))
 }
 
-// Unlike `sender`, this finds an address that can't be written to, or that follows a stray word.
-fn first_author(headers: mime.Headers) -> Text? {
-  headers.get_all("from").flat_map(value => misreading.addresses_in(value)).first()
+// A reply only goes to an author who comes first in the first From field, if all of that is
+// readable.
+fn author(headers: mime.Headers, in_from: [mime.Mailbox]) -> Author? {
+  claim result?.address() == in_from.first_where(mailbox => mailbox.address.has('@'))?.address
+
+  first = try in_from.first_where(mailbox => mailbox.address.has('@'))
+  listed = mime.parse_mailboxes_strict(headers.get("from") else []) catch _ { [] }
+  if listed.first()?.address == first.address and contact(first) is some(found) {
+    :reachable(found)
+  } else {
+    :unreachable(first.address)
+  }
+}
+
+fn origins(
+  stored: mbox.Message,
+  headers: mime.Headers,
+  in_from: [mime.Mailbox],
+) -> List<addresses.Key> {
+  claim result.has(addresses.key(addresses.envelope_address(stored.sender)))
+  claim every mailbox in in_from { result.has(addresses.key(mailbox.address)) }
+  claim every name in ["sender", "return-path"] {
+    every value in headers.get_all(name) {
+      every mailbox in mime.parse_mailboxes_lossy(value) {
+        result.has(addresses.key(mailbox.address))
+      }
+    }
+  }
+
+  [addresses.key(addresses.envelope_address(stored.sender))]
+    + in_from.map(mailbox => addresses.key(mailbox.address))
+    + keys_in(headers, "sender")
+    + keys_in(headers, "return-path")
+}
+
+fn keys_in(headers: mime.Headers, field_name: Str) -> List<addresses.Key> {
+  claim every value in headers.get_all(field_name) {
+    every mailbox in mime.parse_mailboxes_lossy(value) {
+      result.has(addresses.key(mailbox.address))
+    }
+  }
+
+  mailboxes_in(headers, field_name).map(mailbox => addresses.key(mailbox.address))
 }
 
 // Returns the first address in Reply-To, unless it's one that no reply may go to. Whatever follows
@@ -192,37 +238,6 @@ fn contact(mailbox: mime.Mailbox) -> Contact? {
   }
 }
 
-fn origins(stored: mbox.Message, headers: mime.Headers) -> List<addresses.Key> {
-  claim result.has(addresses.key(addresses.envelope_address(stored.sender)))
-  claim every name in ["from", "sender", "return-path"] {
-    every value in headers.get_all(name) {
-      every mailbox in mime.parse_mailboxes_lossy(value) {
-        result.has(addresses.key(mailbox.address))
-      }
-    }
-  }
-
-  [addresses.key(addresses.envelope_address(stored.sender))]
-    + keys_in(headers, "from")
-    + keys_in(headers, "sender")
-    + keys_in(headers, "return-path")
-}
-
-fn keys_in(headers: mime.Headers, field_name: Str) -> List<addresses.Key> {
-  claim every value in headers.get_all(field_name) {
-    every mailbox in mime.parse_mailboxes_lossy(value) {
-      result.has(addresses.key(mailbox.address))
-    }
-  }
-
-  var keys = List<addresses.Key>()
-  for value in headers.get_all(field_name) {
-    keys += mime.parse_mailboxes_lossy(value).map(mailbox => addresses.key(mailbox.address))
-  }
-
-  keys
-}
-
 // An encoded word can decode to anything, including a line break that would start another field.
 pub fn one_line(text: Str) -> Text {
   var line = ""
@@ -234,6 +249,12 @@ pub fn one_line(text: Str) -> Text {
 }
 
 // ## The terms that the claims use
+// A word with no @ isn't an address.
+spec fn first_in_from(headers: mime.Headers) -> mime.Mailbox? {
+  listed = headers.get_all("from").flat_map(value => mime.parse_mailboxes_lossy(value))
+  listed.first_where(mailbox => mailbox.address.has('@'))
+}
+
 spec fn is_intact(address: Str) -> Bool {
   not address.contains("\u{fffd}") and printf.replace_control_chars(address) == address
 }

@@ -35,7 +35,7 @@ fn named_senders(value: [u8]) -> List<Text> {
 }
 
 // A word with no @ isn't an address.
-pub fn addresses_in(value: [u8]) -> List<Text> {
+fn addresses_in(value: [u8]) -> List<Text> {
   mime.parse_mailboxes_lossy(value).map(mailbox => mailbox.address).filter(one => one.has('@'))
 }
 

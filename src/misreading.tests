@@ -141,7 +141,7 @@ test "an address is taken as it's written or not at all, and its name makes no d
       for field in ["From", "Sender", "Return-Path"] {
         message = read_header(concat([field, ": <", address, ">"]))
         if is_damaged { expect message.flag?.kind == :damaged }
-        if message.flag is none and message.sender is some(author) {
+        if message.flag is none and message.author?.contact() is some(author) {
           expect author.address.as_str().bytes == address
         }
       }
@@ -153,7 +153,7 @@ test "an address is taken as it's written or not at all, and its name makes no d
 
     named =
       read_header(concat(["From: ", middle, " <zoë@x.org>\nReply-To: ", middle, " <b@x.org>"]))
-    expect named.flag is none and named.sender?.address.as_str() == "zoë@x.org"
+    expect named.flag is none and named.author?.contact()?.address.as_str() == "zoë@x.org"
     expect named.reply_to?.address.as_str() == "b@x.org"
   }
 }

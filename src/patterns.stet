@@ -32,15 +32,23 @@ pub fn parse(text: Str) -> Pattern? {
   }
 }
 
-// Returns the first of the patterns that covers the address, or the other if there's one.
-pub fn first_match(patterns: [Pattern], address: Str, other: Str? = none) -> Pattern? {
-  claim result == first_cover(patterns, address, other)
-  claim (result is not none)
-    == (any_covers(patterns, address) or (other is some(second) and any_covers(patterns, second)))
+// Returns the first of the patterns that covers any of these addresses.
+pub fn first_match(patterns: [Pattern], tried: [Str]) -> Pattern? {
+  claim result == first_cover(patterns, tried)
+  claim (result is not none) == any address in tried { any_covers(patterns, address) }
 
-  position = first_position(patterns, address) else patterns.size
-  if other is some(second) and first_position(patterns[..position], second) is some(earlier) {
-    return patterns[earlier]
+  var position = patterns.size
+  for done, address in tried {
+    // It's the first pattern that covers an address that was tried, or the end if there's none.
+    invariant position <= patterns.size
+    invariant every pattern in patterns[..position] {
+      every earlier in tried[..done] { not covers(pattern, earlier) }
+    }
+
+    invariant position == patterns.size
+      or any earlier in tried[..done] { covers(patterns[position], earlier) }
+
+    position = first_position(patterns[..position], address) else position
   }
 
   patterns.get(position)
@@ -71,8 +79,6 @@ pub spec fn any_covers(patterns: [Pattern], address: Str) -> Bool {
   any pattern in patterns { covers(pattern, address) }
 }
 
-pub spec fn first_cover(patterns: [Pattern], address: Str, other: Str?) -> Pattern? {
-  patterns.first_where(pattern => {
-    covers(pattern, address) or (other is some(second) and covers(pattern, second))
-  })
+pub spec fn first_cover(patterns: [Pattern], tried: [Str]) -> Pattern? {
+  patterns.first_where(pattern => any address in tried { covers(pattern, address) })
 }

@@ -1,6 +1,6 @@
 fn pattern(text: Str) -> Pattern { parse(text) else panic("not a pattern") }
 
-fn matches(text: Str, address: Str) -> Bool { first_match([pattern(text)], address) is not none }
+fn matches(text: Str, address: Str) -> Bool { first_match([pattern(text)], [address]) is not none }
 
 test matches {
   "ann@x.org", "ANN@X.org"                          => true
@@ -53,14 +53,14 @@ test "anything but an address, or @ and a domain, is refused" {
 
 test "the first pattern that matches is given, as it was typed" {
   given = ["bob@x.org", "@X.org.", "ann@x.org"].map(text => pattern(text))
-  expect first_match(given, "ann@x.org")?.typed == "@X.org."
-  expect first_match(given, "ann@y.org") is none and first_match([], "ann@x.org") is none
+  expect first_match(given, ["ann@x.org"])?.typed == "@X.org."
+  expect first_match(given, ["ann@y.org"]) is none and first_match([], ["ann@x.org"]) is none
 }
 
 test "of two addresses, it's the first pattern that covers either" {
   given = ["bob@x.org", "@y.org", "@x.org"].map(text => pattern(text))
   (address, other) = each(("ann@x.org", "cho@y.org"), ("cho@y.org", "ann@x.org"))
-  expect first_match(given, address, other)?.typed == "@y.org"
+  expect first_match(given, [address, other])?.typed == "@y.org"
 }
 
 // smtp won't convert a domain that has an underscore or a symbol anywhere in it.
@@ -93,7 +93,7 @@ test "however they're spelled, a domain covers just itself and those under it" {
     for other in domains {
       is_covered = other == named or other[1..] == named
       for domain in spellings(other) {
-        expect given.all(one => (first_match([one], "ann@{domain}") is not none) == is_covered)
+        expect given.all(one => (first_match([one], ["ann@{domain}"]) is not none) == is_covered)
       }
     }
   }

@@ -91,8 +91,8 @@ pub fn run(settings: Settings, take mailbox: List<Message>) -> List<Outcome> {
 
   // An excluded sender can't get a reply by naming another address.
   claim every outcome in result {
-    if outcome.message.from_address is some(author)
-        and patterns.any_covers(settings.excluded, author) {
+    if outcome.message.author is some(author)
+        and patterns.any_covers(settings.excluded, author.address()) {
       outcome.verdict is :skip(_)
     }
   }
@@ -138,9 +138,10 @@ fn decide(settings: Settings, history: History, message: Message) -> Verdict {
   if message.flag is some(flag) { return :skip(:flagged(flag)) }
   recipient = recipient_of(settings, message) else return :skip(:no_sender)
   if message.is_spam { return :skip(:spam) }
-  exclusion =
-    patterns.first_match(settings.excluded, recipient.address.as_str(), message.from_address)
-  if exclusion is some(pattern) { return :skip(:excluded(pattern.typed)) }
+  if exclusion(settings, message, recipient) is some(pattern) {
+    return :skip(:excluded(pattern.typed))
+  }
+
   if message.is_for_others { return :skip(:for_others) }
   side = side_of(settings, recipient)
   if side == :outside and not settings.answers_outsiders { return :skip(:outsider) }
@@ -154,18 +155,33 @@ fn decide(settings: Settings, history: History, message: Message) -> Verdict {
 // Anyone can write the person's own address in Reply-To, and a reply must never go there.
 fn recipient_of(settings: Settings, message: Message) -> read Contact? {
   if message.reply_to is some(asked) and not settings.own_keys.has(asked.key) { return asked }
-  message.sender
+  message.author?.contact()
+}
+
+// The author counts too, or an excluded one could get a reply by naming another address.
+fn exclusion(settings: Settings, message: Message, recipient: Contact) -> Pattern? {
+  to = recipient.address.as_str()
+  if message.author is some(author) and author.address() != to {
+    patterns.first_match(settings.excluded, [to, author.address()])
+  } else {
+    patterns.first_match(settings.excluded, [to])
+  }
 }
 
 fn side_of(settings: Settings, recipient: Contact) -> Side {
-  is_named = patterns.first_match(settings.insiders, recipient.address.as_str()) is not none
+  is_named = patterns.first_match(settings.insiders, [recipient.address.as_str()]) is not none
   if is_named or settings.insiders.is_empty() { :inside } else { :outside }
 }
 
 // ## The terms that the claims use
 spec fn is_justified(settings: Settings, earlier: [Outcome], outcome: Outcome) -> Bool {
   message = outcome.message
-  addressee = if has_usable_reply_to(settings, message) { message.reply_to } else { message.sender }
+  addressee = if has_usable_reply_to(settings, message) {
+    message.reply_to
+  } else {
+    message.author?.contact()
+  }
+
   match outcome.verdict {
     :answer(answer) => message.received_at == answer.at
       and addressee == answer.to
@@ -175,8 +191,8 @@ spec fn is_justified(settings: Settings, earlier: [Outcome], outcome: Outcome) -
       and not message.is_spam
       and not message.is_for_others
       and not patterns.any_covers(settings.excluded, answer.to.address.as_str())
-      and not (message.from_address is some(author)
-        and patterns.any_covers(settings.excluded, author))
+      and not (message.author is some(author)
+        and patterns.any_covers(settings.excluded, author.address()))
       and (answer.side == :outside) == is_outsider(settings, answer.to)
       and (answer.side == :inside or settings.answers_outsiders)
     :skip(:no_receipt_time) => message.received_at is none
@@ -187,11 +203,10 @@ spec fn is_justified(settings: Settings, earlier: [Outcome], outcome: Outcome) -
     :skip(:no_sender) => addressee is none
     :skip(:spam) => message.is_spam
     :skip(:excluded(typed)) => addressee is some(recipient)
-      and patterns.first_cover(
-        settings.excluded,
+      and patterns.first_cover(settings.excluded, [
         recipient.address.as_str(),
-        message.from_address,
-      )?.typed == typed
+        message.author?.address() else recipient.address.as_str(),
+      ])?.typed == typed
     :skip(:for_others) => message.is_for_others
     :skip(:outsider) => addressee is some(recipient)
       and is_outsider(settings, recipient)

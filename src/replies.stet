@@ -124,7 +124,8 @@ fn compose(notice: Notice, cause: Message, answer: Answer) -> smtp.Mail {
 }
 
 spec fn is_answer_to(cause: Message, answer: Answer) -> Bool {
-  cause.received_at == answer.at and (cause.sender == answer.to or cause.reply_to == answer.to)
+  cause.received_at == answer.at
+    and (cause.author?.contact() == answer.to or cause.reply_to == answer.to)
 }
 
 spec fn has_notice_for(notices: Notices, answer: Answer) -> Bool {

@@ -31,7 +31,7 @@ fn skip_row(message: Message, reason: SkipReason) -> Text {
   claim result.ends_with("\n") and result.bytes.count_of('\n') == 1
   claim result.bytes.count_of('\t') == 4
 
-  sender = message.sender?.address.as_str() else "-"
+  sender = message.author?.contact()?.address.as_str() else "-"
   "{identity(message, sender)}\t{cell(describe(reason))}\t{cell(message.subject)}\n"
 }
 

@@ -8,7 +8,7 @@ fn skipped(fields: Str, reason: SkipReason) -> Outcome {
 
 fn answered(fields: Str, side: Side = :inside) -> Outcome {
   message = message_with(fields)
-  to = message.sender else panic("it has no sender")
+  to = message.author?.contact() else panic("it has no sender")
   Outcome { message, verdict: :answer(Answer { to, at: at("2027-01-04T10:00:00Z"), side }) }
 }
 
