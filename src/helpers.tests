@@ -21,8 +21,8 @@ pub fn kind_with(fields: Str) -> flags.Kind? {
 
 // Whatever Reply-To says, it mustn't flag the message or count as an origin.
 pub fn reply_to_of(fields: Str) -> messages.Contact? {
-  message = messages.read(1, stored("From: Form <form@x.org>\n{fields}"), messages.Filters {
-    uses_reply_to: true,
+  message = messages.read(1, stored("From: Form <form@x.org>\n{fields}"), messages.Lookups {
+    reads_reply_to: true,
   })
 
   expect message.flag is none and message.origins == message_with("From: form@x.org").origins

@@ -17,7 +17,7 @@ claim before io.remove(removed, _) { io.save_new_private(path: removed) returned
 // The ways that a run can fail. Each one holds the message for the user.
 type Failure = bad_input(Text) | write_failed(Text)
 
-fn read_mailbox(path: Path, filters: messages.Filters) -> List<Message> {
+fn read_mailbox(path: Path, lookups: messages.Lookups) -> List<Message> {
   // It reads to the end, and keeps each message that the reader finds, numbered in that order.
   claim if succeeds {
     last mbox.Reader.next returned none
@@ -28,7 +28,7 @@ fn read_mailbox(path: Path, filters: messages.Filters) -> List<Message> {
   claim if succeeds {
     every index, message in result {
       mbox.Reader.next.calls[index].result is some(some(stored))
-        and message == messages.read(index + 1, stored, filters)
+        and message == messages.read(index + 1, stored, lookups)
     }
   }
 
@@ -40,7 +40,7 @@ fn read_mailbox(path: Path, filters: messages.Filters) -> List<Message> {
   // A sender can write Content-Length, and could make the messages that follow part of their own.
   reader.trusts_content_length = false
   while reader.next(() => file.next()) is some(stored) {
-    mailbox.push(messages.read(mailbox.size + 1, stored, filters))
+    mailbox.push(messages.read(mailbox.size + 1, stored, lookups))
   }
 
   mailbox
@@ -118,7 +118,7 @@ fn save(log_path: Path, log: Str, out_path: Path, replies_file: [u8]) {
 fn run(options: Options) {
   // All that's saved is the log and the replies for the whole mailbox, and the log comes first.
   claim before io.save_new_private(path, contents, _) {
-    any read_mailbox(source, filters) returned mailbox {
+    any read_mailbox(source, lookups) returned mailbox {
       outcomes = replay.run(options.settings(), mailbox)
       is_log = path == options.log.path() and contents == report.skip_log(outcomes).bytes
       is_mbox = path == options.out.path()
@@ -129,7 +129,7 @@ fn run(options: Options) {
           }
         }
 
-      source == options.mailbox.path() and filters == options.filters() and (is_log or is_mbox)
+      source == options.mailbox.path() and lookups == options.lookups() and (is_log or is_mbox)
     }
   }
 
@@ -151,7 +151,7 @@ fn run(options: Options) {
   check_is_new(options.out.path())
   check_is_new(options.log.path())
   notices = replies.Notices { inside: read_notice(options), outside: read_outside_notice(options) }
-  mailbox = read_mailbox(options.mailbox.path(), options.filters()) catch e {
+  mailbox = read_mailbox(options.mailbox.path(), options.lookups()) catch e {
     fail Failure.bad_input(match e {
       io.Error(error) => "{error}"
       else => "\"{options.mailbox.text()}\": {e}"

@@ -14,12 +14,11 @@ import ./stray_lines
 import ./misreading
 import ./receipt
 
-// The kinds of mail that the person chose to skip, and whether they chose to answer Reply-To.
-// Looking for these takes time, so it's only done on request.
-pub data Filters {
-  skips_spam: Bool = false,
-  only_to: List<addresses.Key>? = none,  // mail has to be addressed to one of these
-  uses_reply_to: Bool = false,
+// What `read` only looks for if an option needs it, since that takes time.
+pub data Lookups {
+  looks_for_spam: Bool = false,
+  only_to: List<addresses.Key>? = none,  // mail that names none of these is for others
+  reads_reply_to: Bool = false,
 }
 
 pub type Message {
@@ -27,10 +26,10 @@ pub type Message {
   pub readonly received_at: Moment?,
   pub readonly author: Author?,               // the first address in From
   pub readonly origins: List<addresses.Key>,  // every address that it says it was sent from
-  pub readonly reply_to: Contact?,            // none unless the filters ask
+  pub readonly reply_to: Contact?,            // none unless the lookups ask
   pub readonly flag: flags.Flag?,
-  pub readonly is_spam: Bool,        // false unless the filters ask
-  pub readonly is_for_others: Bool,  // false unless the filters ask
+  pub readonly is_spam: Bool,        // false unless the lookups ask
+  pub readonly is_for_others: Bool,  // false unless the lookups ask
   pub readonly subject: Text,
   pub readonly id: Text?,                // without its angle brackets
   pub readonly earlier_ids: List<Text>,  // of the messages before it in its thread
@@ -67,19 +66,20 @@ pub type Contact {
   // No part of it stands in for bytes that couldn't be decoded, and it's printed as it is.
   claim is_intact(@address.as_str())
 
-pub fn read(number: Size, stored: mbox.Message, filters: Filters = Filters {}) -> Message {
+pub fn read(number: Size, stored: mbox.Message, lookups: Lookups = Lookups {}) -> Message {
   // List, bulk and auto-submitted mail gets a flag, wherever in its header the field is.
   claim every field in mime.Headers.parse(stored.bytes).fields() {
     if screening.forbids_reply(field.name, field.unfolded_value()) { result.flag is not none }
   }
 
   claim result.flag == screening.screen(stored, mime.Headers.parse(stored.bytes))
-  claim result.is_spam == (filters.skips_spam and spam.is_marked(mime.Headers.parse(stored.bytes)))
+  claim result.is_spam
+    == (lookups.looks_for_spam and spam.is_marked(mime.Headers.parse(stored.bytes)))
   claim result.is_for_others
-    == (filters.only_to is some(keys)
+    == (lookups.only_to is some(keys)
       and not recipients.include_any(mime.Headers.parse(stored.bytes), keys))
 
-  claim if filters.uses_reply_to {
+  claim if lookups.reads_reply_to {
     result.reply_to == reply_to(mime.Headers.parse(stored.bytes))
   } else {
     result.reply_to is none
@@ -118,10 +118,10 @@ pub fn read(number: Size, stored: mbox.Message, filters: Filters = Filters {}) -
     received_at: receipt.time_of(stored, headers),
     author: author(headers, in_from),
     origins: origins(stored, headers, in_from),
-    reply_to: if filters.uses_reply_to { reply_to(headers) } else { none },
+    reply_to: if lookups.reads_reply_to { reply_to(headers) } else { none },
     flag: screening.screen(stored, headers),
-    is_spam: filters.skips_spam and spam.is_marked(headers),
-    is_for_others: filters.only_to is some(keys) and not recipients.include_any(headers, keys),
+    is_spam: lookups.looks_for_spam and spam.is_marked(headers),
+    is_for_others: lookups.only_to is some(keys) and not recipients.include_any(headers, keys),
     subject: one_line(headers.get_text("subject") else ""),
     id: cited.own,
     earlier_ids: cited.earlier,
@@ -132,12 +132,12 @@ pub fn read(number: Size, stored: mbox.Message, filters: Filters = Filters {}) -
 pub proof fn separator_time_changes_nothing(
   number: Size,
   stored: mbox.Message,
-  filters: Filters,
+  lookups: Lookups,
   other: Moment?,
 ) {
   require receipt.is_dated_by_server(stored)
-  claim if read(number, stored, filters) returns message
-      and read(number, mbox.Message { ..stored, received_at: other }, filters) returns redated {
+  claim if read(number, stored, lookups) returns message
+      and read(number, mbox.Message { ..stored, received_at: other }, lookups) returns redated {
     redated == message
   }
 }

@@ -126,7 +126,7 @@ fn read_header(header: [u8]) -> messages.Message {
   messages.read(
     1,
     mbox.Message { bytes: concat([header, "\n\n"]) },
-    messages.Filters { uses_reply_to: true },
+    messages.Lookups { reads_reply_to: true },
   )
 }
 

@@ -81,14 +81,14 @@ pub fn Options.settings(self) -> replay.Settings {
   }
 }
 
-pub fn Options.filters(self) -> messages.Filters {
-  claim result.skips_spam == @skip_spam and result.uses_reply_to == @use_reply_to
+pub fn Options.lookups(self) -> messages.Lookups {
+  claim result.looks_for_spam == @skip_spam and result.reads_reply_to == @use_reply_to
   claim if @only_to_me { result.only_to == @settings().own_keys } else { result.only_to is none }
 
-  messages.Filters {
-    skips_spam: @skip_spam,
+  messages.Lookups {
+    looks_for_spam: @skip_spam,
     only_to: if @only_to_me { @own_keys() } else { none },
-    uses_reply_to: @use_reply_to,
+    reads_reply_to: @use_reply_to,
   }
 }
 

@@ -5,11 +5,11 @@ import ./runs { check_run, jan, mail }
 
 // Whatever the recipients are, they mustn't make the header damaged.
 fn is_to_me(fields: Str) -> Bool {
-  filters = messages.Filters {
+  lookups = messages.Lookups {
     only_to: ["alias@x.org", "me@müller.de"].map(own => addresses.key(own)),
   }
 
-  message = messages.read(1, stored("From: ann@x.org\n{fields}"), filters)
+  message = messages.read(1, stored("From: ann@x.org\n{fields}"), lookups)
   expect message.flag is none
   not message.is_for_others
 }

@@ -26,7 +26,7 @@ pub type SkipReason =
   | after_range
   | own_address
   | flagged(flags.Flag)
-  | no_sender
+  | no_recipient
   | spam
   | excluded(pattern: Text)
   | for_others
@@ -136,7 +136,7 @@ fn decide(settings: Settings, history: History, message: Message) -> Verdict {
   if now > settings.last { return :skip(:after_range) }
   if message.origins.any(origin => settings.own_keys.has(origin)) { return :skip(:own_address) }
   if message.flag is some(flag) { return :skip(:flagged(flag)) }
-  recipient = recipient_of(settings, message) else return :skip(:no_sender)
+  recipient = recipient_of(settings, message) else return :skip(:no_recipient)
   if message.is_spam { return :skip(:spam) }
   if exclusion(settings, message, recipient) is some(pattern) {
     return :skip(:excluded(pattern.typed))
@@ -200,7 +200,7 @@ spec fn is_justified(settings: Settings, earlier: [Outcome], outcome: Outcome) -
     :skip(:after_range) => message.received_at is some(moment) and moment > settings.last
     :skip(:own_address) => is_own(settings, message)
     :skip(:flagged(flag)) => message.flag == flag
-    :skip(:no_sender) => addressee is none
+    :skip(:no_recipient) => addressee is none
     :skip(:spam) => message.is_spam
     :skip(:excluded(typed)) => addressee is some(recipient)
       and patterns.first_cover(settings.excluded, [

@@ -70,7 +70,7 @@ test "mail from any of the person's addresses is skipped" {
 }
 
 test "mail with no sender is skipped" {
-  expect outcomes_of([("Subject: Hi", hour(1))])[0].verdict is :skip(:no_sender)
+  expect outcomes_of([("Subject: Hi", hour(1))])[0].verdict is :skip(:no_recipient)
 }
 
 test "of several reasons to skip a message, the first is given" {
@@ -99,8 +99,8 @@ test "an empty mailbox has no outcomes" { expect outcomes_of([]).is_empty() }
 
 // Returns the address that a message with these fields is answered at, with --use-reply-to.
 pub fn recipient_for(fields: Str, chosen: Settings = settings()) -> Text? {
-  filters = messages.Filters { uses_reply_to: true }
-  outcomes = run(chosen, [messages.read(1, stored("{fields}\nSubject: Hi", hour(1)), filters)])
+  lookups = messages.Lookups { reads_reply_to: true }
+  outcomes = run(chosen, [messages.read(1, stored("{fields}\nSubject: Hi", hour(1)), lookups)])
   if outcomes[0].verdict is :answer(answer) { answer.to.address.as_str() } else { none }
 }
 

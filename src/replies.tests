@@ -9,10 +9,10 @@ const away = "I'm away.\nFrom Monday I'm back.\n"
 // Returns the mbox of replies to messages with these headers, which arrive an hour apart.
 fn replies_to(headers: [Text], from: Str = "me@home.org", text: Str = away) -> List<u8> {
   first = at("2027-01-04T10:00:00Z")
-  filters = messages.Filters { uses_reply_to: true }
+  lookups = messages.Lookups { reads_reply_to: true }
   var mailbox = List<Message>()
   for index, fields in headers {
-    mailbox.push(messages.read(index + 1, stored(fields, first + 1h * index), filters))
+    mailbox.push(messages.read(index + 1, stored(fields, first + 1h * index), lookups))
   }
 
   settings = replay.Settings { own_keys: [], first, last: first + 24h, interval: 1h }

@@ -86,7 +86,7 @@ fn describe(reason: SkipReason) -> Text {
     :after_range => "after the date range"
     :own_address => "sent from your own address"
     :flagged(flag) => "{flag.kind.description} ({flag.evidence})"
-    :no_sender => "no address to reply to"
+    :no_recipient => "no address to reply to"
     :spam => "marked as spam"
     :excluded(pattern) => "excluded sender ({pattern})"
     :for_others => "not addressed to you"

@@ -13,7 +13,7 @@ fn answered(fields: Str, side: Side = :inside) -> Outcome {
 }
 
 test "the log has the skipped messages, and the summary has the others" {
-  outcomes = [answered("From: ann@x.org\nSubject: Lunch?"), skipped("Subject: Hi", :no_sender)]
+  outcomes = [answered("From: ann@x.org\nSubject: Lunch?"), skipped("Subject: Hi", :no_recipient)]
   expect skip_log(outcomes) == "{headings}1\t2027-01-04T10:00:00Z\t-\tno address to reply to\tHi\n"
   expect summary(outcomes)
     == "1\t2027-01-04T10:00:00Z\tann@x.org\tLunch?\n2 messages: 1 answered, 1 skipped\n"
@@ -25,7 +25,7 @@ test describe {
   :after_range                                  => "after the date range"
   :own_address                                  => "sent from your own address"
   :flagged(flags.Flag { kind: :damaged, evidence: "why" }) => "damaged header (why)"
-  :no_sender                                    => "no address to reply to"
+  :no_recipient                                 => "no address to reply to"
   :already_answered(at("2027-01-03T09:00:00Z")) => "already answered at 2027-01-03T09:00:00Z"
 }
 

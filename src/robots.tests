@@ -134,7 +134,7 @@ test "a name's words say what kind of mail it is, wherever a sender is named" (
     expect kind_with("To: {address}\nReply-To: {address}") is none
 
     redirected = stored("From: ann@x.org\nReply-To: {address}")
-    message = messages.read(1, redirected, messages.Filters { uses_reply_to: true })
+    message = messages.read(1, redirected, messages.Lookups { reads_reply_to: true })
     is_too_long = address.size > 254  // No reply can go to such an address.
     expect message.flag is none and (message.reply_to is none) == (kind is not none or is_too_long)
   }
