@@ -65,3 +65,9 @@ pub fn parse(text: Str) -> smtp.Address? {
   // Only the second accepts a quoted or very long local part, and only the first a non-ASCII one.
   smtp.Address.parse_international(text) else smtp.Address.parse_envelope(text)
 }
+
+// Whether a character stands in for bytes that were lost. The mail library puts U+FFFD for those
+// that it can't decode, and Stet keeps the others for bytes of a file's name that aren't UTF-8.
+pub fn has_stand_in(address: Str) -> Bool {
+  address.contains("\u{fffd}") or address.chars.any(char => char is '\u{10fe80}'..='\u{10feff}')
+}

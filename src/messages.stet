@@ -227,7 +227,7 @@ fn is_reply_to_misread(headers: mime.Headers, value: [u8]) -> Bool {
 }
 
 fn contact(mailbox: mime.Mailbox) -> Contact? {
-  if mailbox.address.contains("\u{fffd}") { return none }
+  if addresses.has_stand_in(mailbox.address) { return none }
 
   // The reply's printed row couldn't show such an address as it is.
   if printf.replace_control_chars(mailbox.address) != mailbox.address { return none }

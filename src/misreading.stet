@@ -1,6 +1,7 @@
 // The mail library finds addresses in almost any value. This module notices when they aren't the
 // ones that were written, since a reply could then go astray, or a mark of a robot go unseen.
 import extra/mime
+import ./addresses
 import ./robots
 import ./syntax
 
@@ -45,16 +46,12 @@ const never_in_local_part = ascii_set(" \t<>@")
 // The parser reads stray words, lines and brackets as more of the address that they're beside.
 pub fn is_garbled(address: Str) -> Bool {
   (local_part, some(domain)) = address.cut_last('@') else return false
-  if address.chars.any(char => is_stand_in(char)) { return true }
+  if addresses.has_stand_in(address) { return true }
   scan = syntax.scan(local_part, if_unclosed: :all_plain)
   scan.find_plain(never_in_local_part) is not none or not domain.bytes.all(byte => {
     byte >= 128 or byte.is_letter() or byte.is_digit() or domain_punctuation.has(byte)
   })
 }
-
-// The mail library puts U+FFFD for bytes that it can't decode, and Stet keeps the others for bytes
-// of a file's name that aren't UTF-8.
-fn is_stand_in(char: Char) -> Bool { char is '\u{fffd}' | '\u{10fe80}'..='\u{10feff}' }
 
 // The parser drops a comment inside an address, and so reads ann(at home)lee@x.org as annlee@x.org.
 fn has_dividing_comment(value: [u8], extent: Extent) -> Bool {
