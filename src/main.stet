@@ -1,10 +1,11 @@
 // The `vacation` command. This is the only module that reads or writes files.
 import cli
 import io
+import smtp
 import system
 import extra/mbox
 import ./messages { Message }
-import ./options { Options }
+import ./options { AwayText, Options }
 import ./replay
 import ./replies
 import ./report
@@ -53,41 +54,40 @@ fn read_text(path: Path) -> Text {
   contents.trim_prefix(byte_order_mark)
 }
 
-fn read_notice(options: Options) -> replies.Notice {
-  text = if options.text_file is some(file) {
-    read_text(file.path())
-  } else {
-    options.text?.typed else panic("the options have either a text or a file")
-  }
-
-  if text.is_blank() { fail Failure.bad_input("the away message is empty") }
-  replies.Notice { from: options.reply_address(), text }
-}
-
-fn read_outside_notice(options: Options) -> replies.Notice? {
-  // It comes from the outside options alone, so nothing of the inside text is in it.
+fn read_notices(options: Options) -> replies.Notices {
+  // The outside one comes from the outside options alone, so nothing of the inside text is in it.
   claim if succeeds {
     if options.outside_text_file is some(file) {
-      any read_text(path) returned text { path == file.path() and result?.text == text }
+      any read_text(path) returned text { path == file.path() and result.outside?.text == text }
     } else {
-      result?.text == options.outside_text?.typed
+      result.outside?.text == options.outside_text?.typed
     }
   }
 
-  claim if succeeds { (result is not none) == options.has_outside_text() }
-  claim if succeeds and result is some(notice) { notice.from == options.reply_address() }
+  claim if succeeds { (result.outside is not none) == options.has_outside_text() }
+  claim if succeeds and result.outside is some(notice) { notice.from == options.reply_address() }
 
-  (option, text) = if options.outside_text_file is some(file) {
-    ("--outside-text-file", read_text(file.path()))
-  } else {
-    ("--outside-text", try options.outside_text?.typed)
-  }
+  from = options.reply_address()
+  inside = read_notice(from, options.text, options.text_file?.path(), error_prefix: "")
+    else panic("the options have either a text or a file")
+  prefix = if options.outside_text is none { "--outside-text-file: " } else { "--outside-text: " }
+  outside = read_notice(from, options.outside_text, options.outside_text_file?.path(), prefix)
+  replies.Notices { inside, outside }
+}
 
+// Returns none if there's neither a text nor a file.
+fn read_notice(
+  from: smtp.Address,
+  given: read AwayText?,
+  file: Path?,
+  error_prefix: Str,
+) -> replies.Notice? {
+  text = if file is some(path) { read_text(path) } else { try given?.typed }
   if text.is_blank() {
-    fail Failure.bad_input("{option}: the away message is empty")
+    fail Failure.bad_input("{error_prefix}the away message is empty")
   }
 
-  replies.Notice { from: options.reply_address(), text }
+  replies.Notice { from, text }
 }
 
 // Saving would refuse too, but only after a long read.
@@ -123,11 +123,7 @@ fn run(options: Options) {
       is_log = path == options.log.path() and contents == report.skip_log(outcomes).bytes
       is_mbox = path == options.out.path()
         and io.save_new_private(path: options.log.path()) returned _
-        and any read_notice(_) returned inside {
-          any read_outside_notice(_) returned outside {
-            contents == replies.to_mbox(replies.Notices { inside, outside }, outcomes)
-          }
-        }
+        and any read_notices(_) returned notices { contents == replies.to_mbox(notices, outcomes) }
 
       source == options.mailbox.path() and lookups == options.lookups() and (is_log or is_mbox)
     }
@@ -150,7 +146,7 @@ fn run(options: Options) {
 
   check_is_new(options.out.path())
   check_is_new(options.log.path())
-  notices = replies.Notices { inside: read_notice(options), outside: read_outside_notice(options) }
+  notices = read_notices(options)
   mailbox = read_mailbox(options.mailbox.path(), options.lookups()) catch e {
     fail Failure.bad_input(match e {
       io.Error(error) => "{error}"

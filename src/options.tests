@@ -13,7 +13,7 @@ test "wrong input is refused, and nothing is written" with scenarios {
     ("in --address me --text Away. {january}", "--address has to be an address"),
     ("in --address me@example.org {january}", "give either --text or --text-file"),
     ("in {away} --text-file notes {january}", "give either --text or --text-file"),
-    ("in --address me@example.org --text ' ' {january}", "the away message is empty"),
+    ("in --address me@example.org --text ' ' {january}", "vacation: the away message is empty"),
     ("in {away} --from 2027-02-30 --until 2027-03-01", "--from has to be a day"),
     ("in {away} --from 2027-01-05 --until 2027-01-04", "--from is after --until"),
     ("in {away} {january} --interval 0s", "--interval: has to be longer than zero"),
