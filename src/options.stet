@@ -103,9 +103,12 @@ fn Options.own_keys(self) -> List<addresses.Key> {
 // Replies are sent from the first address.
 pub fn Options.reply_address(self) -> smtp.Address { @address[0].address }
 
-// Each byte of an argument that isn't UTF-8 arrives as an escape, from U+10FE80 to U+10FEFF. So
-// does each byte of a character in that range, which no address may have.
-fn has_no_escapes(argument: Str) -> Bool { system.raw_name_bytes(argument) == argument.bytes }
+// Returns what was typed, or none if it isn't UTF-8. Each byte that isn't arrives as an escape,
+// from U+10FE80 to U+10FEFF, and so does each byte of a character in that range.
+fn typed_text(argument: Str) -> Text? { system.raw_name_bytes(argument).into_text() }
+
+// An address or a pattern is parsed as it arrives, so it can't have such a character either.
+fn arrived_as_typed(argument: Str) -> Bool { typed_text(argument) == argument }
 
 pub data AwayText { typed: Text }
 
@@ -115,17 +118,15 @@ pub AwayText is Shown {
 
 pub AwayText is FromText {
   misfit = "has to be UTF-8"
-  fn read(argument: Str) -> AwayText? {
-    AwayText { typed: try system.raw_name_bytes(argument).into_text() }
-  }
+  fn read(argument: Str) -> AwayText? { AwayText { typed: try typed_text(argument) } }
 }
 
 pub type Patterns = List<Pattern>
-  where it.all(pattern => has_no_escapes(pattern.typed)), "has to be UTF-8"
+  where it.all(pattern => arrived_as_typed(pattern.typed)), "has to be UTF-8"
 
 pub type OwnAddresses = List<OwnAddress>
   where it.size > 0, "give at least one",
-    it.all(own => has_no_escapes(own.address.as_str())), "has to be UTF-8"
+    it.all(own => arrived_as_typed(own.address.as_str())), "has to be UTF-8"
 
 pub type OwnAddress { address: smtp.Address }
 
