@@ -65,16 +65,10 @@ pub fn run(settings: Settings, take mailbox: List<Message>) -> List<Outcome> {
   // Nobody gets two replies within the interval.
   claim is_spaced(result, settings.interval)
 
-  // The address that a reply goes to is never the person's own, and never gets another too soon.
-  claim every later, outcome in result {
+  // No reply goes to one of the person's own addresses.
+  claim every outcome in result {
     if outcome.verdict is :answer(answer) {
-      recipient = addresses.key(answer.to.address.as_str())
-      not settings.own_keys.has(recipient) and every earlier in result[..later] {
-        if earlier.verdict is :answer(previous)
-            and addresses.key(previous.to.address.as_str()) == recipient {
-          answer.at - previous.at >= settings.interval
-        }
-      }
+      not settings.own_keys.has(addresses.key(answer.to.address.as_str()))
     }
   }
 
@@ -237,12 +231,14 @@ spec fn was_answered(outcomes: [Outcome], key: addresses.Key, moment: Moment) ->
   }
 }
 
+// It goes by the addresses that the replies are sent to, and not by the keys that the code keeps.
 spec fn is_spaced(outcomes: [Outcome], interval: Duration) -> Bool {
   every later in 0..outcomes.size {
     every earlier in 0..later {
       if outcomes[earlier].verdict is :answer(first)
           and outcomes[later].verdict is :answer(second) {
-        first.to.key != second.to.key or second.at - first.at >= interval
+        addresses.key(first.to.address.as_str()) != addresses.key(second.to.address.as_str())
+          or second.at - first.at >= interval
       }
     }
   }
