@@ -9,10 +9,7 @@ import server/scenarios {
 }
 import ./addresses
 import ./helpers
-import ./runs {
-  away, body_of, check_run, jan, january, mail, outputs, outside_text, received, recipient_of,
-  saved_replies, usual,
-}
+import ./runs { away, check_run, jan, january, mail, outputs, saved_replies, usual }
 
 const inbox: [u8] = embed "../examples/inbox.mbox"
 

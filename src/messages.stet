@@ -6,13 +6,13 @@ import extra/mime
 import ./addresses
 import ./flags
 import ./ids
+import ./misreading
+import ./receipt
 import ./recipients
 import ./robots
 import ./screening
 import ./spam
 import ./stray_lines
-import ./misreading
-import ./receipt
 
 // What `read` only looks for if an option needs it, since that takes time.
 pub data Lookups {

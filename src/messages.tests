@@ -1,4 +1,4 @@
-import ./helpers { HighByte, at, message_with, stored }
+import ./helpers { message_with, stored }
 
 test "the sender is the first author" {
   message = message_with("From: =?utf-8?Q?Zo=C3=AB?= <Zoe@x.org>, b@x.org\nReply-To: c@x.org")
