@@ -69,5 +69,6 @@ pub fn parse(text: Str) -> smtp.Address? {
 // Whether a character stands in for bytes that were lost. The mail library puts U+FFFD for those
 // that it can't decode, and Stet keeps the others for bytes of a file's name that aren't UTF-8.
 pub fn has_stand_in(address: Str) -> Bool {
+  if address.is_ascii() { return false }  // This spares most addresses the work below.
   address.contains("\u{fffd}") or address.chars.any(char => char is '\u{10fe80}'..='\u{10feff}')
 }
