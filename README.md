@@ -1,53 +1,61 @@
 # Vacation reply simulator
 
-Shows whom an away message would answer, before you turn it on. It replays an mbox in order of
-receipt, writes the replies into a new mbox, and logs each message that it skipped and why. It sends
-nothing.
+This command shows whom an away message would answer, before you turn it on. You give it a mailbox
+in the mbox format, your address, the away message and the days that you're away. It goes through
+the mail in the order that it arrived, writes the replies that it would have sent into a new mbox,
+and logs each message that it skipped and why. It sends nothing, and never changes your mailbox.
+
+It doesn't answer mailing lists, bulk mail, robots or your own mail. It answers each address at most
+once in a repeat interval, which is a week unless you choose another.
 
 ## Running it
 
+From the top of this project, build the command and run it on the example mailbox:
+
     stet build -o tmp/vacation
     tmp/vacation examples/inbox.mbox --address me@example.org --text "I'm back on January 18." \
-      --from 2027-01-04 --until 2027-01-15 --interval 7d --out tmp/replies.mbox --log tmp/skipped.tsv
+      --from 2027-01-04 --until 2027-01-15 --out tmp/replies.mbox --log tmp/skipped.tsv
 
-It prints each message that it answered, with its position in the mbox and the reply's address:
+It prints a row for each message that it answered, and then the totals. A row gives the message's
+position in the mailbox, when it was received, the address that the reply goes to, and the subject.
 
     3	2027-01-04T10:00:00Z	ann@example.com	Lunch?
     8	2027-01-11T10:00:00Z	ann@example.com	Next week, then
     8 messages: 2 answered, 6 skipped
 
-The log is a table with tabs between its columns, and has rows such as these:
+The two replies are now in tmp/replies.mbox, which a mail reader can open. The other six messages
+are in the log, tmp/skipped.tsv. It's a table with tabs between its columns, and has rows such as
+these:
 
     message	received	sender	reason	subject
     5	2027-01-05T06:00:00Z	offers@shop.example	bulk mail (Precedence: bulk)	Winter sale
     2	2027-01-06T08:00:00Z	Ann@Example.com	already answered at 2027-01-04T10:00:00Z	Re: Lunch?
 
+The command never replaces a file, so remove those two before you run it again. Only you can read or
+write them. It exits with 2 for a wrong option or input that can't be read, and with 3 if it can't
+write its output.
+
+## Options
+
+Every run needs a mailbox, `--address`, an away message, `--from`, `--until`, `--out` and `--log`.
+
 | Option | Meaning |
 |-|-|
-| `--address` | Your address. Repeat it for each alias. Replies come from the first. |
-| `--text` or `--text-file` | The away message, or a UTF-8 file that holds it. |
-| `--from`, `--until` | The date range, including both ends. Each is a day in UTC, or an exact time such as `2027-01-15T17:00:00+01:00`. |
-| `--interval` | The least time between replies to one address, such as `12h`. It's `7d` by default. |
-| `--inside` | A pattern for your insiders, which can be repeated. Only they get the away message, and everyone else is an outsider. |
-| `--outside-text` or `--outside-text-file` | The message for outsiders, or a UTF-8 file that holds it. It needs `--inside`. Without it, outsiders are skipped. |
-| `--exclude` | A pattern for senders who are never answered, even if they're insiders. It can be repeated. |
-| `--only-to-me` | Answer only mail that has one of your addresses in To, Cc, Bcc or their Resent- forms. |
-| `--skip-spam` | Skip mail that has an X-Spam-Flag, X-Spam-Status or X-Spam field whose first word is `yes`. |
-| `--use-reply-to` | Send each reply to the first address in Reply-To, in place of From. |
-| `--out`, `--log` | The files for the replies and the log. Neither may exist yet, so remove them to run again. |
+| `--address` | This is your address. Repeat it for each alias. Replies come from the first. |
+| `--text` or `--text-file` | This is the away message, or a UTF-8 file that holds it. |
+| `--from`, `--until` | These are the ends of the date range, which includes both. Each is a day in UTC, or an exact time such as `2027-01-15T17:00:00+01:00`. |
+| `--out`, `--log` | These name the new files for the replies and the log. |
+| `--interval` | This is the least time between replies to one address, such as `12h`. It's `7d` by default. |
+| `--inside` | Only those who match this pattern get the away message, and everyone else is an outsider. It can be repeated. |
+| `--outside-text` or `--outside-text-file` | This is the message for outsiders, or a UTF-8 file that holds it. It needs `--inside`. Without it, outsiders are skipped. |
+| `--exclude` | Those who match this pattern are never answered, even if they're insiders. It can be repeated. |
+| `--only-to-me` | Mail is only answered if it has one of your addresses in To, Cc, Bcc or their Resent- forms. |
+| `--skip-spam` | Mail is skipped if it has an X-Spam-Flag, X-Spam-Status or X-Spam field whose first word is `yes`. |
+| `--use-reply-to` | Each reply goes to the first address in Reply-To, in place of the first in From. |
 
 A text, an address or a pattern that isn't UTF-8 is refused. A file's name may have any bytes.
 
-Both files can be read and written only by their owner, from the moment that they exist. That takes
-a disk that keeps permissions: on FAT and many SMB mounts they get the mount's, and the command
-warns if others can read them. If you redirect what it prints to a file, your shell sets that file's
-permissions.
-
-It exits with 2 for a wrong option or input that can't be read, and with 3 if it can't write its
-output. A million messages take 6 to 17 seconds and 700 MB to 1.1 GB of memory, depending on their
-headers, the options and how many are answered.
-
-## Choosing whom to answer
+### Choosing whom to answer
 
 This run gives colleagues a phone number, and tells everyone else less:
 
@@ -72,11 +80,7 @@ such as `eu.corp.example`, but not `notcorp.example`. `ann@x.org` covers `ANN@X.
 the address that the reply would go to, so someone who forges a colleague's address doesn't get the
 inside text.
 
-Two domains that differ only in invisible characters are one domain, for `--inside` too. So a
-Persian domain with a joiner and the same one without it both get the inside text if you name
-either, though they can have different owners.
-
-## Answering Reply-To
+### Answering Reply-To
 
 A web form sends every enquiry from one address, with the customer in Reply-To. This run answers the
 customers:
@@ -84,6 +88,8 @@ customers:
     tmp/vacation examples/shop.mbox --address me@shop.example --text "Back on the 18th." \
       --from 2027-01-04 --until 2027-01-15 --use-reply-to \
       --out tmp/shop-replies.mbox --log tmp/shop-skipped.tsv
+
+It prints the customers' addresses:
 
     1	2027-01-05T09:00:00Z	cho@z.example	Opening hours
     2	2027-01-05T10:00:00Z	dan@w.example	Delivery
@@ -99,45 +105,35 @@ reply by naming another. Excluding a web form, or its domain, therefore excludes
 The log gives the first pattern that covers either address.
 
 If there's no Reply-To, or its first address is unreadable, yours, a robot's or a list's, the reply
-goes to From. A message with no From is answered if its Reply-To is usable. Mail that's from you, a
-robot or a list is still never answered, so the form mustn't send from your address or `noreply@`.
+goes to From. A message with no From is answered if its Reply-To is usable.
 
 ## How it reads the mailbox
 
-A message's receipt time is the time in its topmost Received field. The time on its separator, the
-`From ` line, is used only if that field is missing or has no readable time from 1900 to 9999. Lower
-Received fields and Date are never used. The order, the range, the interval, the log and the
-replies' dates all go by this one time. So if the program that fetches your mail adds a Received
-field of its own, the download counts as receipt.
+Each message in an mbox starts with a separator, which is a line that begins with `From `. Such a
+line counts as one if the rest has a time and a year, is just an address, is empty or starts with a
+dash. Content-Length is ignored, since a sender could use it to hide the messages after theirs.
 
-A Received time may have a fraction of a second, which is dropped, or be followed by a final
-semicolon.
+A message's receipt time is the time in its topmost Received field. The time on its `From ` line is
+used only if that field is missing or has no readable time from 1900 to 9999. Lower Received fields
+and Date are never used. The order, the range, the interval, the log and the replies' dates all go
+by this one time.
 
-Two addresses need a comma between them. Outside quotes and comments, a word with `@` inside it runs
-into the next address if more words follow it before a `<`, or if it's in a group's name. That
-damages From, Sender or Return-Path, so the message is skipped, and it makes Reply-To's first
-address unusable. So it is with `ann@x.org Bob <bob@y.org>` and `ann@x.org Bcc: bob@y.org`, but
-`ann@x.org <bob@y.org>` and `Ann @ Acme <ann@acme.example>` are each a name and an address.
-
-A message starts at a line that begins with `From `, if the rest has a time and a year, is just an
-address, is empty or starts with a dash. Content-Length is ignored, since a sender could use it to
-hide the messages after theirs. That leaves two limits:
-- A separator such as `From root`, or one with a two-digit year, hides its message. It's read as
-  more of the body before it, and is neither answered nor logged.
-- An unquoted separator that's pasted into a body makes an extra message, which is answered or
-  logged by its own header. Mutt and Dovecot leave such lines unquoted.
+If a message's header is so damaged that its sender is in doubt, the message is skipped and logged.
+NOTES.md has the exact rules for that, and for recognizing lists, bulk mail and robots.
 
 ## What's proved
 
-The proofs begin at the messages, fields and addresses that Stet's mail libraries find, and end at
-the bytes that are saved. They rely on those libraries' own claims. Two gaps run through all the
-rules below:
+Stet's compiler proves the rules below for every input. The proofs begin at the messages, fields and
+addresses that Stet's mail libraries find, and end at the bytes that are saved. They rely on those
+libraries' own claims. Two jobs that all the rules depend on are only tested:
 - Reading the mail is only tested: where each message starts, who sent it, and what times it gives.
   A malformed header can hide or change an address, and the rules hold only for what was read.
-  NOTES.md gives two such cases.
+  [Limits](#limits) gives the known cases.
 - Deciding that two spellings are the same address, or the same domain, is only tested.
 
-**Who is answered,** whichever options are given
+### Who is answered
+
+These rules hold whichever options are given.
 - List, bulk and automatic mail is never answered. That's proved for a List-Id, a Precedence whose
   first word is `bulk`, `junk` or `list`, and an Auto-Submitted that's empty or whose first word
   isn't `no`, in any letter case.
@@ -151,12 +147,12 @@ rules below:
   last days.
 - If a time was read from the Received field, it's the receipt time, whatever the `From ` line says.
   Otherwise the `From ` line's time is used. Only times in the years 1900 to 9999 count.
-- A reply goes to the message's sender. With `--use-reply-to`, it goes instead to the first address
-  that was read from the first Reply-To field, with that address's name, if it's usable and isn't
-  yours. Deciding what's usable is only tested.
+- A reply goes to the first address that was read from From. With `--use-reply-to`, it goes instead
+  to the first that was read from the first Reply-To field, with that address's name, if it's usable
+  and isn't yours. Deciding whether either address is usable is only tested.
 - No reply goes to an address that has U+FFFD, or a character that its printed row couldn't show.
-- No reply goes to an address that an `--exclude` pattern covers. Nor is mail answered at its
-  Reply-To if one covers the first address that was read from From.
+- No reply goes to an address that an `--exclude` pattern covers. Nor is mail answered if one
+  covers the first address that was read from its From.
 - With `--inside`, someone is an insider exactly if one of its patterns covers the address that
   their reply would go to. An outsider is only answered if there's an outside text.
 - With `--skip-spam`, a message is never answered if one of the three spam fields is `yes`, or
@@ -168,7 +164,7 @@ rules below:
   means that a reply did go to the same address less than the interval before. An excluded sender is
   logged with the first pattern that covers either of those two addresses.
 
-**What's saved and printed**
+### What's saved and printed
 - The mailbox is read to its end, with Content-Length ignored. Each message that's found is numbered
   by its position, and is either answered or skipped. That's decided in order of receipt, and ties
   keep the mbox's order.
@@ -187,20 +183,62 @@ rules below:
 - The command only makes new files, and only removes one that it made in the same run. It asks for
   each to be private. The permissions that it gets are only tested.
 
-## What else is only tested
+## What's only tested
 
-- Reading the options, the patterns and the text files, and refusing those that aren't UTF-8.
-- Finding a message's subject, and that each address and ID in a reply is as its message wrote it.
-- Cutting a domain at its dots, to see whether it's under a pattern's.
-- Recognizing a damaged header, including an address that a stray line hides or that runs into the
-  next, and that mail is only called your own if it has your address.
-- Which reason the log gives when several apply, and the totals and other columns that are printed.
-- Whole runs, whose replies and logged reasons are compared with a slow model of the spec.
-- Failed and simultaneous runs, and damaged and very large mailboxes. A simulation tries kills,
-  power cuts and disk errors, and checks that no file is left half written or open to other users,
-  and no mbox without its log.
+Besides the jobs that are named above, tests check these things, and no proof does:
+- The options, the patterns and the text files are read correctly, and refused if they aren't UTF-8.
+- A message's subject is found, and each address and ID in a reply is as its message wrote it.
+- A domain is cut at the right dots, to see whether it's under a pattern's.
+- A damaged header is recognized, including an address that a stray line hides or that runs into the
+  next. Mail is only called your own if it has your address.
+- The log gives the right reason when several apply, and the printed totals and other columns are
+  right.
+- The replies and logged reasons of whole runs match a slow model of the spec.
+- Failed and simultaneous runs, and damaged and very large mailboxes, do no harm. A simulation tries
+  kills, power cuts and disk errors. It checks that the files that you named are whole or absent,
+  that the mbox is never left without its log, and that no file is open to other users.
 
-## What's checked at run time
+One rule is checked on every run: a header has to be able to hold each name, subject and ID that a
+reply takes from its message. If one couldn't, the run would panic before it saved anything. No test
+has found one that can't.
 
-- That a header can hold each name, subject and ID that a reply takes from its message. If one
-  couldn't, the run would panic before it saved anything. No test has found one that can't.
+To check all of this, run `stet prove --thorough` and `stet test --thorough --scripts`.
+
+## Limits
+
+### Finding the messages
+- A separator such as `From root`, or one with a two-digit year, hides its message. It's read as
+  more of the body before it, and is neither answered nor logged.
+- An unquoted separator that's pasted into a body makes an extra message, which is answered or
+  logged by its own header. Mutt and Dovecot leave such lines unquoted.
+- A file that ends just after a whole field can't be told from one whose last message has no body.
+  That message may be answered, though a `Precedence: bulk` was cut off.
+
+### Receipt times
+- If the program that fetches your mail adds a Received field of its own, the download counts as
+  receipt.
+- A Received time with no zone, or with an abbreviation that's unknown or ambiguous, such as IST, is
+  read as UTC.
+- A `From ` line's time isn't read if it has a zone's name such as PST, has no seconds, or is in
+  ISO's or a Date field's form.
+
+### Addresses
+- Blanks may stand beside an `@`, so the unquoted name in `Ann @ Acme, Inc. <ann@x.org>` is taken
+  for an address, and the reply goes to `Ann@Acme`.
+- A From that's encoded whole, as in `=?utf-8?B?…?=`, isn't screened. It's skipped as having no
+  address, but with `--use-reply-to` it's answered at its Reply-To, even if it decodes to your
+  address, a robot's or an excluded one.
+- Mail from you, a robot or a list is never answered, even with `--use-reply-to`. So a web form gets
+  its customers no reply if it sends from `noreply@`, or has your address as its envelope sender.
+- Two domains that differ only in invisible characters are one domain, for `--inside` too. So a
+  Persian domain with a joiner and the same one without it both get the inside text if you name
+  either, though they can have different owners.
+- For `--only-to-me`, what follows a quote or a comment that's never closed is read as if the field
+  had neither. A display name there can be taken for an address, or a comment can hide one.
+
+### Running it
+- Keeping the files private takes a disk that keeps permissions. On FAT and many SMB mounts they get
+  the mount's, and the command warns if others can read them. If you redirect what it prints to a
+  file, your shell sets that file's permissions.
+- A million messages take 6 to 17 seconds and 700 MB to 1.1 GB of memory, depending on their
+  headers, the options and how many are answered.
