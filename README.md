@@ -97,7 +97,7 @@ It prints the customers' addresses:
 
 A reply goes to the first address in the first Reply-To field, with that address's own display name.
 A member of a group counts. The interval and `--inside` go by that address, so a customer is an
-outsider even if the form is in your domain. The log's sender column still shows From: it gives
+outsider even if the form is in your domain. The log's sender column still goes by From: it gives
 Cho's second enquiry as from `forms@shop.example`, and already answered.
 
 `--exclude` looks at both that address and the first in From, so an excluded sender can't get a
@@ -210,7 +210,12 @@ To check all of this, run `stet prove --thorough` and `stet test --thorough --sc
 - A separator such as `From root`, or one with a two-digit year, hides its message. It's read as
   more of the body before it, and is neither answered nor logged.
 - An unquoted separator that's pasted into a body makes an extra message, which is answered or
-  logged by its own header. Mutt and Dovecot leave such lines unquoted.
+  logged by its own header. Mutt and Dovecot leave such lines unquoted. Even the sentence
+  `From 9:00 to 17:00 on 12 January 2027 we are closed.` counts, and moves each later message's
+  number on by one.
+- A message is lost with no warning if it was appended to one that's cut off in the middle of a
+  line, or if NUL bytes or a byte-order mark come before its separator. If the cut is in a header,
+  the first message's reply may cite the second's Message-ID.
 - A file that ends just after a whole field can't be told from one whose last message has no body.
   That message may be answered, though a `Precedence: bulk` was cut off.
 
@@ -219,24 +224,45 @@ To check all of this, run `stet prove --thorough` and `stet test --thorough --sc
   receipt.
 - A Received time with no zone, or with an abbreviation that's unknown or ambiguous, such as IST, is
   read as UTC.
+- A Received time isn't read at all if its zone has a long name, such as `Europe/Berlin`,
+  `Eastern Standard Time` or `GMT+1`. The `From ` line's time is used in its place.
 - A `From ` line's time isn't read if it has a zone's name such as PST, has no seconds, or is in
-  ISO's or a Date field's form.
+  ISO's or a Date field's form. Nor is it read if a tab comes before it, or if words such as
+  `remote from gw` follow it. With no Received time either, the message is skipped.
 
 ### Addresses
 - Blanks may stand beside an `@`, so the unquoted name in `Ann @ Acme, Inc. <ann@x.org>` is taken
   for an address, and the reply goes to `Ann@Acme`.
+- A From that starts with a stray word, such as `Lee, ann@x.org` or `Ann; Lee <ann@x.org>`, isn't
+  answered, and is logged as `no address to reply to`. The same value is usable in Reply-To.
 - A From that's encoded whole, as in `=?utf-8?B?…?=`, isn't screened. It's skipped as having no
   address, but with `--use-reply-to` it's answered at its Reply-To, even if it decodes to your
   address, a robot's or an excluded one.
 - Mail from you, a robot or a list is never answered, even with `--use-reply-to`. So a web form gets
   its customers no reply if it sends from `noreply@`, or has your address as its envelope sender.
-- Two domains that differ only in invisible characters are one domain, for `--inside` too. So a
-  Persian domain with a joiner and the same one without it both get the inside text if you name
-  either, though they can have different owners.
+- A robot isn't known by an envelope address that a server has tagged, as BATV does in
+  `prvs=123abc=noreply@x.org`, and as SRS does. Its mail is answered unless it has another mark.
+- Some addresses that can have different owners count as one, for the interval and for patterns, so
+  the inside text can reach someone whom you didn't name. That's so for `weiß@` and `weiss@`, and
+  for domains that differ only in invisible characters, such as a Persian joiner. It's also so for
+  `corp.example` and `xn--orp-v76s.example`, which decodes to it with a full-width c.
 - For `--only-to-me`, what follows a quote or a comment that's never closed is read as if the field
   had neither. A display name there can be taken for an address, or a comment can hide one.
 
+### What's printed and logged
+- The log's sender column shows `-` for a sender who can't be written to, such as `root`,
+  `john%dept@x.org`, `a!b@x.org` or `ann@x.org.`, as it does if there's no From.
+- The log's cells aren't quoted. A CSV reader may take the rows after a subject's unclosed `"` for
+  more of that cell, and a spreadsheet may run a subject that starts with `=`.
+- A subject that isn't encoded can be garbled if only a part of the message names its charset. A
+  right-to-left mark in a subject is shown as U+FFFD.
+
 ### Running it
+- An option that can't be repeated, such as `--from`, `--until` or `--text`, takes its last value
+  with no warning. So a run covers just one holiday.
+- Ctrl-C or a kill during the save can leave a hidden, half-written file, with a name such as
+  `.replies.mbox.af63e24c8601f6be.saving~`. It's private, and stays until a run saves to the same
+  name.
 - Keeping the files private takes a disk that keeps permissions. On FAT and many SMB mounts they get
   the mount's, and the command warns if others can read them. If you redirect what it prints to a
   file, your shell sets that file's permissions.
