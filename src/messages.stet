@@ -51,6 +51,9 @@ pub fn Author.address(self) -> Str {
 }
 
 pub fn Author.contact(self) -> read Contact? {
+  claim (result is not none) == (self is :reachable(_))
+  claim if result is some(found) { found.address.as_str() == @address() }
+
   if self is :reachable(found) { found } else { none }
 }
 
