@@ -41,8 +41,8 @@ what was read.
 - Mail is my own if one of my addresses is in From, Sender, Return-Path or the `From ` line.
   `me+tag@` is mine only if I give it with `--address`.
 - Reply-To never makes a header damaged, or mail my own, a list's or automatic.
-- A message is skipped if it has no receipt time from 1900 to 9999, or if its first address in From
-  isn't safe to write and no Reply-To is used.
+- A message is skipped if it has no receipt time from 1900 to 9999, or if no Reply-To is used and
+  the first address in From is missing or isn't safe to write.
 
 ### Damaged headers
 - A message is skipped as damaged if its header breaks off early, or if an address in From, Sender
@@ -95,8 +95,9 @@ what was read.
 - The log gives the first reason that applies: no receipt time, the date range, own address, list,
   bulk, automatic, damaged header, no address, spam, excluded sender, not addressed to me, outside
   sender, already answered. An excluded sender's pattern is given as I typed it.
-- For a From that's damaged by a missing comma or a stray line, the log's sender column may show the
-  later address, and its reason shows the field.
+- The log's sender column shows the first address in From, if a reply could go there. For a From
+  that's damaged by a missing comma or a stray line, it may show the later address, and the reason
+  shows the field.
 - The entry in which Dovecot or Alpine keeps a folder's own data counts as a message, and is logged.
 - The same input always gives the same output, including the replies' Message-IDs.
 - A umask can only narrow the permissions of the replies and the log, even for their owner.
